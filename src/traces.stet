@@ -1,0 +1,129 @@
+// Touch traces, and how they're read from a file.
+import ./source { Line, Mistake }
+import ./units { Coordinate, Ms, Point, Px, ms }
+
+// One stay of one finger on the glass. A trace's touches are numbered from 0, as they land.
+pub type Touch = Size
+
+pub data Contact { touch: Touch, point: Point }
+
+pub type Change =
+  | land(Contact)
+  | move(List<Contact>)  // fingers that moved at the same instant
+  | lift(Touch)
+  | cancel(Touch)  // the system took the touch away
+
+pub data Event { at: Ms, change: Change }
+
+pub data Landing { finger: Text, at: Ms, point: Point }
+
+// `landings` has an item for each touch, and `events` are in order of time.
+pub data Trace { name: Text, landings: List<Landing> = [], events: List<Event> = [] }
+
+// This leaves room for times that count from 1970.
+const latest_time: Ms = 10_000_000_000_000
+
+// Reads all of a file's traces. Points that come before any `trace` line make one named
+// `file_name`.
+pub fn parse(contents: [u8], file_name: Str) -> List<Trace> {
+  var builders = List<Builder>()
+  source.each_line(contents, line => {
+    if line.words[0] == "trace" {
+      if line.words.size == 1 { fail line.mistake("a trace needs a name") }
+      builders.push(Builder(line.words[1..].join(" ")))
+    } else {
+      if builders.is_empty() { builders.push(Builder(file_name)) }
+      builders[builders.size - 1].add(line)
+    }
+  })
+
+  if builders.is_empty() { fail Mistake { line: none, message: "there are no traces" } }
+  var traces = List<Trace>()
+  for builder in take builders { traces.push(take builder.built) }
+  traces
+}
+
+// A trace that's being read, and where each of its fingers on the glass is.
+type Builder { built: Trace, fingers: Map<Text, Contact> = Map() }
+
+fn Builder.new(name: Str) -> Builder { Builder { built: Trace { name } } }
+
+fn Builder.add(edit self, line: Line) {
+  at = parse_time(line)
+  if @built.events.last() is some(previous) and at < previous.at {
+    fail line.mistake("time goes backward, from {ms(previous.at)} to {ms(at)}")
+  }
+
+  match line.words[1..] {
+    ["down", finger, x, y] => @land(line, at, finger, parse_point(line, x, y))
+    ["move", finger, x, y] => @move(line, at, finger, parse_point(line, x, y))
+    ["up", finger, x, y] => {
+      @move(line, at, finger, parse_point(line, x, y))
+      @leave(line, at, finger, touch => :lift(touch))
+    }
+    ["up", finger] => @leave(line, at, finger, touch => :lift(touch))
+    ["cancel", finger] => @leave(line, at, finger, touch => :cancel(touch))
+    else => fail line.mistake("expected `TIME down|move|up FINGER X Y` or `TIME up|cancel FINGER`")
+  }
+}
+
+fn Builder.land(edit self, line: Line, at: Ms, finger: Str, point: Point) {
+  if @fingers.has(finger) { fail line.mistake("finger `{finger}` is already down") }
+  contact = Contact { touch: @built.landings.size, point }
+  @fingers[finger] = contact
+  @built.landings.push(Landing { finger, at, point })
+  @built.events.push(Event { at, change: :land(contact) })
+}
+
+fn Builder.move(edit self, line: Line, at: Ms, finger: Str, point: Point) {
+  edit contact = @fingers.get(finger) else fail not_down(line, finger)
+  contact.point = point
+  add_move(edit @built.events, at, contact)
+}
+
+fn Builder.leave(edit self, line: Line, at: Ms, finger: Str, change: fn(Touch) -> Change) {
+  contact = @fingers.swap_remove(finger) else fail not_down(line, finger)
+  @built.events.push(Event { at, change: change(contact.touch) })
+}
+
+fn not_down(line: Line, finger: Str) -> Mistake { line.mistake("finger `{finger}` isn't down") }
+
+// Fingers that move at the same instant share an event. Taken one at a time, two fingers that slide
+// side by side would seem to spread and then pinch. Each finger's own points stay in their order.
+fn add_move(edit events: List<Event>, at: Ms, contact: Contact) {
+  for index in reverse 0..events.size {
+    if events[index].at != at { break }
+    match edit events[index].change {
+      :land(landed) => if landed.touch == contact.touch { break }
+      :move(contacts) => {
+        if contacts.any(moved => moved.touch == contact.touch) { break }
+        contacts.push(contact)
+        return
+      }
+      :lift(_) | :cancel(_) => {}
+    }
+  }
+
+  events.push(Event { at, change: :move([contact]) })
+}
+
+fn parse_time(line: Line) -> Ms {
+  word = line.words[0]
+  if rounded<Ms>(word) is some(time) and 0 <= time <= latest_time { return time }
+  latest = latest_time.to_int(:down)
+  fail line.mistake("expected a time from 0 to {latest} milliseconds, but found `{word}`")
+}
+
+fn parse_point(line: Line, x: Str, y: Str) -> Point {
+  Point { x: parse_coordinate(line, x), y: parse_coordinate(line, y) }
+}
+
+fn parse_coordinate(line: Line, word: Str) -> Coordinate {
+  if rounded<Px>(word) is some(number) and Coordinate.of(number) is some(coordinate) {
+    return coordinate
+  }
+
+  fail line.mistake("expected a coordinate from -1000000 to 1000000, but found `{word}`")
+}
+
+fn rounded<D: Decimal>(word: Str) -> D? { D.from_float(try word.to_float(), :half_up) }

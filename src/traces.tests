@@ -1,0 +1,68 @@
+fn contact(touch: Touch, x: Coordinate, y: Coordinate) -> Contact {
+  Contact { touch, point: Point { x, y } }
+}
+
+fn changes(text: Str) -> List<Change> { parse(text, "file")[0].events.map(event => event.change) }
+
+fn mistake_in(text: Str) -> Text {
+  _ = parse(text, "file") catch e { return "{e.line else 0}: {e.message}" }
+  "no mistake"
+}
+
+test "each trace has its own name, clock and fingers" {
+  traces = parse("50 down a 1 2\ntrace shaky  tap\n0 down a 3 4\ntrace empty", "file")
+  expect traces.map(each => each.name) == ["file", "shaky tap", "empty"]
+  expect traces[1].landings == [Landing { finger: "a", at: 0, point: Point { x: 3, y: 4 } }]
+}
+
+test "a finger that lands again makes a new touch" {
+  expect changes("0 down a 1 2\n5 up a 3 4\n9 down a 5 6\n9 cancel a") == [
+    :land(contact(0, 1, 2)),
+    :move([contact(0, 3, 4)]),
+    :lift(0),
+    :land(contact(1, 5, 6)),
+    :cancel(1),
+  ]
+}
+
+test "a device's long fractions are rounded" {
+  expect parse("1800000000016.667 down 7 -1.004 2.345678", "file")[0].events
+    == [Event { at: 1_800_000_000_016.67, change: :land(contact(0, -1, 2.35)) }]
+}
+
+test "fingers that move at the same instant share an event, even as they lift" {
+  expect changes("0 down a 0 0\n0 down b 9 0\n5 up a 1 0\n5 up b 10 0")[2..]
+    == [:move([contact(0, 1, 0), contact(1, 10, 0)]), :lift(0), :lift(1)]
+}
+
+test "one finger's points stay apart and in order, even at the same instant" {
+  expect changes("0 down a 0 0\n0 move a 50 0\n0 move a 0 0\n0 down b 9 0\n0 move b 8 0")[1..] == [
+    :move([contact(0, 50, 0)]),
+    :move([contact(0, 0, 0)]),
+    :land(contact(1, 9, 0)),
+    :move([contact(1, 8, 0)]),
+  ]
+}
+
+test "a trace that can't have happened is refused" {
+  expect mistake_in("9 down a 0 0\n8 up a") == "2: time goes backward, from 9ms to 8ms"
+  expect mistake_in("0 down a 0 0\n1 down a 0 0") == "2: finger `a` is already down"
+  expect mistake_in(each("0 move a 0 0", "0 up a", "0 cancel a")) == "1: finger `a` isn't down"
+}
+
+test "a line that can't be read is refused" {
+  expect mistake_in("# nothing") == "0: there are no traces"
+  expect mistake_in("trace") == "1: a trace needs a name"
+  expect mistake_in(each("0", "0 down a 1", "0 hover a 1 2"))
+    == "1: expected `TIME down|move|up FINGER X Y` or `TIME up|cancel FINGER`"
+}
+
+test "a number outside its range is refused" {
+  time = each("soon", "-1", "1e14", "1e300")
+  expect mistake_in("{time} down a 0 0")
+    == "1: expected a time from 0 to 10000000000000 milliseconds, but found `{time}`"
+
+  x = each("nan", "1000000.01", "-1e300")
+  expect mistake_in("0 down a {x} 0")
+    == "1: expected a coordinate from -1000000 to 1000000, but found `{x}`"
+}
