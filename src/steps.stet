@@ -1,0 +1,94 @@
+// Reads one step of a gesture, such as `lift within 300ms drift 10px`.
+import ./gestures { Action, Heading, Step }
+import ./source { Line }
+import ./units { Degrees, Direction, Ms, Px }
+
+// With this much, the four directions cover every heading.
+const default_veer: Degrees = 45
+
+// The largest time is a day, which keeps sums of times far from overflowing.
+table Unit | largest: Int | example: Str {
+  ms       | 86_400_000   | "a time, such as 300ms"
+  px       | 1_000_000    | "a distance, such as 10px"
+  deg      | 180          | "an angle, such as 30deg"
+}
+
+// A line, and how many of its words have been read.
+pub type Words { line: Line, used: Size }
+
+// Starts after the line's first word, which says what kind of line it is.
+pub fn Words.new(line: Line) -> Words { Words { line, used: 1 } }
+
+fn Words.next(edit self) -> Text? {
+  word = try @line.words.get(@used)
+  @used += 1
+  word
+}
+
+fn Words.measure<D: Decimal>(edit self, unit: Unit) -> D {
+  word = @next() else fail @line.mistake("expected {unit.example}, but the line ends")
+  amount =
+    amount_in<D>(word, unit) else fail @line.mistake("expected {unit.example}, but found `{word}`")
+  if amount.units <= 0 or amount.to_int(:up) > unit.largest {
+    fail @line.mistake("`{word}` must be above 0 and at most {unit.largest}{unit.name}")
+  }
+
+  amount
+}
+
+fn amount_in<D: Decimal>(word: Str, unit: Unit) -> D? { D.read(try word.strip_suffix(unit.name)) }
+
+// Returns none if the line's first word isn't the name of a step.
+pub fn Words.step(edit self) -> Step? {
+  var step = Step { line: @line.number, action: try @action() }, seen = Set<Text>()
+  while @next() is some(limit) {
+    if seen.has(limit) { fail @line.mistake("`{limit}` is given twice") }
+    @add_limit(edit step, limit)
+    seen.add(limit)
+  }
+
+  step
+}
+
+fn Words.action(edit self) -> Action? {
+  match @line.words[0] {
+    "press" => :press(near: none)
+    "lift" => :lift
+    "wait" => :wait(@measure<Ms>(:ms))
+    "move" => :move(@measure<Px>(:px), @heading())
+    "pinch" => :pinch(@measure<Px>(:px))
+    "spread" => :spread(@measure<Px>(:px))
+    else => none
+  }
+}
+
+fn Words.heading(edit self) -> Heading? {
+  direction = try Direction.from_name(try @line.words.get(@used))
+  @used += 1
+  Heading { direction, veer: default_veer }
+}
+
+fn Words.add_limit(edit self, edit step: Step, limit: Str) {
+  match (limit, step.action) {
+    ("within", :press(_) | :lift | :move(_, _) | :pinch(_) | :spread(_)) => {
+      step.within = @measure<Ms>(:ms)
+    }
+    ("drift", :press(_) | :lift | :wait(_)) => step.drift = @measure<Px>(:px)
+    ("near", :press(_)) => step.action = :press(near: @measure<Px>(:px))
+    ("veer", :move(goal, some(heading))) => {
+      step.action = :move(goal, Heading { ..heading, veer: @measure<Degrees>(:deg) })
+    }
+    else => fail @line.mistake("`{@line.words[0]}` takes {limits_of(step.action)}, not `{limit}`")
+  }
+}
+
+fn limits_of(action: Action) -> Str {
+  match action {
+    :press(_) => "`within`, `near` and `drift`"
+    :lift => "`within` and `drift`"
+    :wait(_) => "`drift`"
+    :move(_, none) => "a direction (left, right, up or down) after its distance, and `within`"
+    :move(_, some(_)) => "`veer` and `within`"
+    :pinch(_) | :spread(_) => "`within`"
+  }
+}
