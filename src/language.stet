@@ -1,0 +1,115 @@
+// Reads a file of gestures, and refuses those that no hand could make or no contest could settle.
+import graph
+import ./gestures { Gesture, Step }
+import ./source { Line, Mistake }
+import ./steps { Words }
+
+pub fn parse(contents: [u8]) -> List<Gesture> {
+  var parser = Parser {}
+  source.each_line(contents, line => parser.add(line))
+  parser.finish()
+}
+
+type Parser { drafts: List<Draft> = [], positions: Map<Text, Size> = Map() }
+
+// A gesture that's being read. It may yield to gestures that haven't been defined yet.
+type Draft { gesture: Gesture, line: Int, fingers_down: Size = 0, yields: List<Yield> = [] }
+
+data Yield { line: Int, name: Text }
+
+fn Parser.add(edit self, line: Line) {
+  match line.words[..] {
+    ["gesture", name] => {
+      if @positions.has(name) { fail line.mistake("`{name}` is already defined") }
+      @positions[name] = @drafts.size
+      @drafts.push(Draft { gesture: Gesture { name }, line: line.number })
+    }
+    [first, ..] if first != "gesture" and not @drafts.is_empty() => {
+      @drafts[@drafts.size - 1].add(line)
+    }
+    else => fail line.mistake("expected `gesture NAME`")
+  }
+}
+
+fn Draft.add(edit self, line: Line) {
+  match line.words[..] {
+    ["start"] => @add_start(line)
+    ["start", ..] => fail line.mistake("expected nothing after `start`")
+    ["yield", "to", name] => @yields.push(Yield { line: line.number, name })
+    ["yield", ..] => fail line.mistake("expected `yield to NAME`")
+    else => {
+      var words = Words(line)
+      step =
+        words.step() else fail line.mistake("expected {line_kinds}, but found `{line.words[0]}`")
+
+      @add_step(line, step)
+    }
+  }
+}
+
+const line_kinds = "press, lift, wait, move, pinch, spread, start or yield"
+const must_begin_with_press = "a gesture begins with a `press` that has no limits"
+
+fn Draft.add_start(edit self, line: Line) {
+  if @gesture.steps.is_empty() { fail line.mistake(must_begin_with_press) }
+  if @gesture.announces_start() { fail line.mistake("a gesture starts only once") }
+  @gesture.start_after = @gesture.steps.size
+}
+
+fn Draft.add_step(edit self, line: Line, step: Step) {
+  if @objection_to(step) is some(message) { fail line.mistake(message) }
+  if step.action is :press(_) { @fingers_down += 1 }
+  if step.action is :lift { @fingers_down -= 1 }
+  @gesture.steps.push(step)
+}
+
+fn Draft.objection_to(self, step: Step) -> Str? {
+  if @gesture.steps.is_empty() and step != Step { line: step.line, action: :press(near: none) } {
+    return must_begin_with_press
+  }
+
+  match step.action {
+    :press(_) if @gesture.announces_start() => "a gesture takes no more fingers after `start`"
+    :lift | :move(_, _) if @fingers_down == 0 => "no finger is down at this step"
+    :pinch(_) | :spread(_) if @fingers_down != 2 => "this step needs exactly two fingers down"
+    _ if step.drift is not none and @fingers_down == 0 => "no finger is down to drift at this step"
+    else => none
+  }
+}
+
+fn Parser.finish(self) -> List<Gesture> {
+  if @drafts.is_empty() {
+    fail Mistake { line: none, message: "there are no gestures" }
+  }
+
+  finished = @drafts.map(draft => @resolve(draft))
+  @refuse_circle(finished)
+  finished
+}
+
+fn Parser.resolve(self, draft: Draft) -> Gesture {
+  if draft.gesture.steps.is_empty() {
+    fail Mistake { line: draft.line, message: "`{draft.gesture.name}` has no steps" }
+  }
+
+  Gesture { ..draft.gesture, yields_to: draft.yields.map(each => @position_of(each)) }
+}
+
+fn Parser.position_of(self, target: Yield) -> Size {
+  @positions.get(target.name)
+    else fail Mistake { line: target.line, message: "no gesture is named `{target.name}`" }
+}
+
+// Gestures that yield to each other in a circle would all wait forever.
+fn Parser.refuse_circle(self, finished: [Gesture]) {
+  yields = graph.Graph.of(finished, (edit edges, gesture) => {
+    for other in gesture.yields_to { edges.add(other) }
+  })
+
+  _ = yields.reverse_toposort() catch circle {
+    first = @drafts[circle.nodes[0]]
+    names = circle.nodes.map(node => finished[node].name).join(" -> ")
+    message = "these gestures would wait forever: {names} -> {first.gesture.name}"
+    fail Mistake { line: first.line, message }
+  }
+}

@@ -1,0 +1,61 @@
+// To keep the cases short, a semicolon stands for a line break.
+fn gestures_in(text: Str) -> List<Gesture> { parse(text.replace(";", "\n")) }
+
+fn mistake_in(text: Str) -> Text {
+  _ = gestures_in(text) catch e { return "{e.line else 0}: {e.message}" }
+  "no mistake"
+}
+
+test "a gesture has steps, may start, and may yield to one that's defined later" {
+  expect gestures_in("gesture tap; press; lift; yield to hold; gesture hold; press; start; lift")
+    == [
+      Gesture {
+        name: "tap",
+        steps: [Step { line: 2, action: :press(near: none) }, Step { line: 3, action: :lift }],
+        yields_to: [1],
+      },
+      Gesture {
+        name: "hold",
+        steps: [Step { line: 6, action: :press(near: none) }, Step { line: 8, action: :lift }],
+        start_after: 1,
+      },
+    ]
+}
+
+test "a line that can't be read is refused" {
+  expect mistake_in("") == "0: there are no gestures"
+  expect mistake_in(each("press", "gesture", "gesture double tap")) == "1: expected `gesture NAME`"
+  expect mistake_in("gesture a; yield b") == "2: expected `yield to NAME`"
+  expect mistake_in("gesture a; start now") == "2: expected nothing after `start`"
+  expect mistake_in("gesture a; shake").ends_with("but found `shake`")
+}
+
+test "a gesture needs a name of its own, and a press to begin with" {
+  expect mistake_in("gesture a; press; gesture a") == "3: `a` is already defined"
+  expect mistake_in("gesture a; gesture b; press") == "1: `a` has no steps"
+  expect mistake_in("gesture a; {each("wait 1ms", "start", "press within 1ms", "press near 1px")}")
+    == "2: a gesture begins with a `press` that has no limits"
+}
+
+test "a step needs its fingers to be down" {
+  expect mistake_in("gesture a; press; lift; {each("lift", "move 1px")}")
+    == "4: no finger is down at this step"
+  expect mistake_in("gesture a; press; lift; press drift 1px")
+    == "4: no finger is down to drift at this step"
+  expect mistake_in("gesture a; press; press; {each("press", "lift")}; pinch 1px")
+    == "5: this step needs exactly two fingers down"
+}
+
+test "a gesture starts once, with all of its touches" {
+  expect mistake_in("gesture a; press; start; start") == "4: a gesture starts only once"
+  expect mistake_in("gesture a; press; start; press")
+    == "4: a gesture takes no more fingers after `start`"
+}
+
+test "a gesture can't wait for a stranger, or in a circle" {
+  expect mistake_in("gesture a; press; yield to b") == "3: no gesture is named `b`"
+  expect mistake_in("gesture a; press; yield to a")
+    == "1: these gestures would wait forever: a -> a"
+  expect mistake_in("gesture a; press; yield to b; gesture b; press; yield to a")
+    == "1: these gestures would wait forever: a -> b -> a"
+}
