@@ -1,0 +1,165 @@
+// Follows one gesture's steps, from one first touch. It knows nothing of its rivals.
+import ./findings { Fault, Progress, Reading }
+import ./gestures { Gesture, Heading, Step }
+import ./traces { Contact, Event, Touch }
+import ./units { Ms, Point, Px, distance }
+
+pub type Recognizer {
+  gesture: read Gesture,
+  first_point: Point,
+  fingers: List<Finger>,  // its own touches that are still on the glass
+  steps_done: Size,
+  step_began: Ms,
+  pub readonly last_match: Reading,  // what completed the latest step
+}
+
+// `from` is where the finger was when the step began.
+data Finger { touch: Touch, from: Point, now: Point }
+
+fn Finger.new(contact: Contact) -> Finger {
+  Finger { touch: contact.touch, from: contact.point, now: contact.point }
+}
+
+fn Finger.travel(self) -> Px { distance(@from, @now) }
+
+// The order of things within one instant. It makes both `wait` and `within` include their ends.
+pub type Phase = waits_end | points_arrive | limits_expire
+
+pub data Instant { at: Ms, phase: Phase }
+
+pub fn Instant.order(self) -> (Ms, Int) { (@at, Int(@phase)) }
+
+// The first touch completes the first step, which is a plain press.
+pub fn Recognizer.new(gesture: Gesture, at: Ms, first: Contact) -> Recognizer {
+  Recognizer {
+    gesture,
+    first_point: first.point,
+    fingers: [Finger(first)],
+    steps_done: 1,
+    step_began: at,
+    last_match: Reading { line: gesture.steps[0].line, progress: :pressed(first.touch) },
+  }
+}
+
+pub fn Recognizer.has_matched(self) -> Bool { @steps_done >= @gesture.steps_to_win() }
+pub fn Recognizer.is_complete(self) -> Bool { @steps_done == @gesture.steps.size }
+pub fn Recognizer.is_touching(self) -> Bool { not @fingers.is_empty() }
+pub fn Recognizer.holds(self, touch: Touch) -> Bool { @fingers.any(each => each.touch == touch) }
+
+fn Recognizer.step(self) -> Step { @gesture.steps[@steps_done] }
+
+// Says how far it has got with the step that it's on.
+pub fn Recognizer.reading(self, now: Ms) -> Reading {
+  if @is_complete() { return @last_match }
+  Reading { line: @step().line, progress: @progress(now) }
+}
+
+fn Recognizer.progress(self, now: Ms) -> Progress {
+  elapsed = now - @step_began
+  match @step().action {
+    :press(_) => :awaiting_press(elapsed)
+    :lift => :awaiting_lift(elapsed)
+    :wait(goal) => :waited(elapsed, goal)
+    :move(goal, _) => :moved(@least_travel(), goal)
+    :pinch(goal) => :pinched(-@gap_growth(), goal)
+    :spread(goal) => :spread(@gap_growth(), goal)
+  }
+}
+
+fn Recognizer.least_travel(self) -> Px {
+  slowest = @fingers.min_by(finger => finger.travel()) else panic("a move has a finger down")
+  slowest.travel()
+}
+
+fn Recognizer.gap_growth(self) -> Px {
+  [one, other] = @fingers[..] else panic("a pinch or a spread has two fingers down")
+  distance(one.now, other.now) - distance(one.from, other.from)
+}
+
+fn Recognizer.finish_step(edit self, at: Ms, progress: Progress) {
+  @last_match = Reading { line: @step().line, progress }
+  @steps_done += 1
+  @step_began = at
+  for edit finger in @fingers { finger.from = finger.now }
+}
+
+// Returns when the step will end by itself, if no finger does anything.
+pub fn Recognizer.alarm(self) -> Instant? {
+  if @is_complete() { return none }
+  if @step().action is :wait(goal) { return Instant { at: @step_began + goal, phase: :waits_end } }
+  Instant { at: @step_began + (try @step().within), phase: :limits_expire }
+}
+
+pub fn Recognizer.ring(edit self, now: Instant) {
+  if @alarm() != now { return }
+  if @step().within is some(limit) { fail Fault.timed_out(limit) }
+  @finish_step(now.at, @progress(now.at))
+}
+
+// An event completes at most one step. Once they're all complete, nothing can undo that.
+pub fn Recognizer.observe(edit self, event: Event) {
+  if @is_complete() { return }
+  match event.change {
+    :land(contact) => @on_land(event.at, contact)
+    :move(contacts) => @on_move(event.at, contacts)
+    :lift(touch) => @on_lift(event.at, touch)
+    :cancel(touch) => if @holds(touch) { fail Fault.interrupted(touch) }
+  }
+}
+
+// Tells it about a finger on the glass that isn't one of its own.
+pub fn Recognizer.meet_other(self, contact: Contact) { fail Fault.extra_finger(contact.touch) }
+
+fn Recognizer.on_land(edit self, at: Ms, contact: Contact) {
+  :press(near) = @step().action else return @meet_other(contact)
+  away = distance(@first_point, contact.point)
+  if near is some(limit) and away > limit { fail Fault.too_far(contact.touch, away, limit) }
+  @fingers.push(Finger(contact))
+  @finish_step(at, :pressed(contact.touch))
+}
+
+fn Recognizer.on_lift(edit self, at: Ms, touch: Touch) {
+  if not @holds(touch) { return }
+  if @step().action is not :lift { fail Fault.lifted_early(touch) }
+  @fingers.retain(finger => finger.touch != touch)
+  @finish_step(at, :lifted(touch, at - @step_began))
+}
+
+fn Recognizer.on_move(edit self, at: Ms, contacts: [Contact]) {
+  follow(edit @fingers, contacts)
+  if @step().drift is some(limit) and beyond(@fingers, limit) is some(finger) {
+    fail Fault.drifted(finger.touch, finger.travel(), limit)
+  }
+
+  has_arrived = match @step().action {
+    :move(goal, _) => @least_travel() >= goal
+    :pinch(goal) => -@gap_growth() >= goal
+    :spread(goal) => @gap_growth() >= goal
+    :press(_) | :lift | :wait(_) => false
+  }
+
+  if not has_arrived { return }
+
+  // The heading is judged only now, since the first few pixels of a tremor can point anywhere.
+  if @step().action is :move(_, some(heading)) { @check_heading(heading) }
+  @finish_step(at, @progress(at))
+}
+
+fn follow(edit fingers: [Finger], contacts: [Contact]) {
+  for edit finger in fingers {
+    if contacts.first_where(each => each.touch == finger.touch) is some(contact) {
+      finger.now = contact.point
+    }
+  }
+}
+
+fn beyond(fingers: [Finger], limit: Px) -> Finger? {
+  fingers.first_where(finger => finger.travel() > limit)
+}
+
+fn Recognizer.check_heading(self, heading: Heading) {
+  for finger in @fingers {
+    angle = heading.direction.angle_to(finger.from, finger.now)
+    if angle > heading.veer { fail Fault.veered(finger.touch, angle, heading) }
+  }
+}
