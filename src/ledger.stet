@@ -1,0 +1,164 @@
+// The record of a contest: who tried, with which touches, and what became of them. Reports are
+// written from it, and its claims are the spec's rules, so no contest can record a breach of them.
+import ./findings { Fault, Reading }
+import ./gestures { Gesture }
+import ./traces { Touch }
+import ./units { Ms }
+
+// An attempt's position in the ledger, which is by first touch, and then by order of definition.
+pub type Id = Size
+
+// One gesture's try at matching, which begins with the first of its touches.
+pub data Attempt { gesture: Size, touches: List<Touch>, standing: Standing = :matching }
+
+pub table Standing | is_possible: Bool | has_won: Bool {
+  matching         | true              | false
+  matched          | true              | false
+  won              | false             | true
+  started          | false             | true
+  ended            | false             | true
+  out              | false             | false
+}
+
+pub table may_follow(before: Standing, after: Standing) -> Bool {
+  :matching | :matched or :out => true
+  :matched  | :won or :out     => true
+  :won      | :started         => true
+  :started  | :ended           => true
+  _         | _                => false
+}
+
+pub type News =
+  | matched(Reading)
+  | won
+  | started
+  | finished
+  | cancelled(Fault, Reading)
+  | missed(Fault, Reading)
+  | beaten(winner: Id, Reading)
+
+pub fn News.standing(self) -> Standing {
+  match self {
+    :matched(_) => :matched
+    :won => :won
+    :started => :started
+    :finished | :cancelled(_, _) => :ended
+    :missed(_, _) | :beaten(_, _) => :out
+  }
+}
+
+pub data Notice { at: Ms, attempt: Id, news: News }
+
+// How many notices in this log bring an attempt to a standing.
+pub spec fn times(log: [Notice], id: Int, standing: Standing) -> Int {
+  log.count(notice => notice.attempt == id and notice.news.standing() == standing)
+}
+
+pub type Ledger {
+  pub readonly defined: [Gesture],
+  pub readonly touch_count: Size = 0,
+  pub readonly attempts: List<Attempt> = [],
+  pub readonly log: List<Notice> = [],
+}
+  claim every attempt in @attempts { attempt.gesture < @defined.size }
+  claim every attempt in @attempts {
+    every touch in attempt.touches { touch < @touch_count }
+  }
+  claim every notice in @log { notice.attempt < @attempts.size }
+
+  // The log and the standings agree. Nothing wins, starts, ends or goes out twice.
+  claim every id, attempt in @attempts {
+    times(@log, id, :won) == Int(attempt.standing.has_won)
+      and times(@log, id, :started) == Int(attempt.standing is :started | :ended)
+      and times(@log, id, :ended) == Int(attempt.standing is :ended)
+      and times(@log, id, :out) == Int(attempt.standing is :out)
+  }
+
+  // Each touch belongs to at most one winner.
+  claim every id, one in @attempts {
+    every other_id, other in @attempts {
+      if id != other_id and one.standing.has_won and other.standing.has_won {
+        every touch in one.touches { not other.touches.has(touch) }
+      }
+    }
+  }
+
+  // Before a gesture wins, each rival that it yields to has already gone out.
+  claim every index, notice in @log {
+    every id, rival in @attempts {
+      if notice.news is :won and waits_for(@defined, @attempts[notice.attempt], rival) {
+        times(@log[..index], id, :out) == 1
+      }
+    }
+  }
+
+  // A finish or a cancellation comes after its start.
+  claim every index, notice in @log {
+    if notice.news is :finished | :cancelled(_, _) {
+      times(@log[..index], notice.attempt, :started) == 1
+    }
+  }
+
+pub fn are_rivals(one: Attempt, other: Attempt) -> Bool {
+  one.touches.any(touch => other.touches.has(touch))
+}
+
+pub fn waits_for(defined: [Gesture], attempt: Attempt, other: Attempt) -> Bool {
+  defined[attempt.gesture].yields_to.has(other.gesture) and are_rivals(attempt, other)
+}
+
+pub fn Ledger.new(defined: [Gesture]) -> Ledger { Ledger { defined } }
+
+pub fn Ledger.standing(self, id: Id) -> Standing { @attempts[id].standing }
+pub fn Ledger.gesture(self, id: Id) -> read Gesture { @defined[@attempts[id].gesture] }
+
+// Gives the next touch to the attempts that were expecting one, and begins an attempt at each
+// gesture with it.
+pub fn Ledger.land(edit self, takers: [Id]) {
+  require every id in takers { id < @attempts.size and @standing(id) is :matching }
+  claim @attempts.size == old @attempts.size + @defined.size
+  claim every id, attempt in @attempts {
+    if id < old @attempts.size {
+      is_extended((old @attempts)[id], attempt, old @touch_count)
+    } else {
+      attempt.touches == [old @touch_count] and attempt.standing is :matching
+    }
+  }
+
+  touch = @touch_count
+  @touch_count += 1
+  for id in takers {
+    invariant @attempts.size == old @attempts.size
+    invariant every each, attempt in @attempts {
+      is_extended((old @attempts)[each], attempt, touch)
+    }
+
+    @attempts[id].touches.push(touch)
+  }
+
+  @attempts.append(List.filled_by(@defined.size, gesture => Attempt { gesture, touches: [touch] }))
+}
+
+// The attempt is as it was, except that one that's still matching may have taken this touch.
+pub spec fn is_extended(before: Attempt, after: Attempt, touch: Touch) -> Bool {
+  after.gesture == before.gesture
+    and after.standing == before.standing
+    and every each in after.touches {
+      before.touches.has(each) or (each == touch and before.standing is :matching)
+    }
+}
+
+pub spec fn Ledger.may_win(self, id: Id) -> Bool {
+  every other in @attempts {
+    (if are_rivals(@attempts[id], other) { not other.standing.has_won })
+      and (if waits_for(@defined, @attempts[id], other) { other.standing is :out })
+  }
+}
+
+pub fn Ledger.record(edit self, at: Ms, id: Id, news: News) {
+  proved require id < @attempts.size and may_follow(@standing(id), news.standing())
+  proved require if news is :won { @may_win(id) }
+
+  @attempts[id].standing = news.standing()
+  @log.push(Notice { at, attempt: id, news })
+}
