@@ -1,0 +1,185 @@
+// Runs all the gestures together over a trace. Every touch begins an attempt at every gesture, and
+// attempts that share a touch are rivals. So when a double tap fails, nothing has to be replayed:
+// its second touch has had attempts of its own all along.
+import ./findings { Fault }
+import ./gestures { Gesture }
+import ./ledger { Id, Ledger, are_rivals, times, waits_for }
+import ./recognizer { Instant, Recognizer }
+import ./traces { Contact, Event, Touch }
+import ./units { Ms, Point }
+
+pub fn run(defined: [Gesture], events: [Event]) -> Ledger {
+  // Each start has its finish or cancellation, wherever the trace breaks off.
+  claim every id in 0..result.attempts.size {
+    times(result.log, id, :ended) == times(result.log, id, :started)
+  }
+
+  var contest = Contest { book: Ledger(defined) }
+  for event in events {
+    contest.ring_alarms(before: Instant { at: event.at, phase: :points_arrive })
+    contest.observe(event)
+  }
+
+  // The clock runs on over an empty glass, so that a last tap can outlast its double tap.
+  contest.cut_off(spares_timers: true)
+  contest.ring_alarms(before: none)
+  contest.cut_off(spares_timers: false)
+  contest.book
+}
+
+type Contest {
+  book: Ledger,
+  running: Map<Id, Recognizer> = Map(),  // in order of id, which is how ties are broken
+  glass: Map<Touch, Point> = Map(),
+  now: Ms = 0,
+}
+  // The attempts that are running are exactly those that still have news to come.
+  claim every id, _ in @running { id < @book.attempts.size and is_open(@book, id) }
+  claim every id in 0..@book.attempts.size {
+    if is_open(@book, id) { @running.has(id) }
+  }
+
+  // A winner has no rivals left.
+  claim every winner in @book.attempts {
+    every other in @book.attempts {
+      if winner.standing.has_won and other.standing.is_possible { not are_rivals(winner, other) }
+    }
+  }
+
+fn is_open(book: Ledger, id: Id) -> Bool { book.standing(id) is :matching | :matched | :started }
+
+fn Contest.ring_alarms(edit self, before: Instant?) {
+  while @next_alarm() is some(alarm) {
+    if before is some(limit) and alarm.order() > limit.order() { return }
+    @now = alarm.at
+    @advance(each => each.ring(alarm))
+    @settle()
+  }
+}
+
+fn Contest.next_alarm(self) -> Instant? {
+  @running.filter_map((_, each) => each.alarm()).min_by(alarm => alarm.order())
+}
+
+fn Contest.observe(edit self, event: Event) {
+  @now = event.at
+  @advance(each => each.observe(event))
+  match event.change {
+    :land(contact) => @land(contact)
+    :move(contacts) => for contact in contacts { @glass[contact.touch] = contact.point }
+    :lift(touch) | :cancel(touch) => @glass.retain((other, _) => other != touch)
+  }
+
+  @settle()
+}
+
+// Every recognizer has its turn before anyone wins, so that a loser is put out by its own
+// measurement wherever it has one.
+fn Contest.advance(edit self, turn: fn(edit Recognizer) fails Fault, from: Id = 0) {
+  for id, edit each in @running {
+    if id < from { continue }
+    turn(edit each) catch fault {
+      reading = each.reading(@now)
+      if @book.standing(id) is :started {
+        @book.record(@now, id, :cancelled(fault, reading))
+      } else {
+        @book.record(@now, id, :missed(fault, reading))
+      }
+    }
+  }
+
+  @running.retain((id, _) => is_open(@book, id))
+}
+
+fn Contest.land(edit self, contact: Contact) {
+  require contact.touch == @book.touch_count
+
+  first_id = @book.attempts.size
+  @enter(contact)
+  for touch, point in copy @glass {
+    @advance(each => each.meet_other(Contact { touch, point }), from: first_id)
+  }
+
+  @glass[contact.touch] = contact.point
+}
+
+fn Contest.enter(edit self, contact: Contact) {
+  first_id = @book.attempts.size
+  @book.land(@running.filter_map((id, each) => if each.holds(contact.touch) { id } else { none }))
+  for id in first_id..@book.attempts.size {
+    @running[id] = Recognizer(@book.defined[id - first_id], @now, contact)
+  }
+}
+
+// Declares every result that has become certain.
+fn Contest.settle(edit self) {
+  // A gesture that has matched is left waiting only for a rival that's still possible.
+  claim every attempt in @book.attempts {
+    if attempt.standing is :matched {
+      any other in @book.attempts {
+        other.standing.is_possible and waits_for(@book.defined, attempt, other)
+      }
+    }
+  }
+
+  @note_matches()
+  while @next_winner() is some(id) { @award(id) }
+  @note_finishes()
+}
+
+fn Contest.note_matches(edit self) {
+  for id, each in @running {
+    if @book.standing(id) is :matching and each.has_matched() {
+      @book.record(@now, id, :matched(each.last_match))
+    }
+  }
+}
+
+fn Contest.next_winner(self) -> Id? {
+  for id, _ in @running {
+    if @book.standing(id) is :matched and not @must_wait(id) { return id }
+  }
+
+  none
+}
+
+fn Contest.must_wait(self, id: Id) -> Bool {
+  @running.any((other, _) => {
+    @book.standing(other).is_possible
+      and waits_for(@book.defined, @book.attempts[id], @book.attempts[other])
+  })
+}
+
+fn Contest.award(edit self, winner: Id) {
+  proved require winner < @book.attempts.size and @book.standing(winner) is :matched
+  proved require @book.may_win(winner)
+
+  @book.record(@now, winner, :won)
+  for id, each in @running {
+    if @book.standing(id).is_possible and are_rivals(@book.attempts[winner], @book.attempts[id]) {
+      @book.record(@now, id, :beaten(winner, each.reading(@now)))
+    }
+  }
+
+  if @book.gesture(winner).announces_start() { @book.record(@now, winner, :started) }
+  @running.retain((id, _) => is_open(@book, id))
+}
+
+fn Contest.note_finishes(edit self) {
+  for id, each in @running {
+    if @book.standing(id) is :started and each.is_complete() { @book.record(@now, id, :finished) }
+  }
+
+  @running.retain((id, _) => is_open(@book, id))
+}
+
+// Stops the attempts that need more of a trace that has ended. With `spares_timers`, it leaves
+// those that have no finger down and are counting time.
+fn Contest.cut_off(edit self, spares_timers: Bool) {
+  @advance(each => {
+    is_spared = spares_timers and not each.is_touching() and each.alarm() is not none
+    if not each.is_complete() and not is_spared { fail Fault.trace_ended }
+  })
+
+  @settle()
+}

@@ -1,0 +1,92 @@
+import ./language
+import ./traces
+
+// Returns each notice as its time, gesture, first touch and news. A semicolon stands for a line
+// break.
+fn story(definitions: Str, points: Str) -> List<Text> {
+  defined = language.parse(definitions.replace(";", "\n"))
+  book = run(defined, traces.parse(points.replace(";", "\n"), "test")[0].events)
+  book.log.filter(notice => notice.news is not :matched(_)).map(notice => {
+    news = match notice.news {
+      :cancelled(fault, _) => "cancelled {fault}"
+      :missed(fault, _) => "{fault}"
+      :beaten(winner, _) => "beaten by {book.gesture(winner).name}"
+      else => "{notice.news}"
+    }
+
+    name = "{book.gesture(notice.attempt).name}/{book.attempts[notice.attempt].touches[0]}"
+    "{notice.at} {name} {news}".replace(".00", "").replace(":", "")
+  })
+}
+
+const tap = "gesture tap; press; lift drift 10px;"
+const double = "gesture double; press; lift; press within 100ms; lift drift 10px;"
+const drag = "gesture drag; press; move 10px; start; lift;"
+
+test "a shaky tap becomes a drag" {
+  expect story(tap + drag, "0 down a 0 0; 5 move a 12 0; 9 up a 0 0")
+    == ["5 tap/0 drifted(0, 12, 10)", "5 drag/0 won", "5 drag/0 started", "9 drag/0 finished"]
+}
+
+test "a tap that doesn't yield takes the touch from a double tap" {
+  expect story(double + tap, "0 down a 0 0; 9 up a") == ["9 tap/0 won", "9 double/0 beaten by tap"]
+}
+
+test "a tap that yields wins when the double tap runs out of time, even after the last point" {
+  expect story("{double}{tap} yield to double", "0 down a 0 0; 9 up a")
+    == ["109 double/0 timed_out(100)", "109 tap/0 won"]
+}
+
+test "a double tap at the last instant takes both touches" {
+  expect story("{double}{tap} yield to double", "0 down a 0 0; 9 up a; 109 down a 0 0; 120 up a")
+    == [
+      "120 double/0 won",
+      "120 tap/0 beaten by double",
+      "120 double/1 beaten by double",
+      "120 tap/1 beaten by double",
+    ]
+}
+
+test "the touches of a failed double tap can go to two winners" {
+  points = "0 down a 0 0; 9 up a; 50 down a 0 0; 60 move a 20 0; 70 up a"
+  expect story("{drag}{double}{tap} yield to double", points).filter(line => line.ends_with("won"))
+    == ["60 tap/0 won", "60 drag/1 won"]
+}
+
+test "a rival that's itself waiting is still possible" {
+  triple = "gesture triple; press; lift; press; lift; press within 100ms; lift;"
+  points = "0 down a 0 0; 9 up a; 50 down a 0 0; 60 up a"
+  news = story("{triple}{tap} yield to double; {double} yield to triple", points)
+  expect news.filter(line => line.ends_with("won")) == ["160 double/0 won"]
+}
+
+test "a tie goes to the gesture that's defined first" {
+  expect story("gesture b; press; gesture a; press", "0 down a 0 0")
+    == ["0 b/0 won", "0 a/0 beaten by b"]
+}
+
+test "a gesture that waits announces nothing until it wins" {
+  waiting = "gesture flick; press; lift; press within 20ms; {drag} yield to flick"
+  expect story(waiting, "0 down a 0 0; 5 move a 20 0; 9 up a")[1..]
+    == ["29 drag/0 won", "29 drag/0 started", "29 drag/0 finished"]
+  expect story(waiting, "0 down a 0 0; 5 move a 20 0; 9 cancel a")
+    == ["9 flick/0 interrupted(0)", "9 drag/0 interrupted(0)"]
+}
+
+test "a started gesture is cancelled once, whatever stops it" {
+  started = "0 down a 0 0; 5 move a 20 0"
+  expect story(drag, started)[2..] == ["5 drag/0 cancelled trace_ended"]
+  expect story(drag, "{started}; 7 cancel a")[2..] == ["7 drag/0 cancelled interrupted(0)"]
+  expect story(drag, "{started}; 7 down b 9 9; 8 up a; 9 up b")[2..]
+    == ["7 drag/0 cancelled extra_finger(1)", "7 drag/1 extra_finger(0)"]
+}
+
+test "a finger that's down when the trace ends isn't assumed to stay" {
+  expect story("gesture hold; press; wait 50ms", "0 down a 0 0; 9 move a 1 0")
+    == ["9 hold/0 trace_ended"]
+}
+
+test "a press with no time limit is given up when the trace ends" {
+  patient = "gesture slow; press; lift; wait 50ms; press; {tap} yield to slow"
+  expect story(patient, "0 down a 0 0; 9 up a") == ["59 slow/0 trace_ended", "59 tap/0 won"]
+}
