@@ -111,6 +111,7 @@ pub fn Ledger.new(defined: [Gesture]) -> Ledger { Ledger { defined } }
 
 pub fn Ledger.standing(self, id: Id) -> Standing { @attempts[id].standing }
 pub fn Ledger.gesture(self, id: Id) -> read Gesture { @defined[@attempts[id].gesture] }
+pub fn Ledger.first_touch(self, id: Id) -> Touch { @attempts[id].touches[0] }
 
 // Gives the next touch to the attempts that were expecting one, and begins an attempt at each
 // gesture with it.

@@ -1,0 +1,68 @@
+import ./contest
+import ./language
+import ./traces
+
+// A semicolon stands for a line break.
+fn report_on(definitions: Str, points: Str) -> Text {
+  defined = language.parse(definitions.replace(";", "\n"))
+  recording = traces.parse(points.replace(";", "\n"), "test")[0]
+  verdicts(contest.run(defined, recording.events), recording.landings).trim_end()
+}
+
+const taps = "gesture tap; press; lift drift 10px; yield to double;"
+  + "gesture double; press; lift; press within 100ms near 20px; lift drift 10px;"
+  + "gesture drag; press; move 10px; start; lift"
+
+test "a winner says whom it waited for, and a cancellation says why" {
+  expect report_on(taps, "0 down a 0 0; 9 up a; 50 down a 0 0; 160 move a 12 0; 170 cancel a")
+    == """
+      touch 1: finger a, down at 0ms
+        winner: tap, certain at 160ms
+          matched at 9ms: touch 1 lifted after 9ms (line 3)
+          waited until 160ms for double
+        out:
+          drag      9ms  touch 1 lifted too soon: moved 0px, needs 10px (line 12)
+          double  160ms  touch 2 drifted 12px, limit 10px (line 9)
+      touch 2: finger a, down at 50ms
+        winner: drag, certain at 160ms
+          matched at 160ms: moved 12px, needs 10px (line 12)
+          started at 160ms
+          cancelled at 170ms: the system cancelled touch 2 (line 14)
+        out:
+          tap     160ms  touch 2 drifted 12px, limit 10px (line 3)
+          double  160ms  drag won first: no lift in 110ms (line 7)
+      """
+}
+
+test "a winner's later touch points back to its first" {
+  expect report_on(taps, "0 down a 0 0; 9 up a; 50 down b 0 0; 60 up b").ends_with("""
+    touch 2: finger b, down at 50ms
+      winner: double (from touch 1)
+      out:
+        drag    60ms  touch 2 lifted too soon: moved 0px, needs 10px (line 12)
+        tap     60ms  double (from touch 1) won first: touch 2 lifted after 10ms (line 3)
+        double  60ms  double (from touch 1) won first: no press in 0ms (line 8)
+    """)
+}
+
+// Returns why a lone gesture went out, given what follows its press and its trace's first point.
+fn knockout(steps: Str, points: Str) -> Text {
+  lines = report_on("gesture g; press; {steps}", "0 down a 0 0; {points}").lines()
+  expect lines[1] == "  no winner"
+  lines[3].trim_prefix("    g  ")
+}
+
+test "each way of going out gives its measurement" {
+  expect knockout("lift within 5ms", "9 up a") == "5ms  time ran out: no lift in 5ms (line 3)"
+  expect knockout("lift", "9 down b 0 0") == "9ms  touch 2 was also on the glass (line 3)"
+  expect knockout("wait 50ms", "9 up a")
+    == "9ms  touch 1 lifted too soon: waited 9ms, needs 50ms (line 3)"
+  expect knockout("press near 4px", "9 down b 3 4")
+    == "9ms  touch 2 landed 5px away, limit 4px (line 3)"
+  expect knockout("move 5px up", "9 move a 5 0")
+    == "9ms  touch 1 veered 90deg from up, limit 45deg (line 3)"
+  expect knockout("press; pinch 5px", "0 down b 9 0; 9 move b 7 0")
+    == "9ms  the trace ended: pinched 2px, needs 5px (line 4)"
+  expect knockout("press; spread 5px", "0 down b 9 0; 9 move b 7 0")
+    == "9ms  the trace ended: spread -2px, needs 5px (line 4)"
+}

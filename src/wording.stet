@@ -1,0 +1,61 @@
+// Puts measurements into words.
+import ./findings { Fault, Progress, Reading }
+import ./ledger { Id, Ledger, News }
+import ./traces { Touch }
+import ./units { deg, ms, px }
+
+// People count touches from 1.
+pub fn touch_name(touch: Touch) -> Text { "touch {touch + 1}" }
+
+// Names an attempt, as seen from a touch. One that began with another touch says which.
+pub fn attempt_name(book: Ledger, id: Id, seen_from: Touch) -> Text {
+  name = book.gesture(id).name
+  first = book.first_touch(id)
+  if first == seen_from { name } else { "{name} (from {touch_name(first)})" }
+}
+
+// Returns the measurement behind an attempt's news, if it has one.
+pub fn reason(book: Ledger, id: Id, news: News) -> Text? {
+  match news {
+    :matched(reading) => "{progress_text(reading.progress)} (line {reading.line})"
+    :cancelled(fault, reading) | :missed(fault, reading) => {
+      "{fault_text(fault, reading.progress)} (line {reading.line})"
+    }
+    :beaten(winner, reading) => {
+      name = attempt_name(book, winner, seen_from: book.first_touch(id))
+      "{name} won first: {progress_text(reading.progress)} (line {reading.line})"
+    }
+    :won | :started | :finished => none
+  }
+}
+
+fn progress_text(progress: Progress) -> Text {
+  match progress {
+    :awaiting_press(elapsed) => "no press in {ms(elapsed)}"
+    :pressed(touch) => "{touch_name(touch)} landed"
+    :awaiting_lift(elapsed) => "no lift in {ms(elapsed)}"
+    :lifted(touch, elapsed) => "{touch_name(touch)} lifted after {ms(elapsed)}"
+    :waited(elapsed, goal) => "waited {ms(elapsed)}, needs {ms(goal)}"
+    :moved(length, goal) => "moved {px(length)}, needs {px(goal)}"
+    :pinched(length, goal) => "pinched {px(length)}, needs {px(goal)}"
+    :spread(length, goal) => "spread {px(length)}, needs {px(goal)}"
+  }
+}
+
+fn fault_text(fault: Fault, progress: Progress) -> Text {
+  match fault {
+    :drifted(touch, length, limit) => "{touch_name(touch)} drifted {px(length)}, limit {px(limit)}"
+    :too_far(touch, length, limit) => {
+      "{touch_name(touch)} landed {px(length)} away, limit {px(limit)}"
+    }
+    :veered(touch, angle, heading) => {
+      direction = heading.direction.name
+      "{touch_name(touch)} veered {deg(angle)} from {direction}, limit {deg(heading.veer)}"
+    }
+    :timed_out(_) => "time ran out: {progress_text(progress)}"
+    :lifted_early(touch) => "{touch_name(touch)} lifted too soon: {progress_text(progress)}"
+    :extra_finger(touch) => "{touch_name(touch)} was also on the glass"
+    :interrupted(touch) => "the system cancelled {touch_name(touch)}"
+    :trace_ended => "the trace ended: {progress_text(progress)}"
+  }
+}
