@@ -31,7 +31,7 @@ test "the report shows why a shaky tap became a drag" with scenarios {
         tap         120ms  touch 1 drifted 12.04px, limit 10px (line 5)
         double_tap  120ms  touch 1 drifted 12.04px, limit 10px (line 10)
         long_press  120ms  touch 1 drifted 12.04px, limit 10px (line 16)
-        swipe_left  150ms  time ran out: moved 12.04px, needs 80px (line 29)
+        swipe_left  150ms  time ran out: moved 12.04px, needs 80px in 150ms (line 29)
         zoom_in     150ms  time ran out: no press in 150ms (line 34)
 
     """

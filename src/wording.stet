@@ -52,6 +52,9 @@ fn fault_text(fault: Fault, progress: Progress) -> Text {
       direction = heading.direction.name
       "{touch_name(touch)} veered {deg(angle)} from {direction}, limit {deg(heading.veer)}"
     }
+    :timed_out(limit) if progress is :moved(_, _) | :pinched(_, _) | :spread(_, _) => {
+      "time ran out: {progress_text(progress)} in {ms(limit)}"
+    }
     :timed_out(_) => "time ran out: {progress_text(progress)}"
     :lifted_early(touch) => "{touch_name(touch)} lifted too soon: {progress_text(progress)}"
     :extra_finger(touch) => "{touch_name(touch)} was also on the glass"
