@@ -90,3 +90,15 @@ test "a press with no time limit is given up when the trace ends" {
   patient = "gesture slow; press; lift; wait 50ms; press; {tap} yield to slow"
   expect story(patient, "0 down a 0 0; 9 up a") == ["59 slow/0 trace_ended", "59 tap/0 won"]
 }
+
+test "a thumb that rests throughout holds up no tap, and can still win by itself" {
+  forgiving = "{tap} allow resting 5px; yield to drag; {drag} allow resting 5px"
+  points = "0 down t 0 0; 10 down a 90 0; 20 up a; 30 down a 90 0; 40 up a; 50 up t 10 0"
+  expect story(forgiving, points).filter(line => line.ends_with("won"))
+    == ["20 tap/1 won", "40 tap/2 won", "50 drag/0 won"]
+}
+
+test "a finger rests from where it was when the attempt began" {
+  points = "0 down t 0 0; 5 move t 50 0; 10 down a 90 0; 15 move t 56 0"
+  expect story("{tap} allow resting 5px", points)[1..] == ["15 tap/1 restless(0, 6, 5)"]
+}

@@ -6,6 +6,7 @@ import ./units { Degrees, Ms, Px }
 // How far one step had got.
 pub type Progress =
   | awaiting_press(elapsed: Ms)
+  | awaiting_nearer_press(nearest: Touch, Px, limit: Px)
   | pressed(Touch)
   | awaiting_lift(elapsed: Ms)
   | lifted(Touch, elapsed: Ms)
@@ -25,5 +26,6 @@ pub type Fault =
   | timed_out(limit: Ms)
   | lifted_early(Touch)
   | extra_finger(Touch)
+  | restless(Touch, Px, limit: Px)
   | interrupted(Touch)
   | trace_ended

@@ -19,6 +19,7 @@ pub data Gesture {
   steps: List<Step> = [],      // the first is always a press
   start_after: Size? = none,   // how many steps come before `start`, if it has one
   yields_to: List<Size> = [],  // positions in the list of gestures
+  resting: Px? = none,         // how far other fingers may stray, if it allows any
 }
 
 pub fn Gesture.announces_start(self) -> Bool { @start_after is not none }

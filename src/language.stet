@@ -37,6 +37,11 @@ fn Draft.add(edit self, line: Line) {
     ["start", ..] => fail line.mistake("expected nothing after `start`")
     ["yield", "to", name] => @yields.push(Yield { line: line.number, name })
     ["yield", ..] => fail line.mistake("expected `yield to NAME`")
+    ["allow", ..] => {
+      if @gesture.resting is not none { fail line.mistake("`allow resting` is given twice") }
+      var words = Words(line)
+      @gesture.resting = words.resting_limit()
+    }
     else => {
       var words = Words(line)
       step =
@@ -47,7 +52,7 @@ fn Draft.add(edit self, line: Line) {
   }
 }
 
-const line_kinds = "press, lift, wait, move, pinch, spread, start or yield"
+const line_kinds = "press, lift, wait, move, pinch, spread, start, yield or allow"
 const must_begin_with_press = "a gesture begins with a `press` that has no limits"
 
 fn Draft.add_start(edit self, line: Line) {

@@ -59,3 +59,11 @@ test "a gesture can't wait for a stranger, or in a circle" {
   expect mistake_in("gesture a; press; yield to b; gesture b; press; yield to a")
     == "1: these gestures would wait forever: a -> b -> a"
 }
+
+test "a gesture may allow resting fingers" {
+  expect gestures_in("gesture a; allow resting 9px; press")[0].resting == 9
+  expect mistake_in("gesture a; allow {each("resting", "other 9px", "resting 9px 1px")}")
+    == "2: expected `allow resting DISTANCE`"
+  expect mistake_in("gesture a; allow resting 9px; allow resting 9px")
+    == "3: `allow resting` is given twice"
+}

@@ -7,13 +7,15 @@ import ./units { Ms, Point, Px, distance }
 pub type Recognizer {
   gesture: read Gesture,
   first_point: Point,
-  fingers: List<Finger>,  // its own touches that are still on the glass
+  fingers: List<Finger>,           // its own touches that are still on the glass
+  resting: List<Finger> = [],      // the other touches that are on the glass
+  near_miss: (Touch, Px)? = none,  // the nearest touch that landed too far away for this step
   steps_done: Size,
   step_began: Ms,
   pub readonly last_match: Reading,  // what completed the latest step
 }
 
-// `from` is where the finger was when the step began.
+// `from` is where the finger was when the step began, or for a resting one, when it was first seen.
 data Finger { touch: Touch, from: Point, now: Point }
 
 fn Finger.new(contact: Contact) -> Finger {
@@ -57,6 +59,9 @@ pub fn Recognizer.reading(self, now: Ms) -> Reading {
 fn Recognizer.progress(self, now: Ms) -> Progress {
   elapsed = now - @step_began
   match @step().action {
+    :press(some(limit)) if @near_miss is some((touch, away)) => {
+      :awaiting_nearer_press(touch, away, limit)
+    }
     :press(_) => :awaiting_press(elapsed)
     :lift => :awaiting_lift(elapsed)
     :wait(goal) => :waited(elapsed, goal)
@@ -80,6 +85,7 @@ fn Recognizer.finish_step(edit self, at: Ms, progress: Progress) {
   @last_match = Reading { line: @step().line, progress }
   @steps_done += 1
   @step_began = at
+  @near_miss = none
   for edit finger in @fingers { finger.from = finger.now }
 }
 
@@ -105,15 +111,26 @@ pub fn Recognizer.observe(edit self, event: Event) {
     :lift(touch) => @on_lift(event.at, touch)
     :cancel(touch) => if @holds(touch) { fail Fault.interrupted(touch) }
   }
+
+  if event.change is :lift(gone) | :cancel(gone) { @resting.retain(finger => finger.touch != gone) }
 }
 
 // Tells it about a finger on the glass that isn't one of its own.
-pub fn Recognizer.meet_other(self, contact: Contact) { fail Fault.extra_finger(contact.touch) }
+pub fn Recognizer.meet_other(edit self, contact: Contact) {
+  if @gesture.resting is none { fail Fault.extra_finger(contact.touch) }
+  @resting.push(Finger(contact))
+}
 
 fn Recognizer.on_land(edit self, at: Ms, contact: Contact) {
   :press(near) = @step().action else return @meet_other(contact)
   away = distance(@first_point, contact.point)
-  if near is some(limit) and away > limit { fail Fault.too_far(contact.touch, away, limit) }
+  if near is some(limit) and away > limit {
+    if @gesture.resting is none { fail Fault.too_far(contact.touch, away, limit) }
+    is_nearest = if @near_miss is some((_, nearest)) { away < nearest } else { true }
+    if is_nearest { @near_miss = (contact.touch, away) }
+    return @meet_other(contact)
+  }
+
   @fingers.push(Finger(contact))
   @finish_step(at, :pressed(contact.touch))
 }
@@ -129,6 +146,11 @@ fn Recognizer.on_move(edit self, at: Ms, contacts: [Contact]) {
   follow(edit @fingers, contacts)
   if @step().drift is some(limit) and beyond(@fingers, limit) is some(finger) {
     fail Fault.drifted(finger.touch, finger.travel(), limit)
+  }
+
+  follow(edit @resting, contacts)
+  if @gesture.resting is some(limit) and beyond(@resting, limit) is some(finger) {
+    fail Fault.restless(finger.touch, finger.travel(), limit)
   }
 
   has_arrived = match @step().action {

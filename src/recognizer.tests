@@ -83,3 +83,24 @@ test "an extra finger or a cancelled touch ends a gesture, unless it's complete"
   expect progress_after("lift", "1 cancel a") fails :interrupted(0)
   expect progress_after("wait 1ms", "2 down b 9 9; 3 cancel a") == :waited(1, 1)
 }
+
+test "a gesture that allows resting fingers lets them come, tremble and go" {
+  tap = "lift; allow resting 5px"
+  leaves = each("3 up b", "3 cancel b", "3 move b 90 0")
+  expect progress_after(tap, "1 down b 90 0; 2 move b 95 0; {leaves}; 4 up a") == :lifted(0, 4)
+  expect progress_after(tap, "1 down b 90 0; 2 move b 96 0") fails :restless(1, 6, 5)
+}
+
+test "a resting finger's limit covers the whole gesture, and not each step" {
+  expect progress_after(
+    "wait 5ms; lift; allow resting 5px",
+    "1 down b 0 0; 2 move b 4 0; 9 move b 8 0",
+  ) fails :restless(1, 8, 5)
+}
+
+test "a finger that lands too far away for a press may be resting" {
+  double = "lift; press near 5px; allow resting 5px"
+  strays = "1 up a; 2 down b 90 0; 3 down c 8 0; 4 down d 50 0"
+  expect progress_after(double, strays) == :awaiting_nearer_press(2, 8, 5)
+  expect progress_after(double, "{strays}; 5 down a 1 0") == :pressed(4)
+}

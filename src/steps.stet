@@ -36,6 +36,15 @@ fn Words.measure<D: Decimal>(edit self, unit: Unit) -> D {
   amount
 }
 
+// Reads the rest of `allow resting DISTANCE`.
+pub fn Words.resting_limit(edit self) -> Px {
+  if @line.words.size != 3 or @next() != "resting" {
+    fail @line.mistake("expected `allow resting DISTANCE`")
+  }
+
+  @measure<Px>(:px)
+}
+
 fn amount_in<D: Decimal>(word: Str, unit: Unit) -> D? { D.read(try word.strip_suffix(unit.name)) }
 
 // Returns none if the line's first word isn't the name of a step.

@@ -2,7 +2,7 @@
 import ./findings { Fault, Progress, Reading }
 import ./ledger { Id, Ledger, News }
 import ./traces { Touch }
-import ./units { deg, ms, px }
+import ./units { Px, deg, ms, px }
 
 // People count touches from 1.
 pub fn touch_name(touch: Touch) -> Text { "touch {touch + 1}" }
@@ -32,6 +32,7 @@ pub fn reason(book: Ledger, id: Id, news: News) -> Text? {
 fn progress_text(progress: Progress) -> Text {
   match progress {
     :awaiting_press(elapsed) => "no press in {ms(elapsed)}"
+    :awaiting_nearer_press(touch, length, limit) => too_far_text(touch, length, limit)
     :pressed(touch) => "{touch_name(touch)} landed"
     :awaiting_lift(elapsed) => "no lift in {ms(elapsed)}"
     :lifted(touch, elapsed) => "{touch_name(touch)} lifted after {ms(elapsed)}"
@@ -45,9 +46,7 @@ fn progress_text(progress: Progress) -> Text {
 fn fault_text(fault: Fault, progress: Progress) -> Text {
   match fault {
     :drifted(touch, length, limit) => "{touch_name(touch)} drifted {px(length)}, limit {px(limit)}"
-    :too_far(touch, length, limit) => {
-      "{touch_name(touch)} landed {px(length)} away, limit {px(limit)}"
-    }
+    :too_far(touch, length, limit) => too_far_text(touch, length, limit)
     :veered(touch, angle, heading) => {
       direction = heading.direction.name
       "{touch_name(touch)} veered {deg(angle)} from {direction}, limit {deg(heading.veer)}"
@@ -58,7 +57,14 @@ fn fault_text(fault: Fault, progress: Progress) -> Text {
     :timed_out(_) => "time ran out: {progress_text(progress)}"
     :lifted_early(touch) => "{touch_name(touch)} lifted too soon: {progress_text(progress)}"
     :extra_finger(touch) => "{touch_name(touch)} was also on the glass"
+    :restless(touch, length, limit) => {
+      "{touch_name(touch)} wasn't resting: it moved {px(length)}, limit {px(limit)}"
+    }
     :interrupted(touch) => "the system cancelled {touch_name(touch)}"
     :trace_ended => "the trace ended: {progress_text(progress)}"
   }
+}
+
+fn too_far_text(touch: Touch, length: Px, limit: Px) -> Text {
+  "{touch_name(touch)} landed {px(length)} away, limit {px(limit)}"
 }
