@@ -2,7 +2,7 @@
 import graph
 import ./gestures { Gesture, Step }
 import ./source { Line, Mistake }
-import ./steps { Words }
+import ./steps { Names, Words }
 
 pub fn parse(contents: [u8]) -> List<Gesture> {
   var parser = Parser {}
@@ -10,7 +10,7 @@ pub fn parse(contents: [u8]) -> List<Gesture> {
   parser.finish()
 }
 
-type Parser { drafts: List<Draft> = [], positions: Map<Text, Size> = Map() }
+type Parser { drafts: List<Draft> = [], positions: Map<Text, Size> = Map(), names: Names = Map() }
 
 // A gesture that's being read. It may yield to gestures that haven't been defined yet.
 type Draft { gesture: Gesture, line: Int, fingers_down: Size = 0, yields: List<Yield> = [] }
@@ -24,14 +24,19 @@ fn Parser.add(edit self, line: Line) {
       @positions[name] = @drafts.size
       @drafts.push(Draft { gesture: Gesture { name }, line: line.number })
     }
+    ["let", name, "=", value] if steps.is_measure(value) and not steps.is_measure(name) => {
+      if @names.has(name) { fail line.mistake("`{name}` is already defined") }
+      @names[name] = value
+    }
+    ["let", ..] => fail line.mistake("expected a name and a measure, as in `let tremor = 20px`")
     [first, ..] if first != "gesture" and not @drafts.is_empty() => {
-      @drafts[@drafts.size - 1].add(line)
+      @drafts[@drafts.size - 1].add(line, @names)
     }
     else => fail line.mistake("expected `gesture NAME`")
   }
 }
 
-fn Draft.add(edit self, line: Line) {
+fn Draft.add(edit self, line: Line, names: Names) {
   match line.words[..] {
     ["start"] => @add_start(line)
     ["start", ..] => fail line.mistake("expected nothing after `start`")
@@ -39,11 +44,11 @@ fn Draft.add(edit self, line: Line) {
     ["yield", ..] => fail line.mistake("expected `yield to NAME`")
     ["allow", ..] => {
       if @gesture.resting is not none { fail line.mistake("`allow resting` is given twice") }
-      var words = Words(line)
+      var words = Words(line, names)
       @gesture.resting = words.resting_limit()
     }
     else => {
-      var words = Words(line)
+      var words = Words(line, names)
       step =
         words.step() else fail line.mistake("expected {line_kinds}, but found `{line.words[0]}`")
 

@@ -67,3 +67,13 @@ test "a gesture may allow resting fingers" {
   expect mistake_in("gesture a; allow resting 9px; allow resting 9px")
     == "3: `allow resting` is given twice"
 }
+
+test "a name stands for a measure" {
+  expect gestures_in("let far = 9px; gesture a; press; move far; allow resting far")
+    == gestures_in("; gesture a; press; move 9px; allow resting 9px")
+  expect mistake_in("let far = 9px; gesture a; press; wait far")
+    == "4: expected a time, such as 300ms, but found `far`"
+  expect mistake_in("let far = 9px; let far = 8px") == "2: `far` is already defined"
+  expect mistake_in(each("let far 9px", "let far = 9", "let 1px = 2px"))
+    == "1: expected a name and a measure, as in `let tremor = 20px`"
+}

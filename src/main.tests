@@ -49,6 +49,14 @@ test "the standard gestures suit a steady hand, and misread an unsteady one" wit
   })
 }
 
+test "the forgiving gestures suit both" with scenarios {
+  with_tool(() => {
+    expect winners("forgiving.gestures steady.trace")
+      == ["tap", "double_tap", "long_press", "drag", "swipe_left", "zoom_in"]
+    expect winners("forgiving.gestures shaky.trace unsteady.trace") == ["tap", "tap", "tap", "drag"]
+  })
+}
+
 test "a dash reads a trace from standard input" with scenarios {
   with_tool(() => {
     expect run_command("standard.gestures -", input: "0 down a 1 1\n9 up a").stdout

@@ -13,11 +13,14 @@ table Unit | largest: Int | example: Str {
   deg      | 180          | "an angle, such as 30deg"
 }
 
+// The measures that `let` has named, as they were written.
+pub type Names = Map<Text, Text>
+
 // A line, and how many of its words have been read.
-pub type Words { line: Line, used: Size }
+pub type Words { line: Line, names: read Names, used: Size }
 
 // Starts after the line's first word, which says what kind of line it is.
-pub fn Words.new(line: Line) -> Words { Words { line, used: 1 } }
+pub fn Words.new(line: Line, names: Names) -> Words { Words { line, names, used: 1 } }
 
 fn Words.next(edit self) -> Text? {
   word = try @line.words.get(@used)
@@ -27,8 +30,8 @@ fn Words.next(edit self) -> Text? {
 
 fn Words.measure<D: Decimal>(edit self, unit: Unit) -> D {
   word = @next() else fail @line.mistake("expected {unit.example}, but the line ends")
-  amount =
-    amount_in<D>(word, unit) else fail @line.mistake("expected {unit.example}, but found `{word}`")
+  amount = amount_in<D>(@names.get(word) else word, unit)
+    else fail @line.mistake("expected {unit.example}, but found `{word}`")
   if amount.units <= 0 or amount.to_int(:up) > unit.largest {
     fail @line.mistake("`{word}` must be above 0 and at most {unit.largest}{unit.name}")
   }
@@ -43,6 +46,13 @@ pub fn Words.resting_limit(edit self) -> Px {
   }
 
   @measure<Px>(:px)
+}
+
+// Whether a word is a number with a unit. Its range is checked where it's used.
+pub fn is_measure(word: Str) -> Bool {
+  amount_in<Ms>(word, :ms) is not none
+    or amount_in<Px>(word, :px) is not none
+    or amount_in<Degrees>(word, :deg) is not none
 }
 
 fn amount_in<D: Decimal>(word: Str, unit: Unit) -> D? { D.read(try word.strip_suffix(unit.name)) }

@@ -1,5 +1,6 @@
 fn step_in(text: Str) -> Step? {
-  var words = Words(Line { number: 7, words: text.words().list() })
+  names: Names = Map()
+  var words = Words(Line { number: 7, words: text.words().list() }, names)
   words.step()
 }
 
