@@ -1,9 +1,9 @@
 // Runs all the gestures together over a trace. Every touch begins an attempt at every gesture, and
 // attempts that share a touch are rivals. So when a double tap fails, nothing has to be replayed:
 // its second touch has had attempts of its own all along.
-import ./findings { Fault }
+import ./findings { Fault, Reading }
 import ./gestures { Gesture }
-import ./ledger { Id, Ledger, are_rivals, times, waits_for }
+import ./ledger { Id, Ledger, Standing, are_rivals, is_told_to_wait, times, waits_for }
 import ./recognizer { Instant, Recognizer }
 import ./traces { Contact, Event, Touch }
 import ./units { Ms, Point }
@@ -48,6 +48,20 @@ type Contest {
 
 fn is_open(book: Ledger, id: Id) -> Bool { book.standing(id) is :matching | :matched | :started }
 
+// Between two ledgers, no attempt was added or took a touch, and each standing changed as allowed.
+spec fn only_changes(
+  before: Ledger,
+  after: Ledger,
+  allows: fn(Int, Standing, Standing) -> Bool,
+) -> Bool {
+  after.attempts.size == before.attempts.size and every id, attempt in after.attempts {
+    attempt.gesture == before.attempts[id].gesture
+      and attempt.touches == before.attempts[id].touches
+      and (attempt.standing == before.attempts[id].standing
+        or allows(id, before.attempts[id].standing, attempt.standing))
+  }
+}
+
 fn Contest.ring_alarms(edit self, before: Instant?) {
   while @next_alarm() is some(alarm) {
     if before is some(limit) and alarm.order() > limit.order() { return }
@@ -77,18 +91,32 @@ fn Contest.observe(edit self, event: Event) {
 // measurement wherever it has one.
 fn Contest.advance(edit self, turn: fn(edit Recognizer) fails Fault, from: Id = 0) {
   for id, edit each in @running {
+    invariant only_changes(
+      old @book,
+      @book,
+      (id, was, now) => is_stop(was, now) and not _rest.has(id),
+    )
+
     if id < from { continue }
-    turn(edit each) catch fault {
-      reading = each.reading(@now)
-      if @book.standing(id) is :started {
-        @book.record(@now, id, :cancelled(fault, reading))
-      } else {
-        @book.record(@now, id, :missed(fault, reading))
-      }
-    }
+    turn(edit each) catch fault { stop(edit @book, @now, id, fault, each.reading(@now)) }
   }
 
   @running.retain((id, _) => is_open(@book, id))
+}
+
+fn stop(edit book: Ledger, at: Ms, id: Id, fault: Fault, reading: Reading) {
+  proved require id < book.attempts.size and is_open(book, id)
+
+  has_started = book.standing(id) is :started
+  book.record(
+    at,
+    id,
+    if has_started { :cancelled(fault, reading) } else { :missed(fault, reading) },
+  )
+}
+
+spec fn is_stop(was: Standing, now: Standing) -> Bool {
+  (was, now) is (:started, :ended) | (:matching | :matched, :out)
 }
 
 fn Contest.land(edit self, contact: Contact) {
@@ -111,24 +139,40 @@ fn Contest.enter(edit self, contact: Contact) {
   }
 }
 
+// A gesture that has matched is left waiting only for a rival that's still possible.
+spec fn nobody_waits_needlessly(book: Ledger) -> Bool {
+  every id, attempt in book.attempts {
+    if attempt.standing is :matched { is_held_up(book, id) }
+  }
+}
+
+spec fn is_held_up(book: Ledger, id: Int) -> Bool {
+  any other in book.attempts {
+    other.standing.is_possible and is_told_to_wait(book.defined, book.attempts[id], other)
+  }
+}
+
 // Declares every result that has become certain.
 fn Contest.settle(edit self) {
-  // A gesture that has matched is left waiting only for a rival that's still possible.
-  claim every attempt in @book.attempts {
-    if attempt.standing is :matched {
-      any other in @book.attempts {
-        other.standing.is_possible and waits_for(@book.defined, attempt, other)
-      }
-    }
+  claim nobody_waits_needlessly(@book)
+  claim if all_complete(old @running) {
+    every attempt in @book.attempts { attempt.standing is not :started }
   }
 
   @note_matches()
-  while @next_winner() is some(id) { @award(id) }
+  while @next_winner() is some(id) {
+    invariant if all_complete(old @running) { all_complete(@running) }
+
+    @award(id)
+  }
+
   @note_finishes()
 }
 
 fn Contest.note_matches(edit self) {
   for id, each in @running {
+    invariant only_changes(old @book, @book, (_, was, now) => was is :matching and now is :matched)
+
     if @book.standing(id) is :matching and each.has_matched() {
       @book.record(@now, id, :matched(each.last_match))
     }
@@ -136,6 +180,12 @@ fn Contest.note_matches(edit self) {
 }
 
 fn Contest.next_winner(self) -> Id? {
+  claim if result is some(id) {
+    id < @book.attempts.size and @book.standing(id) is :matched and @book.may_win(id)
+  }
+
+  claim if result is none { nobody_waits_needlessly(@book) }
+
   for id, _ in @running {
     if @book.standing(id) is :matched and not @must_wait(id) { return id }
   }
@@ -144,6 +194,9 @@ fn Contest.next_winner(self) -> Id? {
 }
 
 fn Contest.must_wait(self, id: Id) -> Bool {
+  proved require id < @book.attempts.size
+  claim result == is_held_up(@book, id)
+
   @running.any((other, _) => {
     @book.standing(other).is_possible
       and waits_for(@book.defined, @book.attempts[id], @book.attempts[other])
@@ -153,9 +206,19 @@ fn Contest.must_wait(self, id: Id) -> Bool {
 fn Contest.award(edit self, winner: Id) {
   proved require winner < @book.attempts.size and @book.standing(winner) is :matched
   proved require @book.may_win(winner)
+  claim if all_complete(old @running) { all_complete(@running) }
 
   @book.record(@now, winner, :won)
+  spec at_win = @book
   for id, each in @running {
+    invariant only_changes(at_win, @book, (_, was, now) => was.is_possible and now is :out)
+    invariant every other, attempt in @book.attempts {
+      if attempt.standing.is_possible
+          and are_rivals(at_win.attempts[winner], at_win.attempts[other]) {
+        _rest.has(other)
+      }
+    }
+
     if @book.standing(id).is_possible and are_rivals(@book.attempts[winner], @book.attempts[id]) {
       @book.record(@now, id, :beaten(winner, each.reading(@now)))
     }
@@ -166,7 +229,19 @@ fn Contest.award(edit self, winner: Id) {
 }
 
 fn Contest.note_finishes(edit self) {
+  claim if all_complete(old @running) {
+    every attempt in @book.attempts { attempt.standing is not :started }
+  }
+
+  claim only_changes(old @book, @book, (_, was, now) => was is :started and now is :ended)
+
   for id, each in @running {
+    invariant only_changes(old @book, @book, (_, was, now) => was is :started and now is :ended)
+
+    invariant every other, state in @running {
+      if @book.standing(other) is :started and state.is_complete() { _rest.has(other) }
+    }
+
     if @book.standing(id) is :started and each.is_complete() { @book.record(@now, id, :finished) }
   }
 
@@ -176,10 +251,27 @@ fn Contest.note_finishes(edit self) {
 // Stops the attempts that need more of a trace that has ended. With `spares_timers`, it leaves
 // those that have no finger down and are counting time.
 fn Contest.cut_off(edit self, spares_timers: Bool) {
-  @advance(each => {
-    is_spared = spares_timers and not each.is_touching() and each.alarm() is not none
-    if not each.is_complete() and not is_spared { fail Fault.trace_ended }
-  })
+  claim spares_timers or every attempt in @book.attempts { attempt.standing is not :started }
 
+  for id, each in @running {
+    invariant only_changes(
+      old @book,
+      @book,
+      (id, was, now) => is_stop(was, now) and not _rest.has(id),
+    )
+    invariant spares_timers or every other, state in @running {
+      _rest.has(other) or state.is_complete() or not is_open(@book, other)
+    }
+
+    is_spared = spares_timers and not each.is_touching() and each.alarm() is not none
+    if each.is_complete() or is_spared { continue }
+    stop(edit @book, @now, id, :trace_ended, each.reading(@now))
+  }
+
+  @running.retain((id, _) => is_open(@book, id))
   @settle()
+}
+
+spec fn all_complete(running: Map<Id, Recognizer>) -> Bool {
+  every _, each in running { each.is_complete() }
 }

@@ -54,6 +54,12 @@ pub spec fn times(log: [Notice], id: Int, standing: Standing) -> Int {
   log.count(notice => notice.attempt == id and notice.news.standing() == standing)
 }
 
+// The claims' own statement of who waits for whom, which is kept apart from the code's `waits_for`.
+pub spec fn is_told_to_wait(defined: [Gesture], attempt: Attempt, rival: Attempt) -> Bool {
+  (any named in defined[attempt.gesture].yields_to { named == rival.gesture })
+    and any touch in attempt.touches { rival.touches.has(touch) }
+}
+
 pub type Ledger {
   pub readonly defined: [Gesture],
   pub readonly touch_count: Size = 0,
@@ -72,6 +78,8 @@ pub type Ledger {
       and times(@log, id, :started) == Int(attempt.standing is :started | :ended)
       and times(@log, id, :ended) == Int(attempt.standing is :ended)
       and times(@log, id, :out) == Int(attempt.standing is :out)
+      and (attempt.standing is :out
+        or times(@log, id, :matched) == Int(attempt.standing is not :matching))
   }
 
   // Each touch belongs to at most one winner.
@@ -86,10 +94,15 @@ pub type Ledger {
   // Before a gesture wins, each rival that it yields to has already gone out.
   claim every index, notice in @log {
     every id, rival in @attempts {
-      if notice.news is :won and waits_for(@defined, @attempts[notice.attempt], rival) {
+      if notice.news is :won and is_told_to_wait(@defined, @attempts[notice.attempt], rival) {
         times(@log[..index], id, :out) == 1
       }
     }
+  }
+
+  // A win comes after a match.
+  claim every index, notice in @log {
+    if notice.news is :won { times(@log[..index], notice.attempt, :matched) == 1 }
   }
 
   // A finish or a cancellation comes after its start.
@@ -159,6 +172,13 @@ pub spec fn Ledger.may_win(self, id: Id) -> Bool {
 pub fn Ledger.record(edit self, at: Ms, id: Id, news: News) {
   proved require id < @attempts.size and may_follow(@standing(id), news.standing())
   proved require if news is :won { @may_win(id) }
+  claim @attempts.size == old @attempts.size
+  claim every each, attempt in @attempts {
+    attempt.gesture == (old @attempts)[each].gesture
+      and attempt.touches == (old @attempts)[each].touches
+      and attempt.standing
+        == if each == id { news.standing() } else { (old @attempts)[each].standing }
+  }
 
   @attempts[id].standing = news.standing()
   @log.push(Notice { at, attempt: id, news })
