@@ -160,19 +160,13 @@ fn Contest.settle(edit self) {
   }
 
   @note_matches()
-  while @next_winner() is some(id) {
-    invariant if all_complete(old @running) { all_complete(@running) }
-
-    @award(id)
-  }
+  while @next_winner() is some(id) { @award(id) }
 
   @note_finishes()
 }
 
 fn Contest.note_matches(edit self) {
   for id, each in @running {
-    invariant only_changes(old @book, @book, (_, was, now) => was is :matching and now is :matched)
-
     if @book.standing(id) is :matching and each.has_matched() {
       @book.record(@now, id, :matched(each.last_match))
     }

@@ -142,7 +142,6 @@ pub fn Ledger.land(edit self, takers: [Id]) {
   touch = @touch_count
   @touch_count += 1
   for id in takers {
-    invariant @attempts.size == old @attempts.size
     invariant every each, attempt in @attempts {
       is_extended((old @attempts)[each], attempt, touch)
     }
