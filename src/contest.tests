@@ -102,3 +102,8 @@ test "a finger rests from where it was when the attempt began" {
   points = "0 down t 0 0; 5 move t 50 0; 10 down a 90 0; 15 move t 56 0"
   expect story("{tap} allow resting 5px", points)[1..] == ["15 tap/1 restless(0, 6, 5)"]
 }
+
+test "a gesture whose last line is start finishes at once" {
+  expect story("gesture hold; press; wait 5ms; start", "0 down a 0 0; 9 cancel a")
+    == ["5 hold/0 won", "5 hold/0 started", "5 hold/0 finished"]
+}
