@@ -15,3 +15,26 @@
 4. A gesture wins only if it has matched, and it wins as soon as it has nobody left to wait for.
 5. Every rival that loses is reported once, with the time and the true measurement that put it out.
 6. A verdict never depends on points that came after it.
+
+## Other rules
+- A finger stays where it was last seen until its next point. Nothing is interpolated, and y grows
+  downward.
+- A distance is a straight line, and not the length of a path, so a tremor doesn't add up.
+- Times, coordinates, distances and angles are rounded to hundredths before they're compared. A
+  measure in a gesture may have at most two decimal places.
+- Limits and goals include their ends: exactly 10px keeps `drift 10px`, and also meets `move 10px`.
+- Within one instant, waits end first, then points arrive in the file's order, and then time limits
+  expire. But different fingers' moves at one instant count as one point.
+- A point completes at most one step of an attempt. The durations in a report count from when the
+  step began.
+- An attempt that has done all its steps can only lose to a winner. One that has reached `start` but
+  has to wait goes on with its steps, and if it breaks one, it's out with nothing announced.
+- A resting finger is measured from where the attempt first saw it. It has attempts of its own, so a
+  knuckle that lands and lifts like a tap can win as one.
+- When a trace ends, unfinished attempts that have a finger down, or that await a press with no time
+  limit, are out or cancelled. For the others, the clock runs on until their timers have all ended.
+- A gesture is refused if it presses after `start`, has a step without the fingers for it, or yields
+  in a circle. A trace is refused if time goes backward, or a finger lands twice or acts while it's up.
+- A coordinate is at most 1,000,000 either side of 0, a trace's time is from 0 to 10^13 ms, and a
+  gesture's measures are above 0 and at most a day, 1,000,000px or 180deg.
+- A report lists each attempt once, under its first touch. A mistake in any file means no report.
