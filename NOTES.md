@@ -25,10 +25,13 @@
 - Limits and goals include their ends: exactly 10px keeps `drift 10px`, and also meets `move 10px`.
 - Within one instant, waits end first, then points arrive in the file's order, and then time limits
   expire. But different fingers' moves at one instant count as one point.
-- A point completes at most one step of an attempt. The durations in a report count from when the
-  step began.
+- A point completes at most one step of an attempt. But the line `up FINGER X Y` is two points, a move
+  and then a lift, so it can complete a `move`, `pinch` or `spread` and also the `lift` after it.
+- The durations in a report count from when the step began.
 - An attempt that has done all its steps can only lose to a winner. One that has reached `start` but
   has to wait goes on with its steps, and if it breaks one, it's out with nothing announced.
+- Without `allow resting`, an attempt that begins while another finger is down is out at once, even if
+  `press` is its only step.
 - A resting finger is measured from where the attempt first saw it. It has attempts of its own, so a
   knuckle that lands and lifts like a tap can win as one.
 - When a trace ends, unfinished attempts that have a finger down, or that await a press with no time

@@ -107,3 +107,24 @@ test "a gesture whose last line is start finishes at once" {
   expect story("gesture hold; press; wait 5ms; start", "0 down a 0 0; 9 cancel a")
     == ["5 hold/0 won", "5 hold/0 started", "5 hold/0 finished"]
 }
+
+test "a lift that has a place is a move and then a lift, so it can complete both" {
+  flick = "gesture flick; press; move 10px; lift"
+  expect story(flick, "0 down a 0 0; {each("9 up a 10 0", "9 move a 10 0; 9 up a")}")
+    == ["9 flick/0 won"]
+  expect story(flick, "0 down a 0 0; 9 up a 9.99 0") == ["9 flick/0 lifted_early(0)"]
+
+  (step, x) = each(("pinch", 40), ("spread", 60))
+  zoom = "gesture zoom; press; press; {step} 10px; lift"
+  expect story(zoom, "0 down a 0 0; 0 down b 50 0; 9 up b {x} 0")[1..] == ["9 zoom/0 won"]
+}
+
+test "one move completes only one step, however far it goes" {
+  expect story("gesture twice; press; move 10px; move 10px; lift", "0 down a 0 0; 9 up a 90 0")
+    == ["9 twice/0 lifted_early(0)"]
+}
+
+test "a lone press is out if another finger is down" {
+  expect story("gesture poke; press", "0 down a 0 0; 5 down b 9 9")
+    == ["0 poke/0 won", "5 poke/1 extra_finger(0)"]
+}
