@@ -1,10 +1,25 @@
 // A slow model of the rules in README.md, which shares no code with the program. It follows each
 // attempt alone, a millisecond at a time, and only then works out who beat whom.
 
-pub type Kind = press | lift | wait | move | move_right | pinch | spread
+pub type Kind = press | lift | wait | move | pinch | spread
 
-// `amount` is the step's goal, or a press's `near`.
-pub data Step { kind: Kind, amount: Int, within: Int? = none, drift: Int? = none }
+// A bearing is clockwise from the right, since y grows downward.
+pub table Way | bearing: F64 {
+  right       | 0.0
+  down        | 90.0
+  left        | 180.0
+  up          | -90.0
+}
+
+pub data Step {
+  kind: Kind,
+  goal: Int,
+  way: Way? = none,
+  veer: Int? = none,
+  near: Int? = none,
+  within: Int? = none,
+  drift: Int? = none,
+}
 
 // `steps` are those after the first press, and `start` counts the ones that come before it.
 pub data Gesture { steps: List<Step>, start: Int?, yields_to: List<Int>, resting: Int? }
@@ -64,7 +79,7 @@ fn completes(gesture: Gesture, fate: Fate, ticks: [Tick], now: Int) -> Bool {
   tick = ticks[now]
   own = fate.touches(now).filter(touch => from.glass.has(touch))
   match tick.cause {
-    :waits => return step.kind == :wait and tick.time - from.time == step.amount
+    :waits => return step.kind == :wait and tick.time - from.time == step.goal
     :limits => if step.within == tick.time - from.time { fail Out { why: "late" } }
     :cancel(touch) => if own.has(touch) { fail Out { why: "interrupted {touch}" } }
     :up(touch) => if own.has(touch) {
@@ -77,7 +92,8 @@ fn completes(gesture: Gesture, fate: Fate, ticks: [Tick], now: Int) -> Bool {
     :clock_end => fail Out { why: "ended" }
     :down(touch) => {
       away = apart(ticks[began].glass[first], tick.glass[touch])
-      if step.kind == :press and away <= step.amount * 100 { return true }
+      is_far = step.near is some(limit) and away > limit * 100
+      if step.kind == :press and not is_far { return true }
       if step.kind == :press and gesture.resting is none { fail Out { why: "far {touch} {away}" } }
       check_other_fingers(gesture, own, ticks, began, now)
     }
@@ -98,20 +114,20 @@ fn completes(gesture: Gesture, fate: Fate, ticks: [Tick], now: Int) -> Bool {
 }
 
 fn arrives(step: Step, own: [Int], from: Map<Int, Place>, to: Map<Int, Place>) -> Bool {
-  goal = step.amount * 100
+  goal = step.goal * 100
   if step.kind is :pinch | :spread {
     growth = apart(to[own[0]], to[own[1]]) - apart(from[own[0]], from[own[1]])
     return if step.kind == :pinch { growth <= -goal } else { growth >= goal }
   }
 
-  if step.kind is not :move | :move_right { return false }
+  if step.kind != :move { return false }
   if own.any(touch => apart(from[touch], to[touch]) < goal) { return false }
+  way = step.way else return true
   for touch in own {
-    dx = to[touch].0 - from[touch].0
-    dy = (to[touch].1 - from[touch].1).abs()
-    if step.kind == :move_right and dy > dx {
-      fail Out { why: "veered {touch} {hundredths(F64(dy).atan2(F64(dx)).to_degrees())}" }
-    }
+    bearing = F64(to[touch].1 - from[touch].1).atan2(F64(to[touch].0 - from[touch].0)).to_degrees()
+    turn = (bearing - way.bearing).abs()
+    angle = hundredths(min(turn, 360.0 - turn))
+    if angle > (step.veer else 45) * 100 { fail Out { why: "veered {touch} {angle}" } }
   }
 
   true

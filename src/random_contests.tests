@@ -4,7 +4,7 @@ import ./contest
 import ./findings { Fault }
 import ./language
 import ./ledger { Notice }
-import ./model { Gesture, Kind, Place, Step, Tick }
+import ./model { Gesture, Kind, Place, Step, Tick, Way }
 import ./report
 import ./traces
 import ./units
@@ -18,10 +18,19 @@ fn maybe_small(edit rng: Rng) -> Int? {
 fn random_step(edit rng: Rng, fingers: Int, has_started: Bool) -> Step {
   var kinds: List<Kind> = [:wait]
   if not has_started { kinds.extend([:press, :press]) }
-  if fingers > 0 { kinds.extend([:lift, :lift, :lift, :move, :move_right]) }
-  if fingers == 2 { kinds.extend([:pinch, :spread]) }
+  if fingers > 0 { kinds.extend([:lift, :lift, :lift, :move, :move]) }
+  if fingers == 2 {
+    kinds.extend([:pinch, :pinch, :pinch, :spread, :spread, :spread])
+  }
+
   kind = kinds[rng.below(kinds.size)]
-  var step = Step { kind, amount: small(edit rng) }
+  var step = Step { kind, goal: small(edit rng) }
+  if kind == :press and rng.below(4) > 0 { step.near = small(edit rng) }
+  if kind == :move and rng.below(2) == 0 {
+    step.way = Way.all[rng.below(4)]
+    step.veer = maybe_small(edit rng).map(sixths => sixths * 30)
+  }
+
   if kind != :wait { step.within = maybe_small(edit rng) }
   if fingers > 0 and kind is :press | :lift | :wait { step.drift = maybe_small(edit rng) }
   step
@@ -44,23 +53,27 @@ fn random_gestures(edit rng: Rng) -> List<Gesture> {
       gesture.steps.push(step)
     }
 
+    if gesture.start is none and rng.below(8) == 0 { gesture.start = gesture.steps.size }
     gesture
   })
 }
 
 fn random_points(edit rng: Rng) -> List<Tick> {
   var points = List<Tick>(), glass = Map<Int, Place>(), time = 0, touches = 0
+
+  // Half the hands keep to one row, where every distance is whole and so can equal a limit.
+  leaves_row = rng.below(2)
   for _ in 0..=rng.below(20) {
     time += rng.below(3)
     choice = rng.below(10)
     if glass.is_empty() or choice < 2 {
-      glass[touches] = (rng.below(5), rng.below(5))
+      glass[touches] = (rng.below(7), leaves_row * rng.below(5))
       points.push(Tick { time, cause: :down(touches), glass })
       touches += 1
     } else if choice < 6 {
       time += 1
       for _, edit place in glass {
-        place = (place.0 + rng.below(6) - 2, place.1 + rng.below(5) - 2)
+        place = (place.0 + rng.below(7) - 3, place.1 + leaves_row * (rng.below(7) - 3))
       }
 
       points.push(Tick { time, cause: :moves, glass })
@@ -80,13 +93,14 @@ fn random_points(edit rng: Rng) -> List<Tick> {
 
 fn step_text(step: Step) -> Text {
   var text = match step.kind {
-    :press => "press near {step.amount}px"
-    :lift => "lift"
-    :wait => "wait {step.amount}ms"
-    :move_right => "move {step.amount}px right"
-    :move | :pinch | :spread => "{step.kind.name} {step.amount}px"
+    :press | :lift => "{step.kind.name}"
+    :wait => "wait {step.goal}ms"
+    :move | :pinch | :spread => "{step.kind.name} {step.goal}px"
   }
 
+  if step.way is some(way) { text.add(" {way.name}") }
+  if step.veer is some(limit) { text.add(" veer {limit}deg") }
+  if step.near is some(limit) { text.add(" near {limit}px") }
   if step.within is some(limit) { text.add(" within {limit}ms") }
   if step.drift is some(limit) { text.add(" drift {limit}px") }
   text
@@ -101,6 +115,7 @@ fn gestures_text(defined: [Gesture]) -> Text {
       text.add("{step_text(step)}\n")
     }
 
+    if gesture.start == gesture.steps.size { text.add("start\n") }
     for other in gesture.yields_to { text.add("yield to g{other}\n") }
     if gesture.resting is some(limit) { text.add("allow resting {limit}px\n") }
   }
@@ -108,20 +123,36 @@ fn gestures_text(defined: [Gesture]) -> Text {
   text
 }
 
-fn point_text(point: Tick) -> Text {
-  match point.cause {
-    :down(touch) => "{point.time} down {touch} {point.glass[touch].0} {point.glass[touch].1}"
-    :moves => point.glass.map((touch, (x, y)) => "{point.time} move {touch} {x} {y}").join("\n")
-    :up(touch) => "{point.time} up {touch}"
-    :cancel(touch) => "{point.time} cancel {touch}"
-    else => panic("the clock's ticks aren't in a trace")
+// A finger that lifts right after a move has that move written on its `up` line.
+fn trace_text(points: [Tick]) -> Text {
+  var lines = List<Text>()
+  for index, point in points {
+    time = point.time
+    match point.cause {
+      :down(touch) => lines.push("{time} down {touch} {place_text(point.glass[touch])}")
+      :moves => for touch, place in point.glass {
+        lines.push("{time} move {touch} {place_text(place)}")
+      }
+      :up(touch) if points[index - 1].cause == :moves and points[index - 1].time == time => {
+        place = place_text(points[index - 1].glass[touch])
+        lines.retain(line => line != "{time} move {touch} {place}")
+        lines.push("{time} up {touch} {place}")
+      }
+      :up(touch) => lines.push("{time} up {touch}")
+      :cancel(touch) => lines.push("{time} cancel {touch}")
+      else => panic("the clock's ticks aren't in a trace")
+    }
   }
+
+  lines.join("\n")
 }
+
+fn place_text(place: Place) -> Text { "{place.0} {place.1}" }
 
 // Runs the program from text to report, and returns its log.
 fn log_of(defined: [Gesture], points: [Tick]) -> List<Notice> {
   parsed = language.parse(gestures_text(defined))
-  recording = traces.parse(points.map(point_text).join("\n"), "random")[0]
+  recording = traces.parse(trace_text(points), "random")[0]
   book = contest.run(parsed, recording.events)
 
   // Each attempt is in the report once, as a winner or as a loser.
@@ -160,14 +191,47 @@ fn story_line(notice: Notice) -> Text? {
   "{notice.at.to_int(:down)} {notice.attempt} {news}"
 }
 
+fn expect_agreement(defined: [Gesture], points: [Tick]) {
+  expect log_of(defined, points).filter_map(story_line)
+    == model.story(defined, points, horizon: points[points.size - 1].time + 30)
+}
+
 test "every verdict, time and measurement matches the model's" (seed: u64) {
   var rng = random.new(seed)
   for _ in 0..10 {
     defined = random_gestures(edit rng)
-    points = random_points(edit rng)
-    expect log_of(defined, points).filter_map(story_line)
-      == model.story(defined, points, horizon: points[points.size - 1].time + 30)
+    expect_agreement(defined, random_points(edit rng))
   }
+}
+
+// Chance may miss a boundary, so this falls short of each one, meets it and passes it.
+test "every goal and limit has its boundary where the model's is" {
+  step = each(
+    Step { kind: :pinch, goal: 2, within: 2 },
+    Step { kind: :spread, goal: 2, within: 2 },
+    Step { kind: :move, goal: 2, within: 2 },
+    Step { kind: :move, goal: 2, way: :left },
+    Step { kind: :move, goal: 2, way: :down, veer: 90 },
+    Step { kind: :wait, goal: 2, drift: 2 },
+    Step { kind: :lift, goal: 0, within: 2, drift: 2 },
+  )
+
+  second_press = Step { kind: :press, goal: 0, near: 5 }
+  defined = [
+    Gesture { steps: [second_press, step], start: none, yields_to: [], resting: none },
+    Gesture { steps: [Step { kind: :lift, goal: 0 }], start: none, yields_to: [0], resting: 2 },
+  ]
+
+  (gap, time) = each((4, 1), (5, 2), (5, 3), (6, 1))
+  (x, y) = (each(-3..4), each(0, 2, 3))
+  first = each((0, 0), (x, y))
+  second = (gap + x, y)
+  expect_agreement(defined, [
+    Tick { time: 0, cause: :down(0), glass: Map.of_pairs([(0, (0, 0))]) },
+    Tick { time: 0, cause: :down(1), glass: Map.of_pairs([(0, (0, 0)), (1, (gap, 0))]) },
+    Tick { time, cause: :moves, glass: Map.of_pairs([(0, first), (1, second)]) },
+    Tick { time, cause: :up(0), glass: Map.of_pairs([(1, second)]) },
+  ])
 }
 
 test "later points don't change an earlier verdict" (seed: u64) {
