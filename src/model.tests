@@ -24,6 +24,9 @@ pub data Step {
 // `steps` are those after the first press, and `start` counts the ones that come before it.
 pub data Gesture { steps: List<Step>, start: Int?, yields_to: List<Int>, resting: Int? }
 
+// In its file, each gesture has this many lines, and its steps come right after its name.
+pub const lines_per_gesture = 20
+
 pub type Place = (Int, Int)
 pub type Cause = waits | down(Int) | moves | up(Int) | cancel(Int) | trace_end | limits | clock_end
 
@@ -45,6 +48,7 @@ fn with_clock(points: [Tick], horizon: Int) -> List<Tick> {
 }
 
 fn hundredths(number: F64) -> Int { (number * 100.0).round().to_int() else panic("it's small") }
+fn number_text(length: Int) -> Text { "{F64(length) / 100.0}" }
 fn apart(a: Place, b: Place) -> Int { hundredths(F64(a.0 - b.0).hypot(F64(a.1 - b.1))) }
 
 // What would become of an attempt with no rivals. Its numbers are positions among the ticks.
@@ -59,15 +63,24 @@ fn Fate.touches(self, now: Int) -> List<Int> {
   @taken.filter(((when, _)) => when <= now).map(((_, touch)) => touch)
 }
 
+// Why an attempt went out, in the report's words. A % stands for how far its step had got.
 data Out { why: Text }
+
+fn over_limit(length: Int, limit: Int) -> Text { "{number_text(length)}px, limit {limit}px" }
+
+fn too_far(touch: Int, away: Int, limit: Int) -> Text {
+  "touch {touch + 1} landed {number_text(away)}px away, limit {limit}px"
+}
 
 fn check_other_fingers(gesture: Gesture, own: [Int], ticks: [Tick], began: Int, now: Int) {
   for touch, place in ticks[now].glass {
     if own.has(touch) { continue }
-    limit = gesture.resting else fail Out { why: "extra {touch}" }
+    limit = gesture.resting else fail Out { why: "touch {touch + 1} was also on the glass" }
     seen = ticks[began..].first_where(tick => tick.glass.has(touch)) else panic("it's there now")
     moved = apart(seen.glass[touch], place)
-    if moved > limit * 100 { fail Out { why: "restless {touch} {moved}" } }
+    if moved > limit * 100 {
+      fail Out { why: "touch {touch + 1} wasn't resting: it moved {over_limit(moved, limit)}" }
+    }
   }
 }
 
@@ -80,28 +93,37 @@ fn completes(gesture: Gesture, fate: Fate, ticks: [Tick], now: Int) -> Bool {
   own = fate.touches(now).filter(touch => from.glass.has(touch))
   match tick.cause {
     :waits => return step.kind == :wait and tick.time - from.time == step.goal
-    :limits => if step.within == tick.time - from.time { fail Out { why: "late" } }
-    :cancel(touch) => if own.has(touch) { fail Out { why: "interrupted {touch}" } }
+    :limits => if step.within is some(limit) and limit == tick.time - from.time {
+      fail Out {
+        why: "time ran out: %{if step.kind is :press | :lift { "" } else { " in {limit}ms" }}",
+      }
+    }
+    :cancel(touch) => if own.has(touch) {
+      fail Out { why: "the system cancelled touch {touch + 1}" }
+    }
     :up(touch) => if own.has(touch) {
-      if step.kind != :lift { fail Out { why: "lifted {touch}" } }
+      if step.kind != :lift { fail Out { why: "touch {touch + 1} lifted too soon: %" } }
       return true
     }
     :trace_end => if own.size > 0 or (step.kind != :wait and step.within is none) {
-      fail Out { why: "ended" }
+      fail Out { why: "the trace ended: %" }
     }
-    :clock_end => fail Out { why: "ended" }
+    :clock_end => fail Out { why: "the trace ended: %" }
     :down(touch) => {
       away = apart(ticks[began].glass[first], tick.glass[touch])
-      is_far = step.near is some(limit) and away > limit * 100
-      if step.kind == :press and not is_far { return true }
-      if step.kind == :press and gesture.resting is none { fail Out { why: "far {touch} {away}" } }
+      if step.near is some(limit) and away > limit * 100 {
+        if gesture.resting is none { fail Out { why: too_far(touch, away, limit) } }
+      } else if step.kind == :press {
+        return true
+      }
+
       check_other_fingers(gesture, own, ticks, began, now)
     }
     :moves => {
       for touch in own {
         moved = apart(from.glass[touch], tick.glass[touch])
         if step.drift is some(limit) and moved > limit * 100 {
-          fail Out { why: "drifted {touch} {moved}" }
+          fail Out { why: "touch {touch + 1} drifted {over_limit(moved, limit)}" }
         }
       }
 
@@ -127,7 +149,9 @@ fn arrives(step: Step, own: [Int], from: Map<Int, Place>, to: Map<Int, Place>) -
     bearing = F64(to[touch].1 - from[touch].1).atan2(F64(to[touch].0 - from[touch].0)).to_degrees()
     turn = (bearing - way.bearing).abs()
     angle = hundredths(min(turn, 360.0 - turn))
-    if angle > (step.veer else 45) * 100 { fail Out { why: "veered {touch} {angle}" } }
+    limit = step.veer else 45
+    why = "touch {touch + 1} veered {number_text(angle)}deg from {way.name}, limit {limit}deg"
+    if angle > limit * 100 { fail Out { why } }
   }
 
   true
@@ -152,6 +176,74 @@ fn fate_of(defined: [Gesture], gesture: Int, ticks: [Tick], began: Int, touch: I
   }
 
   fate
+}
+
+// Where a touch was last seen.
+fn place_of(touch: Int, ticks: [Tick]) -> Place {
+  seen = ticks.last_where(tick => tick.glass.has(touch)) else panic("it has landed")
+  seen.glass[touch]
+}
+
+// Says how far an attempt had got by a tick with one of its steps. Its first press is step 0.
+fn progress(gesture: Gesture, fate: Fate, ticks: [Tick], number: Int, now: Int) -> Text {
+  if fate.steps_ended.get(number) == now and ticks[now].cause is :down(touch) {
+    return "touch {touch + 1} landed"
+  }
+
+  step = gesture.steps[number - 1]
+  began = fate.steps_ended[number - 1]
+  elapsed = ticks[now].time - ticks[began].time
+  own = fate.touches(now).filter(touch => ticks[began].glass.has(touch))
+  paths = own.map(touch => (ticks[began].glass[touch], place_of(touch, ticks[..now + 1])))
+  match step.kind {
+    :press => {
+      home = ticks[fate.taken[0].0].glass[fate.taken[0].1]
+      strays = ticks[began + 1..now + 1].filter_map(tick => {
+        if tick.cause is :down(touch) { (apart(home, tick.glass[touch]), touch) } else { none }
+      })
+
+      (some((away, touch)), some(limit)) =
+        (strays.min(), step.near) else return "no press in {elapsed}ms"
+      too_far(touch, away, limit)
+    }
+    :lift if fate.steps_ended.get(number) == now and ticks[now].cause is :up(touch) => {
+      "touch {touch + 1} lifted after {elapsed}ms"
+    }
+    :lift => "no lift in {elapsed}ms"
+    :wait => "waited {elapsed}ms, needs {step.goal}ms"
+    :move => {
+      least = paths.map(((from, to)) => apart(from, to)).min() else panic("a finger is down")
+      "moved {number_text(least)}px, needs {step.goal}px"
+    }
+    :pinch | :spread => {
+      growth = apart(paths[0].1, paths[1].1) - apart(paths[0].0, paths[1].0)
+      (verb, length) = if step.kind == :pinch { ("pinched", -growth) } else { ("spread", growth) }
+      "{verb} {number_text(length)}px, needs {step.goal}px"
+    }
+  }
+}
+
+// Fills in a reason's %, and adds its step's line.
+fn explain(defined: [Gesture], fate: Fate, ticks: [Tick], step: Int, now: Int, why: Str) -> Text {
+  gesture = defined[fate.gesture]
+  is_after_start = gesture.start is some(start) and step > start
+  line = fate.gesture * lines_per_gesture + 2 + step + Int(is_after_start)
+
+  // A step that has ended is measured at its end.
+  when = min(now, fate.steps_ended.get(step) else now)
+  "{why.replace("%", progress(gesture, fate, ticks, step, when))} (line {line})"
+}
+
+// The step that it's on, or its last if it has done them all.
+fn Fate.step(self, defined: [Gesture], now: Int) -> Int {
+  min(@steps_ended.count(ended => ended <= now), defined[@gesture].steps.size)
+}
+
+fn Fate.first_touch(self) -> Int { @taken[0].1 }
+
+fn Fate.name(self, seen_from: Int) -> Text {
+  if @first_touch() == seen_from { return "g{@gesture}" }
+  "g{@gesture} (from touch {@first_touch() + 1})"
 }
 
 type State = possible | started | over
@@ -179,7 +271,7 @@ fn next_winner(defined: [Gesture], fates: [Fate], states: [State], now: Int) -> 
 
 // Returns a line for each thing that's decided: its time, its attempt's number, and what it was.
 pub fn story(defined: [Gesture], points: [Tick], horizon: Int) -> List<Text> {
-  ticks = with_clock(points, horizon)
+  var ticks = with_clock(points, horizon)
   var fates = List<Fate>()
   for now, tick in ticks {
     :down(touch) = tick.cause else continue
@@ -187,17 +279,28 @@ pub fn story(defined: [Gesture], points: [Tick], horizon: Int) -> List<Text> {
   }
 
   var states = List.filled(fates.size, State.possible), lines = List<Text>(), time = 0
-  for now, tick in ticks {
+  for now, tick in copy ticks {
     // The clock stops at the last point or the last timer, whichever is later.
     is_felt = any id, fate in fates {
       states[id] != :over and (fate.steps_ended.has(now) or fate.failure?.0 == now)
     }
 
     if tick.cause == :trace_end or (is_felt and tick.cause != :clock_end) { time = tick.time }
+    if tick.cause == :clock_end { ticks[now].time = time }
     for id, fate in fates {
       if states[id] != :over and fate.failure is some((when, why)) and when == now {
-        lines.push("{time} {id} {if states[id] == :started { "cancelled" } else { "out" }} {why}")
+        reason = explain(defined, fate, ticks, fate.step(defined, now), now, why)
+        lines.push(
+          "{time} {id} {if states[id] == :started { "cancelled" } else { "out" }} {reason}"
+        )
         states[id] = :over
+      }
+    }
+
+    for id, fate in fates {
+      step = defined[fate.gesture].start else defined[fate.gesture].steps.size
+      if states[id] == :possible and fate.steps_ended.get(step) == now {
+        lines.push("{time} {id} matched {explain(defined, fate, ticks, step, now, "%")}")
       }
     }
 
@@ -206,7 +309,9 @@ pub fn story(defined: [Gesture], points: [Tick], horizon: Int) -> List<Text> {
       states[winner] = if defined[fates[winner].gesture].start is none { :over } else { :started }
       for id, fate in fates {
         if states[id] != :possible or not share(fate, fates[winner], now) { continue }
-        lines.push("{time} {id} beaten {winner}")
+        why = "{fates[winner].name(seen_from: fate.first_touch())} won first: %"
+        reason = explain(defined, fate, ticks, fate.step(defined, now), now, why)
+        lines.push("{time} {id} out {reason}")
         states[id] = :over
       }
 

@@ -1,13 +1,12 @@
 // Runs random gestures over random traces. Times and distances are small, so that ties are common.
 import random { Rng }
 import ./contest
-import ./findings { Fault }
 import ./language
-import ./ledger { Notice }
+import ./ledger { Ledger, Notice }
 import ./model { Gesture, Kind, Place, Step, Tick, Way }
 import ./report
 import ./traces
-import ./units
+import ./wording
 
 fn small(edit rng: Rng) -> Int { 1 + rng.below(6) }
 
@@ -118,6 +117,7 @@ fn gestures_text(defined: [Gesture]) -> Text {
     if gesture.start == gesture.steps.size { text.add("start\n") }
     for other in gesture.yields_to { text.add("yield to g{other}\n") }
     if gesture.resting is some(limit) { text.add("allow resting {limit}px\n") }
+    text.add("\n".repeat((number + 1) * model.lines_per_gesture - text.count("\n")))
   }
 
   text
@@ -149,8 +149,8 @@ fn trace_text(points: [Tick]) -> Text {
 
 fn place_text(place: Place) -> Text { "{place.0} {place.1}" }
 
-// Runs the program from text to report, and returns its log.
-fn log_of(defined: [Gesture], points: [Tick]) -> List<Notice> {
+// Runs the program from text to report, and returns the time and the words of each notice.
+fn log_of(defined: [Gesture], points: [Tick]) -> List<(Int, Text)> {
   parsed = language.parse(gestures_text(defined))
   recording = traces.parse(trace_text(points), "random")[0]
   book = contest.run(parsed, recording.events)
@@ -160,39 +160,21 @@ fn log_of(defined: [Gesture], points: [Tick]) -> List<Notice> {
   expect lines.count(line => line.contains("certain at") or line.starts_with("    g"))
     == defined.size * recording.landings.size
 
-  book.log
+  book.log.map(notice => (notice.at.to_int(:down), news_text(book, notice)))
 }
 
-fn fault_text(fault: Fault) -> Text {
-  match fault {
-    :drifted(touch, length, _) => "drifted {touch} {length.units}"
-    :too_far(touch, length, _) => "far {touch} {length.units}"
-    :veered(touch, angle, _) => "veered {touch} {angle.units}"
-    :restless(touch, length, _) => "restless {touch} {length.units}"
-    :timed_out(_) => "late"
-    :lifted_early(touch) => "lifted {touch}"
-    :extra_finger(touch) => "extra {touch}"
-    :interrupted(touch) => "interrupted {touch}"
-    :trace_ended => "ended"
-  }
-}
-
-fn story_line(notice: Notice) -> Text? {
-  news = match notice.news {
-    :matched(_) => return none
-    :won => "won"
-    :started => "started"
+fn news_text(book: Ledger, notice: Notice) -> Text {
+  kind = match notice.news {
     :finished => "finished"
-    :cancelled(fault, _) => "cancelled {fault_text(fault)}"
-    :missed(fault, _) => "out {fault_text(fault)}"
-    :beaten(winner, _) => "beaten {winner}"
+    :cancelled(_, _) => "cancelled"
+    else => notice.news.standing().name
   }
 
-  "{notice.at.to_int(:down)} {notice.attempt} {news}"
+  "{notice.attempt} {kind} {wording.reason(book, notice.attempt, notice.news) else ""}".trim_end()
 }
 
 fn expect_agreement(defined: [Gesture], points: [Tick]) {
-  expect log_of(defined, points).filter_map(story_line)
+  expect log_of(defined, points).map(((time, news)) => "{time} {news}")
     == model.story(defined, points, horizon: points[points.size - 1].time + 30)
 }
 
@@ -240,7 +222,7 @@ test "later points don't change an earlier verdict" (seed: u64) {
   points = random_points(edit rng)
   whole = log_of(defined, points)
   for last, point in points {
-    expect log_of(defined, points[..last + 1]).filter(notice => notice.at < units.Ms(point.time))
-      == whole.filter(notice => notice.at < units.Ms(point.time))
+    expect log_of(defined, points[..last + 1]).filter(((time, _)) => time < point.time)
+      == whole.filter(((time, _)) => time < point.time)
   }
 }
