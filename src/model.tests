@@ -269,8 +269,12 @@ fn next_winner(defined: [Gesture], fates: [Fate], states: [State], now: Int) -> 
   none
 }
 
-// Returns a line for each thing that's decided: its time, its attempt's number, and what it was.
-pub fn story(defined: [Gesture], points: [Tick], horizon: Int) -> List<Text> {
+// One thing that was decided about an attempt.
+pub data News { time: Int, attempt: Int, what: Text, reason: Text? = none }
+
+pub type Outcome { fates: List<Fate>, pub story: List<News> }
+
+pub fn play(defined: [Gesture], points: [Tick], horizon: Int) -> Outcome {
   var ticks = with_clock(points, horizon)
   var fates = List<Fate>()
   for now, tick in ticks {
@@ -278,7 +282,7 @@ pub fn story(defined: [Gesture], points: [Tick], horizon: Int) -> List<Text> {
     for gesture in 0..defined.size { fates.push(fate_of(defined, gesture, ticks, now, touch)) }
   }
 
-  var states = List.filled(fates.size, State.possible), lines = List<Text>(), time = 0
+  var states = List.filled(fates.size, State.possible), story = List<News>(), time = 0
   for now, tick in copy ticks {
     // The clock stops at the last point or the last timer, whichever is later.
     is_felt = any id, fate in fates {
@@ -290,9 +294,8 @@ pub fn story(defined: [Gesture], points: [Tick], horizon: Int) -> List<Text> {
     for id, fate in fates {
       if states[id] != :over and fate.failure is some((when, why)) and when == now {
         reason = explain(defined, fate, ticks, fate.step(defined, now), now, why)
-        lines.push(
-          "{time} {id} {if states[id] == :started { "cancelled" } else { "out" }} {reason}"
-        )
+        what = if states[id] == :started { "cancelled" } else { "out" }
+        story.push(News { time, attempt: id, what, reason })
         states[id] = :over
       }
     }
@@ -300,30 +303,87 @@ pub fn story(defined: [Gesture], points: [Tick], horizon: Int) -> List<Text> {
     for id, fate in fates {
       step = defined[fate.gesture].start else defined[fate.gesture].steps.size
       if states[id] == :possible and fate.steps_ended.get(step) == now {
-        lines.push("{time} {id} matched {explain(defined, fate, ticks, step, now, "%")}")
+        reason = explain(defined, fate, ticks, step, now, "%")
+        story.push(News { time, attempt: id, what: "matched", reason })
       }
     }
 
     while next_winner(defined, fates, states, now) is some(winner) {
-      lines.push("{time} {winner} won")
+      story.push(News { time, attempt: winner, what: "won" })
       states[winner] = if defined[fates[winner].gesture].start is none { :over } else { :started }
       for id, fate in fates {
         if states[id] != :possible or not share(fate, fates[winner], now) { continue }
         why = "{fates[winner].name(seen_from: fate.first_touch())} won first: %"
         reason = explain(defined, fate, ticks, fate.step(defined, now), now, why)
-        lines.push("{time} {id} out {reason}")
+        story.push(News { time, attempt: id, what: "out", reason })
         states[id] = :over
       }
 
-      if states[winner] == :started { lines.push("{time} {winner} started") }
+      if states[winner] == :started { story.push(News { time, attempt: winner, what: "started" }) }
     }
 
     for id, fate in fates {
       completed = fate.steps_ended.get(defined[fate.gesture].steps.size) else continue
       if states[id] != :started or completed > now { continue }
-      lines.push("{time} {id} finished")
+      story.push(News { time, attempt: id, what: "finished" })
       states[id] = :over
     }
+  }
+
+  Outcome { fates, story }
+}
+
+const ever = Int.max_value()
+
+pub fn Outcome.report(self, defined: [Gesture], points: [Tick]) -> List<Text> {
+  var lines = List<Text>()
+  for point in points {
+    :down(touch) = point.cause else continue
+    lines.push("touch {touch + 1}: finger {touch}, down at {point.time}ms")
+    wins =
+      @story.filter(news => news.what == "won" and @fates[news.attempt].touches(ever).has(touch))
+    if wins.is_empty() { lines.push("  no winner") }
+    for win in wins { lines.append(@win_lines(defined, win, touch)) }
+    lines.append(@loss_lines(touch))
+  }
+
+  lines
+}
+
+fn Outcome.win_lines(self, defined: [Gesture], win: News, touch: Int) -> List<Text> {
+  fate = @fates[win.attempt]
+  if fate.first_touch() != touch { return ["  winner: {fate.name(touch)}"] }
+  var lines: List<Text> = ["  winner: {fate.name(touch)}, certain at {win.time}ms"]
+  for news in @story {
+    if news.attempt != win.attempt or news == win { continue }
+    reason = news.reason.map(text => ": {text}") else ""
+    lines.push("    {news.what} at {news.time}ms{reason}")
+    if news.what != "matched" { continue }
+
+    // Rivals are named by the first touch that they share with the winner, and then by number.
+    rivals = @story
+      .filter(other => other.what == "out" and other.time > news.time)
+      .filter(other => defined[fate.gesture].yields_to.has(@fates[other.attempt].gesture))
+      .filter_map(other => {
+        held = @fates[other.attempt].touches(ever)
+        (try fate.touches(ever).find_where(each => held.has(each)), other.attempt, other.time)
+      })
+
+    for (_, rival, until) in rivals.sorted() {
+      lines.push("    waited until {until}ms for {@fates[rival].name(touch)}")
+    }
+  }
+
+  lines
+}
+
+fn Outcome.loss_lines(self, touch: Int) -> List<Text> {
+  losses = @story.filter(news => news.what == "out" and @fates[news.attempt].first_touch() == touch)
+  width = losses.map(loss => "{loss.time}".size).max() else return []
+  var lines: List<Text> = ["  out:"]
+  for loss in losses {
+    time = "{loss.time}".pad_start(width)
+    lines.push("    {@fates[loss.attempt].name(touch)}  {time}ms  {loss.reason else ""}")
   }
 
   lines

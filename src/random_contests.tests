@@ -3,7 +3,7 @@ import random { Rng }
 import ./contest
 import ./language
 import ./ledger { Ledger, Notice }
-import ./model { Gesture, Kind, Place, Step, Tick, Way }
+import ./model { Gesture, Kind, News, Place, Step, Tick, Way }
 import ./report
 import ./traces
 import ./wording
@@ -149,8 +149,10 @@ fn trace_text(points: [Tick]) -> Text {
 
 fn place_text(place: Place) -> Text { "{place.0} {place.1}" }
 
-// Runs the program from text to report, and returns the time and the words of each notice.
-fn log_of(defined: [Gesture], points: [Tick]) -> List<(Int, Text)> {
+data Played { story: List<News>, report: List<Text> }
+
+// Runs the program from text to report.
+fn play(defined: [Gesture], points: [Tick]) -> Played {
   parsed = language.parse(gestures_text(defined))
   recording = traces.parse(trace_text(points), "random")[0]
   book = contest.run(parsed, recording.events)
@@ -160,25 +162,31 @@ fn log_of(defined: [Gesture], points: [Tick]) -> List<(Int, Text)> {
   expect lines.count(line => line.contains("certain at") or line.starts_with("    g"))
     == defined.size * recording.landings.size
 
-  book.log.map(notice => (notice.at.to_int(:down), news_text(book, notice)))
+  Played {
+    story: book.log.map(notice => news_of(book, notice)),
+    report: lines.map(line => Text(line)),
+  }
 }
 
-fn news_text(book: Ledger, notice: Notice) -> Text {
-  kind = match notice.news {
+fn news_of(book: Ledger, notice: Notice) -> News {
+  what = match notice.news {
     :finished => "finished"
     :cancelled(_, _) => "cancelled"
     else => notice.news.standing().name
   }
 
-  "{notice.attempt} {kind} {wording.reason(book, notice.attempt, notice.news) else ""}".trim_end()
+  reason = wording.reason(book, notice.attempt, notice.news)
+  News { time: notice.at.to_int(:down), attempt: notice.attempt, what, reason }
 }
 
 fn expect_agreement(defined: [Gesture], points: [Tick]) {
-  expect log_of(defined, points).map(((time, news)) => "{time} {news}")
-    == model.story(defined, points, horizon: points[points.size - 1].time + 30)
+  played = play(defined, points)
+  expected = model.play(defined, points, horizon: points[points.size - 1].time + 30)
+  expect played.story == expected.story
+  expect played.report == expected.report(defined, points)
 }
 
-test "every verdict, time and measurement matches the model's" (seed: u64) {
+test "the whole log and the whole report match the model's" (seed: u64) {
   var rng = random.new(seed)
   for _ in 0..10 {
     defined = random_gestures(edit rng)
@@ -220,9 +228,9 @@ test "later points don't change an earlier verdict" (seed: u64) {
   var rng = random.new(seed)
   defined = random_gestures(edit rng)
   points = random_points(edit rng)
-  whole = log_of(defined, points)
+  whole = play(defined, points).story
   for last, point in points {
-    expect log_of(defined, points[..last + 1]).filter(((time, _)) => time < point.time)
-      == whole.filter(((time, _)) => time < point.time)
+    expect play(defined, points[..last + 1]).story.filter(news => news.time < point.time)
+      == whole.filter(news => news.time < point.time)
   }
 }
