@@ -17,8 +17,18 @@ pub data Event { at: Ms, change: Change }
 
 pub data Landing { finger: Text, at: Ms, point: Point }
 
-// `landings` has an item for each touch, and `events` are in order of time.
 pub data Trace { name: Text, landings: List<Landing> = [], events: List<Event> = [] }
+
+pub spec fn is_in_order(events: [Event]) -> Bool {
+  every later in 1..events.size { events[later - 1].at <= events[later].at }
+    and every event in events { event.at >= 0 }
+}
+
+pub spec fn touches_in(events: [Event]) -> Int { events.count(event => event.change is :land(_)) }
+
+pub spec fn Trace.is_sound(self) -> Bool {
+  is_in_order(@events) and @landings.size == touches_in(@events)
+}
 
 // This leaves room for times that count from 1970.
 const latest_time: Ms = 10_000_000_000_000
@@ -26,6 +36,10 @@ const latest_time: Ms = 10_000_000_000_000
 // Reads all of a file's traces. Points that come before any `trace` line make one named
 // `file_name`.
 pub fn parse(contents: [u8], file_name: Str) -> List<Trace> {
+  claim if succeeds {
+    every trace in result { trace.is_sound() }
+  }
+
   var builders = List<Builder>()
   source.each_line(contents, line => {
     if line.words[0] == "trace" {
@@ -45,6 +59,7 @@ pub fn parse(contents: [u8], file_name: Str) -> List<Trace> {
 
 // A trace that's being read, and where each of its fingers on the glass is.
 type Builder { built: Trace, fingers: Map<Text, Contact> = Map() }
+  claim @built.is_sound()
 
 fn Builder.new(name: Str) -> Builder { Builder { built: Trace { name } } }
 
@@ -67,7 +82,13 @@ fn Builder.add(edit self, line: Line) {
   }
 }
 
+spec fn may_come_next(events: [Event], at: Ms) -> Bool {
+  at >= 0 and if events.last() is some(previous) { previous.at <= at }
+}
+
 fn Builder.land(edit self, line: Line, at: Ms, finger: Str, point: Point) {
+  proved require may_come_next(@built.events, at)
+
   if @fingers.has(finger) { fail line.mistake("finger `{finger}` is already down") }
   contact = Contact { touch: @built.landings.size, point }
   @fingers[finger] = contact
@@ -76,12 +97,17 @@ fn Builder.land(edit self, line: Line, at: Ms, finger: Str, point: Point) {
 }
 
 fn Builder.move(edit self, line: Line, at: Ms, finger: Str, point: Point) {
+  proved require may_come_next(@built.events, at)
+  claim may_come_next(@built.events, at)
+
   edit contact = @fingers.get(finger) else fail not_down(line, finger)
   contact.point = point
   add_move(edit @built.events, at, contact)
 }
 
 fn Builder.leave(edit self, line: Line, at: Ms, finger: Str, change: fn(Touch) -> Change) {
+  proved require may_come_next(@built.events, at)
+
   contact = @fingers.swap_remove(finger) else fail not_down(line, finger)
   @built.events.push(Event { at, change: change(contact.touch) })
 }
@@ -91,6 +117,10 @@ fn not_down(line: Line, finger: Str) -> Mistake { line.mistake("finger `{finger}
 // Fingers that move at the same instant share an event. Taken one at a time, two fingers that slide
 // side by side would seem to spread and then pinch. Each finger's own points stay in their order.
 fn add_move(edit events: List<Event>, at: Ms, contact: Contact) {
+  proved require is_in_order(events) and may_come_next(events, at)
+  claim is_in_order(events) and may_come_next(events, at)
+  claim touches_in(events) == touches_in(old events)
+
   for index in reverse 0..events.size {
     if events[index].at != at { break }
     match edit events[index].change {
