@@ -26,3 +26,27 @@ pub fn Gesture.announces_start(self) -> Bool { @start_after is not none }
 
 // How many of its steps a gesture has to match before it can win.
 pub fn Gesture.steps_to_win(self) -> Size { @start_after else @steps.size }
+
+// Its timers end after it begins.
+pub spec fn Step.is_sound(self) -> Bool {
+  (if @action is :wait(goal) { goal > 0 }) and (if @within is some(limit) { limit > 0 })
+}
+
+// It has all of its touches by the time that it matches.
+pub spec fn Gesture.is_sound(self) -> Bool {
+  @steps_to_win() <= @steps.size and every index, step in @steps {
+    step.is_sound() and if step.action is :press(_) { index < @steps_to_win() }
+  }
+}
+
+// Each gesture in the group yields to one that's also in it.
+pub spec fn is_circle(defined: [Gesture], group: [Size]) -> Bool {
+  group.size > 0 and every member in group {
+    member < defined.size and any other in defined[member].yields_to { group.has(other) }
+  }
+}
+
+pub spec fn has_no_circle(defined: [Gesture]) -> Bool {
+  opaque
+  every group: List<Size> { not is_circle(defined, group) }
+}

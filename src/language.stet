@@ -1,10 +1,14 @@
 // Reads a file of gestures, and refuses those that no hand could make or no contest could settle.
 import graph
-import ./gestures { Gesture, Step }
+import ./gestures { Gesture, Step, has_no_circle, is_circle }
 import ./source { Line, Mistake }
 import ./steps { Names, Words }
 
 pub fn parse(contents: [u8]) -> List<Gesture> {
+  claim if succeeds {
+    has_no_circle(result) and every gesture in result { gesture.is_sound() }
+  }
+
   var parser = Parser {}
   source.each_line(contents, line => parser.add(line))
   parser.finish()
@@ -14,6 +18,7 @@ type Parser { drafts: List<Draft> = [], positions: Map<Text, Size> = Map(), name
 
 // A gesture that's being read. It may yield to gestures that haven't been defined yet.
 type Draft { gesture: Gesture, line: Int, fingers_down: Size = 0, yields: List<Yield> = [] }
+  claim @gesture.is_sound()
 
 data Yield { line: Int, name: Text }
 
@@ -67,6 +72,8 @@ fn Draft.add_start(edit self, line: Line) {
 }
 
 fn Draft.add_step(edit self, line: Line, step: Step) {
+  proved require step.is_sound()
+
   if @objection_to(step) is some(message) { fail line.mistake(message) }
   if step.action is :press(_) { @fingers_down += 1 }
   if step.action is :lift { @fingers_down -= 1 }
@@ -88,6 +95,10 @@ fn Draft.objection_to(self, step: Step) -> Str? {
 }
 
 fn Parser.finish(self) -> List<Gesture> {
+  claim if succeeds {
+    has_no_circle(result) and every gesture in result { gesture.is_sound() }
+  }
+
   if @drafts.is_empty() {
     fail Mistake { line: none, message: "there are no gestures" }
   }
@@ -98,6 +109,8 @@ fn Parser.finish(self) -> List<Gesture> {
 }
 
 fn Parser.resolve(self, draft: Draft) -> Gesture {
+  claim if succeeds { result.is_sound() }
+
   if draft.gesture.steps.is_empty() {
     fail Mistake { line: draft.line, message: "`{draft.gesture.name}` has no steps" }
   }
@@ -112,14 +125,60 @@ fn Parser.position_of(self, target: Yield) -> Size {
 
 // Gestures that yield to each other in a circle would all wait forever.
 fn Parser.refuse_circle(self, finished: [Gesture]) {
-  yields = graph.Graph.of(finished, (edit edges, gesture) => {
-    for other in gesture.yields_to { edges.add(other) }
-  })
+  claim if succeeds { has_no_circle(finished) }
 
-  _ = yields.reverse_toposort() catch circle {
+  order = yields_graph(finished).reverse_toposort() catch circle {
     first = @drafts[circle.nodes[0]]
     names = circle.nodes.map(node => finished[node].name).join(" -> ")
     message = "these gestures would wait forever: {names} -> {first.gesture.name}"
     fail Mistake { line: first.line, message }
+  }
+
+  prove has_no_circle(finished) by {
+    prove every group: List<Size> { not is_circle(finished, group) } by {
+      ordered_has_no_circle(finished, order, group)
+    }
+  }
+}
+
+fn yields_graph(defined: [Gesture]) -> graph.Graph {
+  claim result.node_count == defined.size
+  claim every position, gesture in defined {
+    every other in gesture.yields_to {
+      other < defined.size and result.has_edge(position, u32.wrap(other))
+    }
+  }
+
+  var edges = List<(Int, Int)>()
+  for position, gesture in defined {
+    invariant every earlier in 0..position {
+      every other in defined[earlier].yields_to { edges.has((earlier, other)) }
+    }
+
+    edges.append(gesture.yields_to.map(other => (Int(position), Int(other))))
+  }
+
+  graph.Graph.from_edges(defined.size, edges) else panic("each yield names a gesture")
+}
+
+// No member of a circle can be the first of them in an order that has each after those it yields
+// to.
+proof fn ordered_has_no_circle(defined: [Gesture], order: [u32], group: [Size]) {
+  require every position in 0..defined.size {
+    any node in order { Int(node) == position }
+  }
+
+  require every rank, node in order {
+    Int(node) < defined.size and every other in defined[node].yields_to {
+      any earlier in 0..rank { Int(order[earlier]) == other }
+    }
+  }
+
+  claim not is_circle(defined, group)
+
+  if order.find_where(node => group.has(Size(node))) is some(first) {
+    prove every other in defined[order[first]].yields_to { not group.has(other) }
+  } else {
+    prove if group.size > 0 { group[0] >= defined.size }
   }
 }

@@ -29,6 +29,8 @@ fn Words.next(edit self) -> Text? {
 }
 
 fn Words.measure<D: Decimal>(edit self, unit: Unit) -> D {
+  claim if succeeds { result.units > 0 }
+
   word = @next() else fail @line.mistake("expected {unit.example}, but the line ends")
   amount = amount_in<D>(@names.get(word) else word, unit)
     else fail @line.mistake("expected {unit.example}, but found `{word}`")
@@ -59,6 +61,8 @@ fn amount_in<D: Decimal>(word: Str, unit: Unit) -> D? { D.read(try word.strip_su
 
 // Returns none if the line's first word isn't the name of a step.
 pub fn Words.step(edit self) -> Step? {
+  claim if succeeds and result is some(step) { step.is_sound() }
+
   var step = Step { line: @line.number, action: try @action() }, seen = Set<Text>()
   while @next() is some(limit) {
     if seen.has(limit) { fail @line.mistake("`{limit}` is given twice") }
@@ -70,6 +74,8 @@ pub fn Words.step(edit self) -> Step? {
 }
 
 fn Words.action(edit self) -> Action? {
+  claim if succeeds and result is some(:wait(goal)) { goal > 0 }
+
   match @line.words[0] {
     "press" => :press(near: none)
     "lift" => :lift
@@ -88,6 +94,8 @@ fn Words.heading(edit self) -> Heading? {
 }
 
 fn Words.add_limit(edit self, edit step: Step, limit: Str) {
+  claim if (old step).is_sound() { step.is_sound() }
+
   match (limit, step.action) {
     ("within", :press(_) | :lift | :move(_, _) | :pinch(_) | :spread(_)) => {
       step.within = @measure<Ms>(:ms)
