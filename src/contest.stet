@@ -3,19 +3,33 @@
 // its second touch has had attempts of its own all along.
 import ./findings { Fault, Reading }
 import ./gestures { Gesture }
-import ./ledger { Id, Ledger, Standing, are_rivals, is_told_to_wait, times, waits_for }
+import ./ledger { Attempt, Id, Ledger, Standing, are_rivals, is_told_to_wait, times, waits_for }
 import ./recognizer { Instant, Recognizer }
-import ./traces { Contact, Event, Touch }
+import ./traces { Contact, Event, Touch, is_numbered, touches_in }
 import ./units { Ms, Point }
 
 pub fn run(defined: [Gesture], events: [Event]) -> Ledger {
+  proved require is_numbered(events)
+
+  // The ledger is about these very gestures, and every touch of this trace.
+  claim result.defined == defined
+  claim result.touch_count == touches_in(events)
+
+  // A winner announces its start if its gesture has a `start`, and nothing else does.
+  claim every id, attempt in result.attempts {
+    times(result.log, id, :started)
+      == Int(attempt.standing.has_won and defined[attempt.gesture].start_after is not none)
+  }
+
   // Each start has its finish or cancellation, wherever the trace breaks off.
   claim every id in 0..result.attempts.size {
     times(result.log, id, :ended) == times(result.log, id, :started)
   }
 
   var contest = Contest { book: Ledger(defined) }
-  for event in events {
+  for index, event in events {
+    invariant contest.book.touch_count == touches_in(events[..index])
+
     contest.ring_alarms(before: Instant { at: event.at, phase: :points_arrive })
     contest.observe(event)
   }
@@ -39,6 +53,8 @@ type Contest {
     if is_open(@book, id) { @running.has(id) }
   }
 
+  claim every attempt in @book.attempts { has_announced_rightly(@book.defined, attempt) }
+
   // A winner has no rivals left.
   claim every winner in @book.attempts {
     every other in @book.attempts {
@@ -47,6 +63,12 @@ type Contest {
   }
 
 fn is_open(book: Ledger, id: Id) -> Bool { book.standing(id) is :matching | :matched | :started }
+
+spec fn has_announced_rightly(defined: [Gesture], attempt: Attempt) -> Bool {
+  if attempt.standing.has_won {
+    (attempt.standing is :won) == (defined[attempt.gesture].start_after is none)
+  }
+}
 
 // Between two ledgers, no attempt was added or took a touch, and each standing changed as allowed.
 spec fn only_changes(
@@ -76,6 +98,9 @@ fn Contest.next_alarm(self) -> Instant? {
 }
 
 fn Contest.observe(edit self, event: Event) {
+  proved require if event.change is :land(contact) { contact.touch == @book.touch_count }
+  claim @book.touch_count == old @book.touch_count + Int(event.change is :land(_))
+
   @now = event.at
   @advance(each => each.observe(event))
   match event.change {
@@ -120,7 +145,8 @@ spec fn is_stop(was: Standing, now: Standing) -> Bool {
 }
 
 fn Contest.land(edit self, contact: Contact) {
-  require contact.touch == @book.touch_count
+  proved require contact.touch == @book.touch_count
+  claim @book.touch_count == old @book.touch_count + 1
 
   first_id = @book.attempts.size
   @enter(contact)

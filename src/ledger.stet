@@ -72,6 +72,12 @@ pub type Ledger {
   }
   claim every notice in @log { notice.attempt < @attempts.size }
 
+  // Every touch begins one attempt at each gesture.
+  claim @attempts.size == @touch_count * @defined.size
+  claim every id, attempt in @attempts {
+    attempt.touches.size > 0 and id == attempt.touches[0] * @defined.size + attempt.gesture
+  }
+
   // The log and the standings agree. Nothing wins, starts, ends or goes out twice.
   claim every id, attempt in @attempts {
     times(@log, id, :won) == Int(attempt.standing.has_won)
@@ -130,6 +136,7 @@ pub fn Ledger.first_touch(self, id: Id) -> Touch { @attempts[id].touches[0] }
 // gesture with it.
 pub fn Ledger.land(edit self, takers: [Id]) {
   require every id in takers { id < @attempts.size and @standing(id) is :matching }
+  claim @touch_count == old @touch_count + 1
   claim @attempts.size == old @attempts.size + @defined.size
   claim every id, attempt in @attempts {
     if id < old @attempts.size {
@@ -156,6 +163,7 @@ pub fn Ledger.land(edit self, takers: [Id]) {
 pub spec fn is_extended(before: Attempt, after: Attempt, touch: Touch) -> Bool {
   after.gesture == before.gesture
     and after.standing == before.standing
+    and after.touches.first() == before.touches.first()
     and every each in after.touches {
       before.touches.has(each) or (each == touch and before.standing is :matching)
     }

@@ -26,8 +26,15 @@ pub spec fn is_in_order(events: [Event]) -> Bool {
 
 pub spec fn touches_in(events: [Event]) -> Int { events.count(event => event.change is :land(_)) }
 
+// Touches are numbered as they land, so no two have the same number.
+pub spec fn is_numbered(events: [Event]) -> Bool {
+  every index, event in events {
+    if event.change is :land(contact) { contact.touch == touches_in(events[..index]) }
+  }
+}
+
 pub spec fn Trace.is_sound(self) -> Bool {
-  is_in_order(@events) and @landings.size == touches_in(@events)
+  is_in_order(@events) and is_numbered(@events) and @landings.size == touches_in(@events)
 }
 
 // This leaves room for times that count from 1970.
@@ -117,8 +124,8 @@ fn not_down(line: Line, finger: Str) -> Mistake { line.mistake("finger `{finger}
 // Fingers that move at the same instant share an event. Taken one at a time, two fingers that slide
 // side by side would seem to spread and then pinch. Each finger's own points stay in their order.
 fn add_move(edit events: List<Event>, at: Ms, contact: Contact) {
-  proved require is_in_order(events) and may_come_next(events, at)
-  claim is_in_order(events) and may_come_next(events, at)
+  proved require is_in_order(events) and is_numbered(events) and may_come_next(events, at)
+  claim is_in_order(events) and is_numbered(events) and may_come_next(events, at)
   claim touches_in(events) == touches_in(old events)
 
   for index in reverse 0..events.size {
