@@ -3,13 +3,16 @@
 // its second touch has had attempts of its own all along.
 import ./findings { Fault, Reading }
 import ./gestures { Gesture }
-import ./ledger { Attempt, Id, Ledger, Standing, are_rivals, is_told_to_wait, times, waits_for }
+import ./ledger {
+  Attempt, Id, Ledger, Standing, are_rivals, is_held_up, nobody_waits_needlessly, times, waits_for,
+}
 import ./recognizer { Instant, Recognizer }
-import ./traces { Contact, Event, Touch, is_numbered, touches_in }
+import ./traces { Contact, Event, Touch, is_in_order, is_numbered, touches_in }
 import ./units { Ms, Point }
 
 pub fn run(defined: [Gesture], events: [Event]) -> Ledger {
-  proved require is_numbered(events)
+  proved require every gesture in defined { gesture.is_sound() }
+  proved require is_in_order(events) and is_numbered(events)
 
   // The ledger is about these very gestures, and every touch of this trace.
   claim result.defined == defined
@@ -29,6 +32,8 @@ pub fn run(defined: [Gesture], events: [Event]) -> Ledger {
   var contest = Contest { book: Ledger(defined) }
   for index, event in events {
     invariant contest.book.touch_count == touches_in(events[..index])
+    invariant contest.book.now == if index == 0 { 0 } else { events[index - 1].at }
+    invariant nobody_waits_needlessly(contest.book)
 
     contest.ring_alarms(before: Instant { at: event.at, phase: :points_arrive })
     contest.observe(event)
@@ -45,8 +50,12 @@ type Contest {
   book: Ledger,
   running: Map<Id, Recognizer> = Map(),  // in order of id, which is how ties are broken
   glass: Map<Touch, Point> = Map(),
-  now: Ms = 0,
 }
+  claim every gesture in @book.defined { gesture.is_sound() }
+
+  // No alarm is overdue.
+  claim every _, each in @running { each.is_quiet_until(@book.now) }
+
   // The attempts that are running are exactly those that still have news to come.
   claim every id, _ in @running { id < @book.attempts.size and is_open(@book, id) }
   claim every id in 0..@book.attempts.size {
@@ -85,24 +94,40 @@ spec fn only_changes(
 }
 
 fn Contest.ring_alarms(edit self, before: Instant?) {
+  proved require nobody_waits_needlessly(@book)
+  proved require if before is some(limit) { @book.now <= limit.at }
+  claim nobody_waits_needlessly(@book)
+  claim if before is some(limit) { @is_quiet_until(limit.at) }
+
   while @next_alarm() is some(alarm) {
     if before is some(limit) and alarm.order() > limit.order() { return }
-    @now = alarm.at
-    @advance(each => each.ring(alarm))
+    @book.move_clock(alarm.at)
+    @advance((each, now) => each.ring(Instant { at: now, phase: alarm.phase }))
     @settle()
   }
 }
 
+spec fn Contest.is_quiet_until(self, time: Ms) -> Bool {
+  @book.now <= time and every _, each in @running { each.is_quiet_until(time) }
+}
+
 fn Contest.next_alarm(self) -> Instant? {
+  claim if result is some(alarm) { @is_quiet_until(alarm.at) }
+  claim if result is none {
+    every _, each in @running { each.alarm() is none }
+  }
+
   @running.filter_map((_, each) => each.alarm()).min_by(alarm => alarm.order())
 }
 
 fn Contest.observe(edit self, event: Event) {
+  proved require nobody_waits_needlessly(@book) and @is_quiet_until(event.at)
   proved require if event.change is :land(contact) { contact.touch == @book.touch_count }
   claim @book.touch_count == old @book.touch_count + Int(event.change is :land(_))
+  claim nobody_waits_needlessly(@book) and @book.now == event.at
 
-  @now = event.at
-  @advance(each => each.observe(event))
+  @book.move_clock(event.at)
+  @advance((each, now) => each.observe(now, event.change))
   match event.change {
     :land(contact) => @land(contact)
     :move(contacts) => for contact in contacts { @glass[contact.touch] = contact.point }
@@ -114,7 +139,7 @@ fn Contest.observe(edit self, event: Event) {
 
 // Every recognizer has its turn before anyone wins, so that a loser is put out by its own
 // measurement wherever it has one.
-fn Contest.advance(edit self, turn: fn(edit Recognizer) fails Fault, from: Id = 0) {
+fn Contest.advance(edit self, turn: fn(edit Recognizer, Ms) fails Fault, from: Id = 0) {
   for id, edit each in @running {
     invariant only_changes(
       old @book,
@@ -123,21 +148,17 @@ fn Contest.advance(edit self, turn: fn(edit Recognizer) fails Fault, from: Id = 
     )
 
     if id < from { continue }
-    turn(edit each) catch fault { stop(edit @book, @now, id, fault, each.reading(@now)) }
+    turn(edit each, @book.now) catch fault { stop(edit @book, id, fault, each.reading(@book.now)) }
   }
 
   @running.retain((id, _) => is_open(@book, id))
 }
 
-fn stop(edit book: Ledger, at: Ms, id: Id, fault: Fault, reading: Reading) {
+fn stop(edit book: Ledger, id: Id, fault: Fault, reading: Reading) {
   proved require id < book.attempts.size and is_open(book, id)
 
   has_started = book.standing(id) is :started
-  book.record(
-    at,
-    id,
-    if has_started { :cancelled(fault, reading) } else { :missed(fault, reading) },
-  )
+  book.record(id, if has_started { :cancelled(fault, reading) } else { :missed(fault, reading) })
 }
 
 spec fn is_stop(was: Standing, now: Standing) -> Bool {
@@ -151,7 +172,7 @@ fn Contest.land(edit self, contact: Contact) {
   first_id = @book.attempts.size
   @enter(contact)
   for touch, point in copy @glass {
-    @advance(each => each.meet_other(Contact { touch, point }), from: first_id)
+    @advance((each, _) => each.meet_other(Contact { touch, point }), from: first_id)
   }
 
   @glass[contact.touch] = contact.point
@@ -161,20 +182,7 @@ fn Contest.enter(edit self, contact: Contact) {
   first_id = @book.attempts.size
   @book.land(@running.filter_map((id, each) => if each.holds(contact.touch) { id } else { none }))
   for id in first_id..@book.attempts.size {
-    @running[id] = Recognizer(@book.defined[id - first_id], @now, contact)
-  }
-}
-
-// A gesture that has matched is left waiting only for a rival that's still possible.
-spec fn nobody_waits_needlessly(book: Ledger) -> Bool {
-  every id, attempt in book.attempts {
-    if attempt.standing is :matched { is_held_up(book, id) }
-  }
-}
-
-spec fn is_held_up(book: Ledger, id: Int) -> Bool {
-  any other in book.attempts {
-    other.standing.is_possible and is_told_to_wait(book.defined, book.attempts[id], other)
+    @running[id] = Recognizer(@book.defined[id - first_id], @book.now, contact)
   }
 }
 
@@ -194,7 +202,7 @@ fn Contest.settle(edit self) {
 fn Contest.note_matches(edit self) {
   for id, each in @running {
     if @book.standing(id) is :matching and each.has_matched() {
-      @book.record(@now, id, :matched(each.last_match))
+      @book.record(id, :matched(each.last_match))
     }
   }
 }
@@ -228,7 +236,7 @@ fn Contest.award(edit self, winner: Id) {
   proved require @book.may_win(winner)
   claim if all_complete(old @running) { all_complete(@running) }
 
-  @book.record(@now, winner, :won)
+  @book.record(winner, :won)
   spec at_win = @book
   for id, each in @running {
     invariant only_changes(at_win, @book, (_, was, now) => was.is_possible and now is :out)
@@ -240,11 +248,11 @@ fn Contest.award(edit self, winner: Id) {
     }
 
     if @book.standing(id).is_possible and are_rivals(@book.attempts[winner], @book.attempts[id]) {
-      @book.record(@now, id, :beaten(winner, each.reading(@now)))
+      @book.record(id, :beaten(winner, each.reading(@book.now)))
     }
   }
 
-  if @book.gesture(winner).announces_start() { @book.record(@now, winner, :started) }
+  if @book.gesture(winner).announces_start() { @book.record(winner, :started) }
   @running.retain((id, _) => is_open(@book, id))
 }
 
@@ -262,7 +270,7 @@ fn Contest.note_finishes(edit self) {
       if @book.standing(other) is :started and state.is_complete() { _rest.has(other) }
     }
 
-    if @book.standing(id) is :started and each.is_complete() { @book.record(@now, id, :finished) }
+    if @book.standing(id) is :started and each.is_complete() { @book.record(id, :finished) }
   }
 
   @running.retain((id, _) => is_open(@book, id))
@@ -271,6 +279,7 @@ fn Contest.note_finishes(edit self) {
 // Stops the attempts that need more of a trace that has ended. With `spares_timers`, it leaves
 // those that have no finger down and are counting time.
 fn Contest.cut_off(edit self, spares_timers: Bool) {
+  claim nobody_waits_needlessly(@book)
   claim spares_timers or every attempt in @book.attempts { attempt.standing is not :started }
 
   for id, each in @running {
@@ -285,7 +294,7 @@ fn Contest.cut_off(edit self, spares_timers: Bool) {
 
     is_spared = spares_timers and not each.is_touching() and each.alarm() is not none
     if each.is_complete() or is_spared { continue }
-    stop(edit @book, @now, id, :trace_ended, each.reading(@now))
+    stop(edit @book, id, :trace_ended, each.reading(@book.now))
   }
 
   @running.retain((id, _) => is_open(@book, id))

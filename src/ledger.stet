@@ -63,6 +63,7 @@ pub spec fn is_told_to_wait(defined: [Gesture], attempt: Attempt, rival: Attempt
 pub type Ledger {
   pub readonly defined: [Gesture],
   pub readonly touch_count: Size = 0,
+  pub readonly now: Ms = 0,
   pub readonly attempts: List<Attempt> = [],
   pub readonly log: List<Notice> = [],
 }
@@ -71,6 +72,12 @@ pub type Ledger {
     every touch in attempt.touches { touch < @touch_count }
   }
   claim every notice in @log { notice.attempt < @attempts.size }
+
+  // The log is in order of time.
+  claim every notice in @log { notice.at <= @now }
+  claim every later, notice in @log {
+    every earlier in 0..later { @log[earlier].at <= notice.at }
+  }
 
   // Every touch begins one attempt at each gesture.
   claim @attempts.size == @touch_count * @defined.size
@@ -111,12 +118,44 @@ pub type Ledger {
     if notice.news is :won { times(@log[..index], notice.attempt, :matched) == 1 }
   }
 
+  // A start comes after a win.
+  claim every index, notice in @log {
+    if notice.news is :started { times(@log[..index], notice.attempt, :won) == 1 }
+  }
+
   // A finish or a cancellation comes after its start.
   claim every index, notice in @log {
     if notice.news is :finished | :cancelled(_, _) {
       times(@log[..index], notice.attempt, :started) == 1
     }
   }
+
+// The same rules, by the times that a user reads.
+pub proof fn times_keep_the_rules(book: Ledger) {
+  // A win is no earlier than the time at which each rival that it yields to went out.
+  claim every win in book.log {
+    every id, rival in book.attempts {
+      if win.news is :won and is_told_to_wait(book.defined, book.attempts[win.attempt], rival) {
+        has_reached(book.log, id, :out, win.at)
+      }
+    }
+  }
+
+  claim every notice in book.log {
+    match notice.news {
+      :won => has_reached(book.log, notice.attempt, :matched, notice.at)
+      :started => has_reached(book.log, notice.attempt, :won, notice.at)
+      :finished | :cancelled(_, _) => has_reached(book.log, notice.attempt, :started, notice.at)
+      :matched(_) | :missed(_, _) | :beaten(_, _) => true
+    }
+  }
+}
+
+spec fn has_reached(log: [Notice], id: Int, standing: Standing, deadline: Ms) -> Bool {
+  any notice in log {
+    notice.attempt == id and notice.news.standing() == standing and notice.at <= deadline
+  }
+}
 
 pub fn are_rivals(one: Attempt, other: Attempt) -> Bool {
   one.touches.any(touch => other.touches.has(touch))
@@ -176,7 +215,27 @@ pub spec fn Ledger.may_win(self, id: Id) -> Bool {
   }
 }
 
-pub fn Ledger.record(edit self, at: Ms, id: Id, news: News) {
+// A gesture that has matched is left waiting only for a rival that's still possible.
+pub spec fn nobody_waits_needlessly(book: Ledger) -> Bool {
+  every id, attempt in book.attempts {
+    if attempt.standing is :matched { is_held_up(book, id) }
+  }
+}
+
+pub spec fn is_held_up(book: Ledger, id: Int) -> Bool {
+  any other in book.attempts {
+    other.standing.is_possible and is_told_to_wait(book.defined, book.attempts[id], other)
+  }
+}
+
+// Time never goes backward, and never passes while a gesture could have been declared the winner.
+pub fn Ledger.move_clock(edit self, to: Ms) {
+  proved require to >= @now and nobody_waits_needlessly(self)
+
+  @now = to
+}
+
+pub fn Ledger.record(edit self, id: Id, news: News) {
   proved require id < @attempts.size and may_follow(@standing(id), news.standing())
   proved require if news is :won { @may_win(id) }
   claim @attempts.size == old @attempts.size
@@ -188,5 +247,5 @@ pub fn Ledger.record(edit self, at: Ms, id: Id, news: News) {
   }
 
   @attempts[id].standing = news.standing()
-  @log.push(Notice { at, attempt: id, news })
+  @log.push(Notice { at: @now, attempt: id, news })
 }

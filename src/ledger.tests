@@ -15,8 +15,9 @@ test "a touch joins the attempts that take it, and begins one for each gesture" 
 test "news changes only its own attempt" {
   var book = Ledger(two_gestures)
   book.land([])
-  book.record(5, 1, :matched(Reading { line: 1, progress: :pressed(0) }))
-  book.record(7, 1, :won)
+  book.move_clock(7)
+  book.record(1, :matched(Reading { line: 1, progress: :pressed(0) }))
+  book.record(1, :won)
   expect book.standing(0) == :matching and book.standing(1) == :won
   expect book.log.last() == Notice { at: 7, attempt: 1, news: :won }
 }

@@ -1,7 +1,7 @@
 // Follows one gesture's steps, from one first touch. It knows nothing of its rivals.
 import ./findings { Fault, Progress, Reading }
 import ./gestures { Gesture, Heading, Step }
-import ./traces { Contact, Event, Touch }
+import ./traces { Change, Contact, Touch }
 import ./units { Ms, Point, Px, distance }
 
 pub type Recognizer {
@@ -14,6 +14,7 @@ pub type Recognizer {
   step_began: Ms,
   pub readonly last_match: Reading,  // what completed the latest step
 }
+  claim @gesture.is_sound() and @steps_done <= @gesture.steps.size
 
 // `from` is where the finger was when the step began, or for a resting one, when it was first seen.
 data Finger { touch: Touch, from: Point, now: Point }
@@ -33,6 +34,9 @@ pub fn Instant.order(self) -> (Ms, Int) { (@at, Int(@phase)) }
 
 // The first touch completes the first step, which is a plain press.
 pub fn Recognizer.new(gesture: Gesture, at: Ms, first: Contact) -> Recognizer {
+  proved require gesture.is_sound()
+  claim result.is_quiet_until(at)
+
   Recognizer {
     gesture,
     first_point: first.point,
@@ -82,6 +86,8 @@ fn Recognizer.gap_growth(self) -> Px {
 }
 
 fn Recognizer.finish_step(edit self, at: Ms, progress: Progress) {
+  claim @is_quiet_until(at)
+
   @last_match = Reading { line: @step().line, progress }
   @steps_done += 1
   @step_began = at
@@ -96,23 +102,34 @@ pub fn Recognizer.alarm(self) -> Instant? {
   Instant { at: @step_began + (try @step().within), phase: :limits_expire }
 }
 
+// Its alarm, if it has one, isn't before this time.
+pub spec fn Recognizer.is_quiet_until(self, time: Ms) -> Bool {
+  step = @gesture.steps.get(@steps_done) else return true
+  if step.action is :wait(goal) { return time.units <= @step_began.units + goal.units }
+  if step.within is some(limit) { time.units <= @step_began.units + limit.units }
+}
+
 pub fn Recognizer.ring(edit self, now: Instant) {
+  claim if (old self).is_quiet_until(now.at) { @is_quiet_until(now.at) }
+
   if @alarm() != now { return }
   if @step().within is some(limit) { fail Fault.timed_out(limit) }
   @finish_step(now.at, @progress(now.at))
 }
 
 // An event completes at most one step. Once they're all complete, nothing can undo that.
-pub fn Recognizer.observe(edit self, event: Event) {
+pub fn Recognizer.observe(edit self, at: Ms, change: Change) {
+  claim if (old self).is_quiet_until(at) { @is_quiet_until(at) }
+
   if @is_complete() { return }
-  match event.change {
-    :land(contact) => @on_land(event.at, contact)
-    :move(contacts) => @on_move(event.at, contacts)
-    :lift(touch) => @on_lift(event.at, touch)
+  match change {
+    :land(contact) => @on_land(at, contact)
+    :move(contacts) => @on_move(at, contacts)
+    :lift(touch) => @on_lift(at, touch)
     :cancel(touch) => if @holds(touch) { fail Fault.interrupted(touch) }
   }
 
-  if event.change is :lift(gone) | :cancel(gone) { @resting.retain(finger => finger.touch != gone) }
+  if change is :lift(gone) | :cancel(gone) { @resting.retain(finger => finger.touch != gone) }
 }
 
 // Tells it about a finger on the glass that isn't one of its own.

@@ -13,7 +13,7 @@ fn progress_after(steps: Str, points: Str) -> Progress {
       recognizer.ring(alarm)
     }
 
-    recognizer.observe(event)
+    recognizer.observe(event.at, event.change)
   }
 
   recognizer.reading(events[events.size - 1].at).progress
