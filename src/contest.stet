@@ -11,7 +11,7 @@ import ./traces { Contact, Event, Touch, is_in_order, is_numbered, touches_in }
 import ./units { Ms, Point }
 
 pub fn run(defined: [Gesture], events: [Event]) -> Ledger {
-  proved require every gesture in defined { gesture.is_sound() }
+  proved require every gesture in defined { gesture.is_playable() }
   proved require is_in_order(events) and is_numbered(events)
 
   // The ledger is about these very gestures, and every touch of this trace.
@@ -51,7 +51,7 @@ type Contest {
   running: Map<Id, Recognizer> = Map(),  // in order of id, which is how ties are broken
   glass: Map<Touch, Point> = Map(),
 }
-  claim every gesture in @book.defined { gesture.is_sound() }
+  claim every gesture in @book.defined { gesture.is_playable() }
 
   // No alarm is overdue.
   claim every _, each in @running { each.is_quiet_until(@book.now) }
@@ -64,6 +64,8 @@ type Contest {
 
   claim every attempt in @book.attempts { has_announced_rightly(@book.defined, attempt) }
 
+  claim every id, each in @running { is_recorded_as(each, @book.defined, @book.attempts[id]) }
+
   // A winner has no rivals left.
   claim every winner in @book.attempts {
     every other in @book.attempts {
@@ -72,6 +74,13 @@ type Contest {
   }
 
 fn is_open(book: Ledger, id: Id) -> Bool { book.standing(id) is :matching | :matched | :started }
+
+// The ledger has the gesture that a recognizer follows, and the touches that it really used.
+spec fn is_recorded_as(each: Recognizer, defined: [Gesture], attempt: Attempt) -> Bool {
+  each.gesture == defined[attempt.gesture]
+    and each.touches == attempt.touches
+    and (attempt.standing is :matching or each.has_matched())
+}
 
 spec fn has_announced_rightly(defined: [Gesture], attempt: Attempt) -> Bool {
   if attempt.standing.has_won {
@@ -127,9 +136,11 @@ fn Contest.observe(edit self, event: Event) {
   claim nobody_waits_needlessly(@book) and @book.now == event.at
 
   @book.move_clock(event.at)
+  first_new = @book.attempts.size
+  if event.change is :land(contact) { @enter(contact) }
   @advance((each, now) => each.observe(now, event.change))
   match event.change {
-    :land(contact) => @land(contact)
+    :land(contact) => @join_glass(contact, first_new)
     :move(contacts) => for contact in contacts { @glass[contact.touch] = contact.point }
     :lift(touch) | :cancel(touch) => @glass.retain((other, _) => other != touch)
   }
@@ -146,6 +157,9 @@ fn Contest.advance(edit self, turn: fn(edit Recognizer, Ms) fails Fault, from: I
       @book,
       (id, was, now) => is_stop(was, now) and not _rest.has(id),
     )
+    invariant every other, state in @running {
+      is_recorded_as(state, @book.defined, (old @book).attempts[other])
+    }
 
     if id < from { continue }
     turn(edit each, @book.now) catch fault { stop(edit @book, id, fault, each.reading(@book.now)) }
@@ -165,22 +179,42 @@ spec fn is_stop(was: Standing, now: Standing) -> Bool {
   (was, now) is (:started, :ended) | (:matching | :matched, :out)
 }
 
-fn Contest.land(edit self, contact: Contact) {
-  proved require contact.touch == @book.touch_count
-  claim @book.touch_count == old @book.touch_count + 1
-
-  first_id = @book.attempts.size
-  @enter(contact)
+// The attempts that a touch began have yet to hear of the fingers that were down before it.
+fn Contest.join_glass(edit self, contact: Contact, first_new: Id) {
   for touch, point in copy @glass {
-    @advance((each, _) => each.meet_other(Contact { touch, point }), from: first_id)
+    @advance((each, _) => each.meet_other(Contact { touch, point }), from: first_new)
   }
 
   @glass[contact.touch] = contact.point
 }
 
 fn Contest.enter(edit self, contact: Contact) {
+  proved require contact.touch == @book.touch_count
+  claim @book.touch_count == old @book.touch_count + 1
+
+  var takers = List<Id>()
+  for id, edit each in @running {
+    invariant every taker in takers { @running.has(taker) and not _rest.has(taker) }
+    invariant every later, taker in takers {
+      every earlier in 0..later { takers[earlier] != taker }
+    }
+
+    invariant every other, state in @running {
+      state.is_quiet_until(@book.now)
+        and if takers.has(other) {
+          @book.standing(other) is :matching
+            and state.gesture == @book.gesture(other)
+            and state.touches == @book.attempts[other].touches + [contact.touch]
+        } else {
+          is_recorded_as(state, @book.defined, @book.attempts[other])
+        }
+    }
+
+    if each.try_press(@book.now, contact) { takers.push(id) }
+  }
+
   first_id = @book.attempts.size
-  @book.land(@running.filter_map((id, each) => if each.holds(contact.touch) { id } else { none }))
+  @book.land(takers)
   for id in first_id..@book.attempts.size {
     @running[id] = Recognizer(@book.defined[id - first_id], @book.now, contact)
   }

@@ -39,6 +39,12 @@ pub spec fn Gesture.is_sound(self) -> Bool {
   }
 }
 
+pub spec fn Gesture.is_playable(self) -> Bool {
+  @is_sound() and @steps.first() is some(step) and step.action is :press(_)
+}
+
+pub spec fn presses_in(steps: [Step]) -> Int { steps.count(step => step.action is :press(_)) }
+
 // Each gesture in the group yields to one that's also in it.
 pub spec fn is_circle(defined: [Gesture], group: [Size]) -> Bool {
   group.size > 0 and every member in group {

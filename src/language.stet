@@ -6,7 +6,7 @@ import ./steps { Names, Words }
 
 pub fn parse(contents: [u8]) -> List<Gesture> {
   claim if succeeds {
-    has_no_circle(result) and every gesture in result { gesture.is_sound() }
+    has_no_circle(result) and every gesture in result { gesture.is_playable() }
   }
 
   var parser = Parser {}
@@ -18,7 +18,7 @@ type Parser { drafts: List<Draft> = [], positions: Map<Text, Size> = Map(), name
 
 // A gesture that's being read. It may yield to gestures that haven't been defined yet.
 type Draft { gesture: Gesture, line: Int, fingers_down: Size = 0, yields: List<Yield> = [] }
-  claim @gesture.is_sound()
+  claim @gesture.is_sound() and (@gesture.steps.is_empty() or @gesture.is_playable())
 
 data Yield { line: Int, name: Text }
 
@@ -96,7 +96,7 @@ fn Draft.objection_to(self, step: Step) -> Str? {
 
 fn Parser.finish(self) -> List<Gesture> {
   claim if succeeds {
-    has_no_circle(result) and every gesture in result { gesture.is_sound() }
+    has_no_circle(result) and every gesture in result { gesture.is_playable() }
   }
 
   if @drafts.is_empty() {
@@ -109,7 +109,7 @@ fn Parser.finish(self) -> List<Gesture> {
 }
 
 fn Parser.resolve(self, draft: Draft) -> Gesture {
-  claim if succeeds { result.is_sound() }
+  claim if succeeds { result.is_playable() }
 
   if draft.gesture.steps.is_empty() {
     fail Mistake { line: draft.line, message: "`{draft.gesture.name}` has no steps" }

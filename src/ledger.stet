@@ -1,7 +1,7 @@
 // The record of a contest: who tried, with which touches, and what became of them. Reports are
 // written from it, and its claims are the spec's rules, so no contest can record a breach of them.
 import ./findings { Fault, Reading }
-import ./gestures { Gesture }
+import ./gestures { Gesture, presses_in }
 import ./traces { Touch }
 import ./units { Ms }
 
@@ -60,6 +60,10 @@ pub spec fn is_told_to_wait(defined: [Gesture], attempt: Attempt, rival: Attempt
     and any touch in attempt.touches { rival.touches.has(touch) }
 }
 
+pub spec fn has_all_touches(defined: [Gesture], attempt: Attempt) -> Bool {
+  attempt.touches.size == presses_in(defined[attempt.gesture].steps)
+}
+
 pub type Ledger {
   pub readonly defined: [Gesture],
   pub readonly touch_count: Size = 0,
@@ -93,6 +97,11 @@ pub type Ledger {
       and times(@log, id, :out) == Int(attempt.standing is :out)
       and (attempt.standing is :out
         or times(@log, id, :matched) == Int(attempt.standing is not :matching))
+  }
+
+  // An attempt that has matched has a touch for each `press` of its gesture.
+  claim every attempt in @attempts {
+    if attempt.standing is not :matching | :out { has_all_touches(@defined, attempt) }
   }
 
   // Each touch belongs to at most one winner.
@@ -174,22 +183,28 @@ pub fn Ledger.first_touch(self, id: Id) -> Touch { @attempts[id].touches[0] }
 // Gives the next touch to the attempts that were expecting one, and begins an attempt at each
 // gesture with it.
 pub fn Ledger.land(edit self, takers: [Id]) {
-  require every id in takers { id < @attempts.size and @standing(id) is :matching }
+  proved require every id in takers { id < @attempts.size and @standing(id) is :matching }
+  proved require every later, id in takers {
+    every earlier in 0..later { takers[earlier] != id }
+  }
+
   claim @touch_count == old @touch_count + 1
   claim @attempts.size == old @attempts.size + @defined.size
   claim every id, attempt in @attempts {
     if id < old @attempts.size {
-      is_extended((old @attempts)[id], attempt, old @touch_count)
+      is_extended((old @attempts)[id], attempt, old @touch_count, takes: takers.has(id))
     } else {
-      attempt.touches == [old @touch_count] and attempt.standing is :matching
+      attempt.gesture == id - old @attempts.size
+        and attempt.touches == [old @touch_count]
+        and attempt.standing is :matching
     }
   }
 
   touch = @touch_count
   @touch_count += 1
-  for id in takers {
+  for index, id in takers {
     invariant every each, attempt in @attempts {
-      is_extended((old @attempts)[each], attempt, touch)
+      is_extended((old @attempts)[each], attempt, touch, takes: takers[..index].has(each))
     }
 
     @attempts[id].touches.push(touch)
@@ -198,14 +213,11 @@ pub fn Ledger.land(edit self, takers: [Id]) {
   @attempts.append(List.filled_by(@defined.size, gesture => Attempt { gesture, touches: [touch] }))
 }
 
-// The attempt is as it was, except that one that's still matching may have taken this touch.
-pub spec fn is_extended(before: Attempt, after: Attempt, touch: Touch) -> Bool {
+// The attempt is as it was, except that it may take this touch.
+pub spec fn is_extended(before: Attempt, after: Attempt, touch: Touch, takes: Bool) -> Bool {
   after.gesture == before.gesture
     and after.standing == before.standing
-    and after.touches.first() == before.touches.first()
-    and every each in after.touches {
-      before.touches.has(each) or (each == touch and before.standing is :matching)
-    }
+    and after.touches == if takes { before.touches + [touch] } else { before.touches }
 }
 
 pub spec fn Ledger.may_win(self, id: Id) -> Bool {
@@ -237,6 +249,7 @@ pub fn Ledger.move_clock(edit self, to: Ms) {
 
 pub fn Ledger.record(edit self, id: Id, news: News) {
   proved require id < @attempts.size and may_follow(@standing(id), news.standing())
+  proved require if news is :matched(_) { has_all_touches(@defined, @attempts[id]) }
   proved require if news is :won { @may_win(id) }
   claim @attempts.size == old @attempts.size
   claim every each, attempt in @attempts {

@@ -1,20 +1,26 @@
 // Follows one gesture's steps, from one first touch. It knows nothing of its rivals.
 import ./findings { Fault, Progress, Reading }
-import ./gestures { Gesture, Heading, Step }
+import ./gestures { Gesture, Heading, Step, presses_in }
 import ./traces { Change, Contact, Touch }
 import ./units { Ms, Point, Px, distance }
 
 pub type Recognizer {
-  gesture: read Gesture,
+  pub readonly gesture: read Gesture,
   first_point: Point,
   fingers: List<Finger>,           // its own touches that are still on the glass
   resting: List<Finger> = [],      // the other touches that are on the glass
   near_miss: (Touch, Px)? = none,  // the nearest touch that landed too far away for this step
-  steps_done: Size,
+  pub readonly steps_done: Size,
   step_began: Ms,
-  pub readonly last_match: Reading,  // what completed the latest step
+  pub readonly last_match: Reading,              // what completed the latest step
+  pub readonly touches: ProofOnly<List<Touch>>,  // those that its presses took
 }
-  claim @gesture.is_sound() and @steps_done <= @gesture.steps.size
+  claim @gesture.is_playable() and @steps_done <= @gesture.steps.size
+
+  // It has taken one touch for each `press` so far, and follows no finger but those.
+  claim @touches.size == presses_in(@gesture.steps[..@steps_done])
+  claim if @steps_done >= @gesture.steps_to_win() { @touches.size == presses_in(@gesture.steps) }
+  claim every finger in @fingers { @touches.has(finger.touch) }
 
 // `from` is where the finger was when the step began, or for a resting one, when it was first seen.
 data Finger { touch: Touch, from: Point, now: Point }
@@ -34,8 +40,8 @@ pub fn Instant.order(self) -> (Ms, Int) { (@at, Int(@phase)) }
 
 // The first touch completes the first step, which is a plain press.
 pub fn Recognizer.new(gesture: Gesture, at: Ms, first: Contact) -> Recognizer {
-  proved require gesture.is_sound()
-  claim result.is_quiet_until(at)
+  proved require gesture.is_playable()
+  claim result.gesture == gesture and result.touches == [first.touch] and result.is_quiet_until(at)
 
   Recognizer {
     gesture,
@@ -44,6 +50,7 @@ pub fn Recognizer.new(gesture: Gesture, at: Ms, first: Contact) -> Recognizer {
     steps_done: 1,
     step_began: at,
     last_match: Reading { line: gesture.steps[0].line, progress: :pressed(first.touch) },
+    touches: proof_only([first.touch]),
   }
 }
 
@@ -85,14 +92,21 @@ fn Recognizer.gap_growth(self) -> Px {
   distance(one.now, other.now) - distance(one.from, other.from)
 }
 
-fn Recognizer.finish_step(edit self, at: Ms, progress: Progress) {
-  claim @is_quiet_until(at)
+fn Recognizer.finish_step(edit self, at: Ms, progress: Progress, pressed: Contact? = none) {
+  proved require not @is_complete() and (pressed is not none) == (@step().action is :press(_))
+  claim @is_quiet_until(at) and @steps_done == old @steps_done + 1
+  claim @touches
+    == if pressed is some(contact) { old @touches + [contact.touch] } else { old @touches }
 
   @last_match = Reading { line: @step().line, progress }
   @steps_done += 1
   @step_began = at
   @near_miss = none
   for edit finger in @fingers { finger.from = finger.now }
+  if pressed is some(contact) {
+    @fingers.push(Finger(contact))
+    @touches = proof_only(@touches + [contact.touch])
+  }
 }
 
 // Returns when the step will end by itself, if no finger does anything.
@@ -111,19 +125,39 @@ pub spec fn Recognizer.is_quiet_until(self, time: Ms) -> Bool {
 
 pub fn Recognizer.ring(edit self, now: Instant) {
   claim if (old self).is_quiet_until(now.at) { @is_quiet_until(now.at) }
+  claim @touches == old @touches and @steps_done >= old @steps_done
 
   if @alarm() != now { return }
   if @step().within is some(limit) { fail Fault.timed_out(limit) }
   @finish_step(now.at, @progress(now.at))
 }
 
+// Takes a touch that has just landed, if it's the press that the step is waiting for. This is the
+// only way that it gains a finger. It comes before the landing is observed.
+pub fn Recognizer.try_press(edit self, at: Ms, contact: Contact) -> Bool {
+  claim if result {
+    not (old self).has_matched()
+      and @is_quiet_until(at)
+      and @touches == old @touches + [contact.touch]
+  } else {
+    identical(self, old self)
+  }
+
+  if @is_complete() { return false }
+  :press(near) = @step().action else return false
+  if near is some(limit) and distance(@first_point, contact.point) > limit { return false }
+  @finish_step(at, :pressed(contact.touch), pressed: contact)
+  true
+}
+
 // An event completes at most one step. Once they're all complete, nothing can undo that.
 pub fn Recognizer.observe(edit self, at: Ms, change: Change) {
   claim if (old self).is_quiet_until(at) { @is_quiet_until(at) }
+  claim @touches == old @touches and @steps_done >= old @steps_done
 
   if @is_complete() { return }
   match change {
-    :land(contact) => @on_land(at, contact)
+    :land(contact) => @on_land(contact)
     :move(contacts) => @on_move(at, contacts)
     :lift(touch) => @on_lift(at, touch)
     :cancel(touch) => if @holds(touch) { fail Fault.interrupted(touch) }
@@ -138,18 +172,18 @@ pub fn Recognizer.meet_other(edit self, contact: Contact) {
   @resting.push(Finger(contact))
 }
 
-fn Recognizer.on_land(edit self, at: Ms, contact: Contact) {
-  :press(near) = @step().action else return @meet_other(contact)
-  away = distance(@first_point, contact.point)
-  if near is some(limit) and away > limit {
+fn Recognizer.on_land(edit self, contact: Contact) {
+  if @holds(contact.touch) { return }
+
+  // A press only passes up a touch that's too far away.
+  if @step().action is :press(some(limit)) {
+    away = distance(@first_point, contact.point)
     if @gesture.resting is none { fail Fault.too_far(contact.touch, away, limit) }
     is_nearest = if @near_miss is some((_, nearest)) { away < nearest } else { true }
     if is_nearest { @near_miss = (contact.touch, away) }
-    return @meet_other(contact)
   }
 
-  @fingers.push(Finger(contact))
-  @finish_step(at, :pressed(contact.touch))
+  @meet_other(contact)
 }
 
 fn Recognizer.on_lift(edit self, at: Ms, touch: Touch) {

@@ -13,6 +13,7 @@ fn progress_after(steps: Str, points: Str) -> Progress {
       recognizer.ring(alarm)
     }
 
+    if event.change is :land(contact) { _ = recognizer.try_press(event.at, contact) }
     recognizer.observe(event.at, event.change)
   }
 
