@@ -2,7 +2,7 @@
 // attempts that share a touch are rivals. So when a double tap fails, nothing has to be replayed:
 // its second touch has had attempts of its own all along.
 import ./findings { Fault, Reading }
-import ./gestures { Gesture }
+import ./gestures { Gesture, has_no_circle }
 import ./ledger {
   Attempt, Id, Ledger, Standing, are_rivals, is_held_up, nobody_waits_needlessly, times, waits_for,
 }
@@ -11,12 +11,15 @@ import ./traces { Contact, Event, Touch, is_in_order, is_numbered, touches_in }
 import ./units { Ms, Point }
 
 pub fn run(defined: [Gesture], events: [Event]) -> Ledger {
-  proved require every gesture in defined { gesture.is_playable() }
+  proved require has_no_circle(defined) and every gesture in defined { gesture.is_playable() }
   proved require is_in_order(events) and is_numbered(events)
 
   // The ledger is about these very gestures, and every touch of this trace.
   claim result.defined == defined
   claim result.touch_count == touches_in(events)
+
+  // Every attempt gets a verdict.
+  claim result.is_decided()
 
   // A winner announces its start if its gesture has a `start`, and nothing else does.
   claim every id, attempt in result.attempts {
@@ -33,7 +36,7 @@ pub fn run(defined: [Gesture], events: [Event]) -> Ledger {
   for index, event in events {
     invariant contest.book.touch_count == touches_in(events[..index])
     invariant contest.book.now == if index == 0 { 0 } else { events[index - 1].at }
-    invariant nobody_waits_needlessly(contest.book)
+    invariant contest.is_settled()
 
     contest.ring_alarms(before: Instant { at: event.at, phase: :points_arrive })
     contest.observe(event)
@@ -43,6 +46,7 @@ pub fn run(defined: [Gesture], events: [Event]) -> Ledger {
   contest.cut_off(spares_timers: true)
   contest.ring_alarms(before: none)
   contest.cut_off(spares_timers: false)
+  proof ledger.nobody_waits_forever(contest.book)
   contest.book
 }
 
@@ -103,9 +107,9 @@ spec fn only_changes(
 }
 
 fn Contest.ring_alarms(edit self, before: Instant?) {
-  proved require nobody_waits_needlessly(@book)
+  proved require @is_settled()
   proved require if before is some(limit) { @book.now <= limit.at }
-  claim nobody_waits_needlessly(@book)
+  claim @is_settled()
   claim if before is some(limit) { @is_quiet_until(limit.at) }
 
   while @next_alarm() is some(alarm) {
@@ -130,10 +134,10 @@ fn Contest.next_alarm(self) -> Instant? {
 }
 
 fn Contest.observe(edit self, event: Event) {
-  proved require nobody_waits_needlessly(@book) and @is_quiet_until(event.at)
+  proved require @is_settled() and @is_quiet_until(event.at)
   proved require if event.change is :land(contact) { contact.touch == @book.touch_count }
   claim @book.touch_count == old @book.touch_count + Int(event.change is :land(_))
-  claim nobody_waits_needlessly(@book) and @book.now == event.at
+  claim @is_settled() and @book.now == event.at
 
   @book.move_clock(event.at)
   first_new = @book.attempts.size
@@ -220,21 +224,48 @@ fn Contest.enter(edit self, contact: Contact) {
   }
 }
 
+// Each match, win and finish that has become certain is in the log.
+spec fn Contest.is_settled(self) -> Bool {
+  nobody_waits_needlessly(@book) and @has_noted_matches() and @has_noted_finishes()
+}
+
+spec fn Contest.has_noted_matches(self) -> Bool {
+  every id, each in @running {
+    if @book.standing(id) is :matching { not each.has_matched() }
+  }
+}
+
+spec fn Contest.has_noted_finishes(self) -> Bool {
+  every id, each in @running {
+    if @book.standing(id) is :started { not each.is_complete() }
+  }
+}
+
 // Declares every result that has become certain.
 fn Contest.settle(edit self) {
-  claim nobody_waits_needlessly(@book)
+  claim @is_settled()
   claim if all_complete(old @running) {
-    every attempt in @book.attempts { attempt.standing is not :started }
+    every attempt in @book.attempts { attempt.standing is not :matching | :started }
   }
 
   @note_matches()
-  while @next_winner() is some(id) { @award(id) }
+  while @next_winner() is some(id) {
+    invariant @has_noted_matches()
+
+    @award(id)
+  }
 
   @note_finishes()
 }
 
 fn Contest.note_matches(edit self) {
+  claim @has_noted_matches()
+
   for id, each in @running {
+    invariant every other, state in @running {
+      if @book.standing(other) is :matching and state.has_matched() { _rest.has(other) }
+    }
+
     if @book.standing(id) is :matching and each.has_matched() {
       @book.record(id, :matched(each.last_match))
     }
@@ -269,6 +300,7 @@ fn Contest.award(edit self, winner: Id) {
   proved require winner < @book.attempts.size and @book.standing(winner) is :matched
   proved require @book.may_win(winner)
   claim if all_complete(old @running) { all_complete(@running) }
+  claim if (old self).has_noted_matches() { @has_noted_matches() }
 
   @book.record(winner, :won)
   spec at_win = @book
@@ -291,6 +323,9 @@ fn Contest.award(edit self, winner: Id) {
 }
 
 fn Contest.note_finishes(edit self) {
+  claim @has_noted_finishes()
+  claim if (old self).has_noted_matches() { @has_noted_matches() }
+  claim if all_complete(old @running) { all_complete(@running) }
   claim if all_complete(old @running) {
     every attempt in @book.attempts { attempt.standing is not :started }
   }
@@ -313,8 +348,9 @@ fn Contest.note_finishes(edit self) {
 // Stops the attempts that need more of a trace that has ended. With `spares_timers`, it leaves
 // those that have no finger down and are counting time.
 fn Contest.cut_off(edit self, spares_timers: Bool) {
-  claim nobody_waits_needlessly(@book)
-  claim spares_timers or every attempt in @book.attempts { attempt.standing is not :started }
+  claim @is_settled()
+  claim spares_timers
+    or every attempt in @book.attempts { attempt.standing is not :matching | :started }
 
   for id, each in @running {
     invariant only_changes(

@@ -1,7 +1,7 @@
 // The record of a contest: who tried, with which touches, and what became of them. Reports are
 // written from it, and its claims are the spec's rules, so no contest can record a breach of them.
 import ./findings { Fault, Reading }
-import ./gestures { Gesture, presses_in }
+import ./gestures { Gesture, has_no_circle, is_circle, presses_in }
 import ./traces { Touch }
 import ./units { Ms }
 
@@ -238,6 +238,29 @@ pub spec fn is_held_up(book: Ledger, id: Int) -> Bool {
   any other in book.attempts {
     other.standing.is_possible and is_told_to_wait(book.defined, book.attempts[id], other)
   }
+}
+
+// If each attempt that's left were held up by another, their gestures would yield in a circle.
+pub proof fn nobody_waits_forever(book: Ledger) {
+  require has_no_circle(book.defined) and nobody_waits_needlessly(book)
+  require every attempt in book.attempts { attempt.standing is not :matching }
+  claim every attempt in book.attempts { attempt.standing is not :matched }
+
+  waiting = book.attempts.filter(each => each.standing is :matched).map(each => each.gesture)
+  prove every attempt in book.attempts {
+    if attempt.standing is :matched { waiting.has(attempt.gesture) }
+  }
+
+  prove every member in waiting {
+    any attempt in book.attempts { attempt.standing is :matched and attempt.gesture == member }
+  }
+
+  prove not is_circle(book.defined, waiting)
+}
+
+// Each attempt has gone out, or has won and has nothing more to announce.
+pub spec fn Ledger.is_decided(self) -> Bool {
+  every attempt in @attempts { attempt.standing is :out | :won | :ended }
 }
 
 // Time never goes backward, and never passes while a gesture could have been declared the winner.
