@@ -160,6 +160,24 @@ pub proof fn times_keep_the_rules(book: Ledger) {
   }
 }
 
+pub proof fn awaited_rivals_are_out(book: Ledger, winner: Id) {
+  require winner < book.attempts.size and book.attempts[winner].standing.has_won
+  claim every rival in book.attempts {
+    if is_told_to_wait(book.defined, book.attempts[winner], rival) { rival.standing is :out }
+  }
+
+  prove times(book.log, winner, :won) == 1
+
+  if book.log.find_where(notice => notice.attempt == winner and notice.news is :won)
+      is some(index) {
+    prove every id, rival in book.attempts {
+      if is_told_to_wait(book.defined, book.attempts[winner], rival) {
+        times(book.log[..index], id, :out) == 1 and times(book.log, id, :out) >= 1
+      }
+    }
+  }
+}
+
 spec fn has_reached(log: [Notice], id: Int, standing: Standing, deadline: Ms) -> Bool {
   any notice in log {
     notice.attempt == id and notice.news.standing() == standing and notice.at <= deadline

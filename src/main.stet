@@ -32,6 +32,10 @@ fn in_file<T>(name: Str, parse: fn() -> T fails Mistake) -> T {
 }
 
 fn read_traces(file: cli.FileOrDash) -> List<Trace> {
+  claim if succeeds {
+    every recording in result { recording.is_sound() }
+  }
+
   name = if file.path() is none {
     "standard input"
   } else {
@@ -47,7 +51,11 @@ fn run(options: Options) {
   contents = io.read(options.definitions.path())
   defined = in_file(options.definitions.text(), () => language.parse(contents))
   var recordings = List<Trace>()
-  for file in options.trace_files { recordings.append(read_traces(file)) }
+  for file in options.trace_files {
+    invariant every recording in recordings { recording.is_sound() }
+
+    recordings.append(read_traces(file))
+  }
 
   for index, recording in recordings {
     if index > 0 { Console.print("") }

@@ -1,99 +1,57 @@
 // Says, for each touch of a trace, who won it, when that became certain, and why the others lost.
 import unicode
-import ./ledger { Id, Ledger, Notice, waits_for }
+import ./ledger { Ledger, Notice }
+import ./outcomes { Announced, Index, Win, Winner }
 import ./traces { Landing, Touch }
 import ./units { ms }
 import ./wording { attempt_name, touch_name }
 
 pub fn verdicts(book: Ledger, landings: [Landing]) -> Text {
+  proved require book.is_decided() and landings.size == book.touch_count
+
   index = Index(book)
   var text = ""
   for touch, landing in landings {
+    outcome = index.outcome(touch)
     text.add("{touch_name(touch)}: finger {landing.finger}, down at {ms(landing.at)}\n")
-    text.add(index.winner_lines(touch))
-    text.add(index.loser_lines(touch))
+    text.add(winner_lines(book, touch, outcome.winner))
+    text.add(loser_lines(book, outcome.losses))
   }
 
   text
 }
 
-type Index {
-  book: read Ledger,
-  holders: List<List<Id>>,      // for each touch, the attempts that held it
-  histories: List<List<Size>>,  // for each attempt, where its notices are in the log
+fn reason(book: Ledger, notice: Notice) -> Text {
+  wording.reason(book, notice.attempt, notice.news) else panic("this news has a measurement")
 }
 
-fn Index.new(book: Ledger) -> Index {
-  var holders = List.filled(book.touch_count, List<Id>())
-  for id, attempt in book.attempts {
-    for touch in attempt.touches { holders[touch].push(id) }
+fn winner_lines(book: Ledger, touch: Touch, winner: Winner) -> Text {
+  match winner {
+    :nobody => "  no winner\n"
+    :earlier(id) => "  winner: {attempt_name(book, id, seen_from: touch)}\n"
+    :here(win) => win_lines(book, touch, win)
+  }
+}
+
+fn win_lines(book: Ledger, touch: Touch, win: Win) -> Text {
+  var text = "  winner: {book.gesture(win.won.attempt).name}, certain at {ms(win.won.at)}\n"
+  text.add("    matched at {ms(win.matched.at)}: {reason(book, win.matched)}\n")
+  for loss in win.waits {
+    rival = attempt_name(book, loss.attempt, seen_from: touch)
+    text.add("    waited until {ms(loss.at)} for {rival}\n")
   }
 
-  var histories = List.filled(book.attempts.size, List<Size>())
-  for position, notice in book.log { histories[notice.attempt].push(position) }
-
-  Index { book, holders, histories }
+  Announced { start, end } = win.announced else return text
+  text.add("    started at {ms(start.at)}\n")
+  if end.news is :finished { return text + "    finished at {ms(end.at)}\n" }
+  text + "    cancelled at {ms(end.at)}: {reason(book, end)}\n"
 }
 
-fn Index.last_position(self, id: Id) -> Size {
-  @histories[id].last() else panic("a contest decides every attempt")
+fn loser_lines(book: Ledger, losses: [Notice]) -> Text {
+  if losses.is_empty() { return "" }
+  "  out:\n" + unicode.format_table(losses.map(loss => loser_row(book, loss)), [:left, :right])
 }
 
-fn Index.last_notice(self, id: Id) -> Notice { @book.log[@last_position(id)] }
-
-fn Index.reason(self, notice: Notice) -> Text {
-  wording.reason(@book, notice.attempt, notice.news) else panic("this news has a measurement")
-}
-
-fn Index.winner_lines(self, touch: Touch) -> Text {
-  winner = @holders[touch].first_where(id => @book.standing(id).has_won) else return "  no winner\n"
-  name = attempt_name(@book, winner, seen_from: touch)
-  if @book.first_touch(winner) != touch { return "  winner: {name}\n" }
-
-  var headline = "", details = ""
-  for position in @histories[winner] {
-    notice = @book.log[position]
-    at = ms(notice.at)
-    match notice.news {
-      :won => headline = "  winner: {name}, certain at {at}\n"
-      :matched(_) => {
-        details.add("    matched at {at}: {@reason(notice)}\n{@wait_lines(winner, position)}")
-      }
-      :started => details.add("    started at {at}\n")
-      :finished => details.add("    finished at {at}\n")
-      :cancelled(_, _) => details.add("    cancelled at {at}: {@reason(notice)}\n")
-      :missed(_, _) | :beaten(_, _) => panic("a winner never goes out")
-    }
-  }
-
-  headline + details
-}
-
-// Names the rivals that held a winner up, after it had matched at this position in the log.
-fn Index.wait_lines(self, winner: Id, matched: Size) -> Text {
-  attempt = @book.attempts[winner]
-  var text = ""
-  for rival in Set.of(attempt.touches.flat_map(touch => @holders[touch])) {
-    if not waits_for(@book.defined, attempt, @book.attempts[rival]) { continue }
-    until = @last_notice(rival).at
-    if until <= @book.log[matched].at { continue }
-    name = attempt_name(@book, rival, seen_from: @book.first_touch(winner))
-    text.add("    waited until {ms(until)} for {name}\n")
-  }
-
-  text
-}
-
-// An attempt is listed only under its first touch, and in the order that they went out.
-fn Index.loser_lines(self, touch: Touch) -> Text {
-  losers =
-    @holders[touch].filter(id => @book.first_touch(id) == touch and @book.standing(id) is :out)
-  if losers.is_empty() { return "" }
-  rows = losers.sorted_by(id => @last_position(id)).map(id => @loser_row(id))
-  "  out:\n" + unicode.format_table(rows, [:left, :right])
-}
-
-fn Index.loser_row(self, id: Id) -> List<Text> {
-  notice = @last_notice(id)
-  ["    {@book.gesture(id).name}", ms(notice.at), @reason(notice)]
+fn loser_row(book: Ledger, loss: Notice) -> List<Text> {
+  ["    {book.gesture(loss.attempt).name}", ms(loss.at), reason(book, loss)]
 }

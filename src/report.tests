@@ -66,3 +66,20 @@ test "each way of going out gives its measurement" {
   expect knockout("press; spread 5px", "0 down b 9 0; 9 move b 7 0")
     == "9ms  the trace ended: spread -2px, needs 5px (line 4)"
 }
+
+test "a rival that held a winner up is named once, however many touches they share" {
+  defined = "gesture two; press; press; yield to slow; yield to quick; yield to gone;"
+    + "gesture slow; press; press; lift within 50ms;"
+    + "gesture quick; press; press; lift within 20ms;"
+    + "gesture gone; press; lift"
+  lines = report_on(defined, "0 down a 0 0; 5 down b 9 0; 90 up a").lines()
+  expect lines[1..6] == [
+    "  winner: two, certain at 55ms",
+    "    matched at 5ms: touch 2 landed (line 3)",
+    "    waited until 55ms for slow",
+    "    waited until 25ms for quick",
+    "  out:",
+  ]
+}
+
+test "a trace with no points has nothing to report" { expect report_on(taps, "trace empty") == "" }
