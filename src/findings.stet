@@ -15,6 +15,10 @@ pub type Progress =
   | pinched(Px, goal: Px)
   | spread(Px, goal: Px)
 
+pub spec fn Progress.has_arrived(self) -> Bool {
+  self is :moved(length, goal) | :pinched(length, goal) | :spread(length, goal) and length >= goal
+}
+
 // `line` is the step's line in the file of gestures.
 pub data Reading { line: Int, progress: Progress }
 
@@ -29,3 +33,13 @@ pub type Fault =
   | restless(Touch, Px, limit: Px)
   | interrupted(Touch)
   | trace_ended
+
+// If it sets a measurement beside a limit, then the measurement is over that limit.
+pub spec fn Fault.is_fair(self) -> Bool {
+  match self {
+    :drifted(_, length, limit) | :too_far(_, length, limit) | :restless(_, length, limit) =>
+      length > limit
+    :veered(_, angle, heading) => angle > heading.veer
+    :timed_out(_) | :lifted_early(_) | :extra_finger(_) | :interrupted(_) | :trace_ended => true
+  }
+}

@@ -64,6 +64,13 @@ pub spec fn has_all_touches(defined: [Gesture], attempt: Attempt) -> Bool {
   attempt.touches.size == presses_in(defined[attempt.gesture].steps)
 }
 
+pub spec fn beats(attempts: [Attempt], winner: Int, loser: Int) -> Bool {
+  attempts.get(winner) is some(one)
+    and attempts.get(loser) is some(other)
+    and one.standing.has_won
+    and any touch in one.touches { other.touches.has(touch) }
+}
+
 pub type Ledger {
   pub readonly defined: [Gesture],
   pub readonly touch_count: Size = 0,
@@ -82,6 +89,9 @@ pub type Ledger {
   claim every later, notice in @log {
     every earlier in 0..later { @log[earlier].at <= notice.at }
   }
+
+  // Nothing that's been logged is ever changed or taken back.
+  claim every method { (old @log).is_prefix_of(@log) }
 
   // Every touch begins one attempt at each gesture.
   claim @attempts.size == @touch_count * @defined.size
@@ -120,6 +130,11 @@ pub type Ledger {
         times(@log[..index], id, :out) == 1
       }
     }
+  }
+
+  // An attempt is only said to be beaten by a winner that has one of its touches.
+  claim every notice in @log {
+    if notice.news is :beaten(winner, _) { beats(@attempts, winner, notice.attempt) }
   }
 
   // A win comes after a match.
@@ -292,6 +307,7 @@ pub fn Ledger.record(edit self, id: Id, news: News) {
   proved require id < @attempts.size and may_follow(@standing(id), news.standing())
   proved require if news is :matched(_) { has_all_touches(@defined, @attempts[id]) }
   proved require if news is :won { @may_win(id) }
+  proved require if news is :beaten(winner, _) { beats(@attempts, winner, id) }
   claim @attempts.size == old @attempts.size
   claim every each, attempt in @attempts {
     attempt.gesture == (old @attempts)[each].gesture

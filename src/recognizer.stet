@@ -152,8 +152,9 @@ pub fn Recognizer.try_press(edit self, at: Ms, contact: Contact) -> Bool {
 
 // An event completes at most one step. Once they're all complete, nothing can undo that.
 pub fn Recognizer.observe(edit self, at: Ms, change: Change) {
+  claim if fails fault { fault.is_fair() }
   claim if (old self).is_quiet_until(at) { @is_quiet_until(at) }
-  claim @touches == old @touches and @steps_done >= old @steps_done
+  claim @touches == old @touches and old @steps_done <= @steps_done <= old @steps_done + 1
 
   if @is_complete() { return }
   match change {
@@ -175,9 +176,8 @@ pub fn Recognizer.meet_other(edit self, contact: Contact) {
 fn Recognizer.on_land(edit self, contact: Contact) {
   if @holds(contact.touch) { return }
 
-  // A press only passes up a touch that's too far away.
-  if @step().action is :press(some(limit)) {
-    away = distance(@first_point, contact.point)
+  away = distance(@first_point, contact.point)
+  if @step().action is :press(some(limit)) and away > limit {
     if @gesture.resting is none { fail Fault.too_far(contact.touch, away, limit) }
     is_nearest = if @near_miss is some((_, nearest)) { away < nearest } else { true }
     if is_nearest { @near_miss = (contact.touch, away) }
@@ -194,6 +194,21 @@ fn Recognizer.on_lift(edit self, at: Ms, touch: Touch) {
 }
 
 fn Recognizer.on_move(edit self, at: Ms, contacts: [Contact]) {
+  proved require not @is_complete()
+
+  // A step is done if its distance has reached its goal, right at the boundary too, and not before.
+  claim if @steps_done == old @steps_done {
+    @step_began == old @step_began
+      and if succeeds and @progress(at) returns so_far { not so_far.has_arrived() }
+  } else {
+    @steps_done == old @steps_done + 1
+      and @last_match.progress.has_arrived()
+      and @is_quiet_until(at)
+  }
+
+  claim if fails fault { fault.is_fair() }
+  claim @touches == old @touches
+
   follow(edit @fingers, contacts)
   if @step().drift is some(limit) and beyond(@fingers, limit) is some(finger) {
     fail Fault.drifted(finger.touch, finger.travel(), limit)
@@ -231,6 +246,8 @@ fn beyond(fingers: [Finger], limit: Px) -> Finger? {
 }
 
 fn Recognizer.check_heading(self, heading: Heading) {
+  claim if fails fault { fault.is_fair() }
+
   for finger in @fingers {
     angle = heading.direction.angle_to(finger.from, finger.now)
     if angle > heading.veer { fail Fault.veered(finger.touch, angle, heading) }
