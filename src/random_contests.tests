@@ -72,6 +72,7 @@ fn random_points(edit rng: Rng) -> List<Tick> {
     } else if choice < 6 {
       time += 1
       for _, edit place in glass {
+        if rng.below(4) == 0 { continue }
         place = (place.0 + rng.below(7) - 3, place.1 + leaves_row * (rng.below(7) - 3))
       }
 
@@ -123,7 +124,8 @@ fn gestures_text(defined: [Gesture]) -> Text {
   text
 }
 
-// A finger that lifts right after a move has that move written on its `up` line.
+// A finger that stays still while another moves has no line. One that lifts right after a move has
+// that move written on its `up` line.
 fn trace_text(points: [Tick]) -> Text {
   var lines = List<Text>()
   for index, point in points {
@@ -131,6 +133,8 @@ fn trace_text(points: [Tick]) -> Text {
     match point.cause {
       :down(touch) => lines.push("{time} down {touch} {place_text(point.glass[touch])}")
       :moves => for touch, place in point.glass {
+        before = points[index - 1].glass
+        if place == before[touch] and point.glass != before { continue }
         lines.push("{time} move {touch} {place_text(place)}")
       }
       :up(touch) if points[index - 1].cause == :moves and points[index - 1].time == time => {
@@ -190,6 +194,21 @@ test "the whole log and the whole report match the model's" (seed: u64) {
   var rng = random.new(seed)
   for _ in 0..10 {
     defined = random_gestures(edit rng)
+    expect_agreement(defined, random_points(edit rng))
+  }
+}
+
+// Few random gestures get as far as a pinch or a spread, so these all begin with one.
+test "contests of two-finger gestures match the model's" (seed: u64) {
+  var rng = random.new(seed)
+  for _ in 0..10 {
+    defined = random_gestures(edit rng).map(gesture => {
+      zoom = Step { kind: if rng.below(2) == 0 { :pinch } else { :spread }, goal: 1 + rng.below(3) }
+      opening: List<Step> = [Step { kind: :press, goal: 0 }, zoom, Step { kind: :lift, goal: 0 }]
+      start = gesture.start.map(position => position + opening.size)
+      Gesture { ..gesture, steps: opening + gesture.steps, start }
+    })
+
     expect_agreement(defined, random_points(edit rng))
   }
 }

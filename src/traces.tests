@@ -35,6 +35,14 @@ test "fingers that move at the same instant share an event, even as they lift" {
     == [:move([contact(0, 1, 0), contact(1, 10, 0)]), :lift(0), :lift(1)]
 }
 
+test "a move is never shared with an earlier instant" {
+  expect parse("0 down a 0 0\n0 down b 9 0\n5 move a 1 0\n5.01 move b 8 0", "file")[0].events[2..]
+    == [
+      Event { at: 5, change: :move([contact(0, 1, 0)]) },
+      Event { at: 5.01, change: :move([contact(1, 8, 0)]) },
+    ]
+}
+
 test "one finger's points stay apart and in order, even at the same instant" {
   expect changes("0 down a 0 0\n0 move a 50 0\n0 move a 0 0\n0 down b 9 0\n0 move b 8 0")[1..] == [
     :move([contact(0, 50, 0)]),
@@ -57,8 +65,13 @@ test "a line that can't be read is refused" {
     == "1: expected `TIME down|move|up FINGER X Y` or `TIME up|cancel FINGER`"
 }
 
+test "a number may be at the very end of its range" {
+  expect parse("1e13 down a -1000000 1000000", "file")[0].events
+    == [Event { at: 10_000_000_000_000, change: :land(contact(0, -1_000_000, 1_000_000)) }]
+}
+
 test "a number outside its range is refused" {
-  time = each("soon", "-1", "1e14", "1e300")
+  time = each("soon", "-1", "10000000000000.01", "1e14", "1e300")
   expect mistake_in("{time} down a 0 0")
     == "1: expected a time from 0 to 10000000000000 milliseconds, but found `{time}`"
 
