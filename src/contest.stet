@@ -113,6 +113,8 @@ fn Contest.ring_alarms(edit self, before: Instant?) {
   claim if before is some(limit) { @is_quiet_until(limit.at) }
 
   while @next_alarm() is some(alarm) {
+    invariant @is_settled() and if before is some(limit) { @book.now <= limit.at }
+
     if before is some(limit) and alarm.order() > limit.order() { return }
     @book.move_clock(alarm.at)
     @advance((each, now) => each.ring(Instant { at: now, phase: alarm.phase }))
