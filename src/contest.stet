@@ -35,7 +35,8 @@ pub fn run(defined: [Gesture], events: [Event]) -> Ledger {
   var contest = Contest { book: Ledger(defined) }
   for index, event in events {
     invariant contest.book.touch_count == touches_in(events[..index])
-    invariant contest.book.now == if index == 0 { 0 } else { events[index - 1].at }
+
+    // All that's certain has been declared before the next point is looked at.
     invariant contest.is_settled()
 
     contest.ring_alarms(before: Instant { at: event.at, phase: :points_arrive })

@@ -177,6 +177,7 @@ proof fn ordered_has_no_circle(defined: [Gesture], order: [u32], group: [Size]) 
   claim not is_circle(defined, group)
 
   if order.find_where(node => group.has(Size(node))) is some(first) {
+    // Those that the first member yields to are earlier still, so none of them is a member.
     prove every other in defined[order[first]].yields_to { not group.has(other) }
   } else {
     prove if group.size > 0 { group[0] >= defined.size }

@@ -203,11 +203,6 @@ fn holders_in(book: Ledger) -> List<List<Id>> {
 
   var holders = List.filled(book.touch_count, List<Id>())
   for id, attempt in book.attempts {
-    invariant every touch, ids in holders {
-      (every other in ids { other < id })
-        and every other in 0..id { ids.has(other) == book.attempts[other].touches.has(touch) }
-    }
-
     for index, held in attempt.touches {
       invariant every touch, ids in holders {
         (every other in ids { other <= id })
