@@ -15,6 +15,7 @@
 4. A gesture wins only if it has matched, and it wins as soon as it has nobody left to wait for.
 5. Every rival that loses is reported once, with the time and the true measurement that put it out.
 6. A verdict never depends on points that came after it.
+7. Every attempt gets a verdict, and verdicts are in order of time.
 
 ## Other rules
 - A finger stays where it was last seen until its next point. Nothing is interpolated, and y grows
