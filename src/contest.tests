@@ -128,3 +128,10 @@ test "a lone press is out if another finger is down" {
   expect story("gesture poke; press", "0 down a 0 0; 5 down b 9 9")
     == ["0 poke/0 won", "5 poke/1 extra_finger(0)"]
 }
+
+test "two fingers that slide side by side and lift at one instant don't pinch" {
+  defined = "gesture pinch; press; press; pinch 30px; gesture pan; press; press; move 30px"
+  points =
+    "0 down a 0 0; 0 down b 100 0;" + "16 move a 40 0; 16 up a 40 0; 16 move b 140 0; 16 up b 140 0"
+  expect story(defined, points).filter(line => line.ends_with("won")) == ["16 pan/0 won"]
+}
