@@ -1,3 +1,5 @@
+import random { Rng }
+
 fn contact(touch: Touch, x: Coordinate, y: Coordinate) -> Contact {
   Contact { touch, point: Point { x, y } }
 }
@@ -50,6 +52,45 @@ test "one finger's points stay apart and in order, even at the same instant" {
     :land(contact(1, 9, 0)),
     :move([contact(1, 8, 0)]),
   ]
+}
+
+// Mixes the fingers' lines at random, and keeps each one's own in order.
+fn interleave(edit rng: Rng, take scripts: List<List<Text>>) -> Text {
+  var turns = List<Size>(), text = ""
+  for finger, lines in scripts { turns.grow_by(lines.size, finger) }
+  rng.shuffle(edit turns)
+  for finger in turns { text.add("{scripts[finger].remove(0)}\n") }
+  text
+}
+
+test "at one instant, the fingers' first moves are one point, then their second, and so on" (
+  seed: u64,
+) {
+  var rng = random.new(seed)
+
+  // Each finger's x counts its moves, and the last of them may be on the line that lifts it.
+  counts = List.filled_by(3, _ => rng.below(4))
+  var scripts = List.filled_by(3, finger => {
+    List.filled_by(counts[finger], nth => {
+      verb = if nth == counts[finger] - 1 and rng.below(2) == 0 { "up" } else { "move" }
+      "5 {verb} {finger} {nth} 0"
+    })
+  })
+
+  // Meanwhile, another finger may come and go.
+  stray: List<Text> = ["5 down 3 0 0", "5 move 3 0 0", "5 cancel 3"]
+  scripts.push(stray.first_items(rng.below(4)))
+
+  text = "0 down 0 0 0\n0 down 1 0 0\n0 down 2 0 0\n{interleave(edit rng, scripts)}"
+  points = changes(text).filter_map(change => {
+    :move(contacts) = change else return none
+    contacts.filter(moved => moved.touch < 3).sorted_by(moved => moved.touch)
+  })
+
+  for nth in 0..3 {
+    movers = [0, 1, 2].filter(finger => nth < counts[finger])
+    expect (points.get(nth) else []) == movers.map(finger => contact(finger, Px(nth), 0))
+  }
 }
 
 test "a trace that can't have happened is refused" {
