@@ -25,7 +25,9 @@
   measure in a gesture may have at most two decimal places.
 - Limits and goals include their ends: exactly 10px keeps `drift 10px`, and also meets `move 10px`.
 - Within one instant, waits end first, then points arrive in the file's order, and then time limits
-  expire. But different fingers' moves at one instant count as one point.
+  expire. But different fingers' moves at one instant count as one point, which comes where the first
+  of them does. If fingers move more than once in an instant, their first moves are one point, their
+  second moves the next, and so on.
 - A point completes at most one step of an attempt. But the line `up FINGER X Y` is two points, a move
   and then a lift, so it can complete a `move`, `pinch` or `spread` and also the `lift` after it.
 - The durations in a report count from when the step began.

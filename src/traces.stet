@@ -64,9 +64,12 @@ pub fn parse(contents: [u8], file_name: Str) -> List<Trace> {
   traces
 }
 
-// A trace that's being read, and where each of its fingers on the glass is.
-type Builder { built: Trace, fingers: Map<Text, Contact> = Map() }
+// A trace that's being read, and its fingers that are on the glass.
+type Builder { built: Trace, fingers: Map<Text, Finger> = Map() }
   claim @built.is_sound()
+
+// `last_event` is the position of the event that has its latest point.
+data Finger { touch: Touch, last_event: Size }
 
 fn Builder.new(name: Str) -> Builder { Builder { built: Trace { name } } }
 
@@ -98,7 +101,7 @@ fn Builder.land(edit self, line: Line, at: Ms, finger: Str, point: Point) {
 
   if @fingers.has(finger) { fail line.mistake("finger `{finger}` is already down") }
   contact = Contact { touch: @built.landings.size, point }
-  @fingers[finger] = contact
+  @fingers[finger] = Finger { touch: contact.touch, last_event: @built.events.size }
   @built.landings.push(Landing { finger, at, point })
   @built.events.push(Event { at, change: :land(contact) })
 }
@@ -107,41 +110,39 @@ fn Builder.move(edit self, line: Line, at: Ms, finger: Str, point: Point) {
   proved require may_come_next(@built.events, at)
   claim may_come_next(@built.events, at)
 
-  edit contact = @fingers.get(finger) else fail not_down(line, finger)
-  contact.point = point
-  add_move(edit @built.events, at, contact)
+  edit held = @fingers.get(finger) else fail not_down(line, finger)
+  contact = Contact { touch: held.touch, point }
+  held.last_event = add_move(edit @built.events, at, contact, after: held.last_event)
 }
 
 fn Builder.leave(edit self, line: Line, at: Ms, finger: Str, change: fn(Touch) -> Change) {
   proved require may_come_next(@built.events, at)
 
-  contact = @fingers.swap_remove(finger) else fail not_down(line, finger)
-  @built.events.push(Event { at, change: change(contact.touch) })
+  held = @fingers.swap_remove(finger) else fail not_down(line, finger)
+  @built.events.push(Event { at, change: change(held.touch) })
 }
 
 fn not_down(line: Line, finger: Str) -> Mistake { line.mistake("finger `{finger}` isn't down") }
 
 // Fingers that move at the same instant share an event. Taken one at a time, two fingers that slide
-// side by side would seem to spread and then pinch. Each finger's own points stay in their order.
-fn add_move(edit events: List<Event>, at: Ms, contact: Contact) {
+// side by side would seem to spread and then pinch. A move joins the instant's first such event
+// that's `after` the finger's latest, so its own points stay in order. Returns the event's
+// position.
+fn add_move(edit events: List<Event>, at: Ms, contact: Contact, after: Size) -> Size {
   proved require is_in_order(events) and is_numbered(events) and may_come_next(events, at)
   claim is_in_order(events) and is_numbered(events) and may_come_next(events, at)
   claim touches_in(events) == touches_in(old events)
 
-  for index in reverse 0..events.size {
-    if events[index].at != at { break }
-    match edit events[index].change {
-      :land(landed) => if landed.touch == contact.touch { break }
-      :move(contacts) => {
-        if contacts.any(moved => moved.touch == contact.touch) { break }
-        contacts.push(contact)
-        return
-      }
-      :lift(_) | :cancel(_) => {}
+  instant_begins = events.partition_point(event => event.at < at)
+  for index in max(instant_begins, after + 1)..events.size {
+    if edit events[index].change is :move(contacts) {
+      contacts.push(contact)
+      return index
     }
   }
 
   events.push(Event { at, change: :move([contact]) })
+  events.size - 1
 }
 
 fn parse_time(line: Line) -> Ms {
