@@ -1,20 +1,8 @@
 #!/bin/sh
-# Runs 2,000 scattered taps, each of which waits for a double tap that has no time limit.
+# Runs 2,000 scattered taps that each wait for a patient rival, so that a thousand or more wait at
+# once. Each open attempt has to see each point, but waiting mustn't cost much more than that. So
+# the time limit comes from a run of the rival alone, which has half as many attempts open.
 set -eu
-
-cat > defined <<'END'
-gesture tap
-  press
-  lift
-  allow resting 24px
-  yield to double_tap
-gesture double_tap
-  press
-  lift
-  press near 20px
-  lift
-  allow resting 24px
-END
 
 awk 'BEGIN {
   for (tap = 0; tap < 2000; tap++) {
@@ -25,5 +13,26 @@ awk 'BEGIN {
   }
 }' > session
 
-timeout 60 "$PROGRAM" defined session > out
-test "$(grep -c 'winner: tap,' out)" = 2000
+failed=0
+
+# Takes the steps that keep the rival possible after a tap, and any last line for the tap.
+try_rival() {
+  printf 'gesture rival\n press\n lift\n %b\n allow resting 24px\n' "$1" > defined
+  began=$(date +%s)
+  "$PROGRAM" defined session > out
+  limit=$((($(date +%s) - began + 2) * 10))
+
+  printf 'gesture tap\n press\n lift\n %b\n allow resting 24px\n yield to rival\n' "$2" >> defined
+  if ! timeout "$limit" "$PROGRAM" defined session > out; then
+    echo "no report in $limit s, with a rival that has: $1"
+    failed=1
+  elif [ "$(grep -c 'winner: tap,' out)" != 2000 ]; then
+    echo "not every tap won, with a rival that has: $1"
+    failed=1
+  fi
+}
+
+try_rival 'press near 20px\n lift' ''
+try_rival 'press near 20px within 1000000ms' 'start'
+try_rival 'wait 1000000ms\n press within 1ms' ''
+exit "$failed"
