@@ -3,9 +3,7 @@
 // its second touch has had attempts of its own all along.
 import ./findings { Fault, Reading }
 import ./gestures { Gesture, has_no_circle }
-import ./ledger {
-  Attempt, Id, Ledger, Standing, are_rivals, is_held_up, nobody_waits_needlessly, times, waits_for,
-}
+import ./ledger { Attempt, Id, Ledger, Standing, are_rivals, nobody_waits_needlessly, times }
 import ./recognizer { Instant, Recognizer }
 import ./traces { Contact, Event, Touch, is_in_order, is_numbered, touches_in }
 import ./units { Ms, Point }
@@ -283,20 +281,10 @@ fn Contest.next_winner(self) -> Id? {
   claim if result is none { nobody_waits_needlessly(@book) }
 
   for id, _ in @running {
-    if @book.standing(id) is :matched and not @must_wait(id) { return id }
+    if @book.standing(id) is :matched and not @book.must_wait(id) { return id }
   }
 
   none
-}
-
-fn Contest.must_wait(self, id: Id) -> Bool {
-  proved require id < @book.attempts.size
-  claim result == is_held_up(@book, id)
-
-  @running.any((other, _) => {
-    @book.standing(other).is_possible
-      and waits_for(@book.defined, @book.attempts[id], @book.attempts[other])
-  })
 }
 
 fn Contest.award(edit self, winner: Id) {

@@ -71,11 +71,19 @@ pub spec fn beats(attempts: [Attempt], winner: Int, loser: Int) -> Bool {
     and any touch in one.touches { other.touches.has(touch) }
 }
 
+pub spec fn are_holders(attempts: [Attempt], holders: [List<Id>]) -> Bool {
+  every touch, ids in holders {
+    (every id in ids { id < attempts.size })
+      and every id, attempt in attempts { ids.has(id) == attempt.touches.has(touch) }
+  }
+}
+
 pub type Ledger {
   pub readonly defined: [Gesture],
   pub readonly touch_count: Size = 0,
   pub readonly now: Ms = 0,
   pub readonly attempts: List<Attempt> = [],
+  pub readonly holders: List<List<Id>> = [],  // for each touch, the attempts that took it
   pub readonly log: List<Notice> = [],
 }
   claim every attempt in @attempts { attempt.gesture < @defined.size }
@@ -83,6 +91,7 @@ pub type Ledger {
     every touch in attempt.touches { touch < @touch_count }
   }
   claim every notice in @log { notice.attempt < @attempts.size }
+  claim @holders.size == @touch_count and are_holders(@attempts, @holders)
 
   // The log is in order of time.
   claim every notice in @log { notice.at <= @now }
@@ -243,7 +252,17 @@ pub fn Ledger.land(edit self, takers: [Id]) {
     @attempts[id].touches.push(touch)
   }
 
+  first_new = @attempts.size
+  newcomers = List.filled_by(@defined.size, gesture => Id(first_new + gesture))
   @attempts.append(List.filled_by(@defined.size, gesture => Attempt { gesture, touches: [touch] }))
+  prove every id in first_new..@attempts.size { newcomers[id - first_new] == id }
+  prove every id, attempt in @attempts {
+    (takers + newcomers).has(id) == attempt.touches.has(touch)
+  }
+
+  prove are_holders(@attempts, @holders)
+
+  @holders.push(takers + newcomers)
 }
 
 // The attempt is as it was, except that it may take this touch.
@@ -271,6 +290,19 @@ pub spec fn is_held_up(book: Ledger, id: Int) -> Bool {
   any other in book.attempts {
     other.standing.is_possible and is_told_to_wait(book.defined, book.attempts[id], other)
   }
+}
+
+// It looks only at those who share a touch, since thousands of attempts may be waiting at once.
+pub fn Ledger.must_wait(self, id: Id) -> Bool {
+  proved require id < @attempts.size
+  claim result == is_held_up(self, id)
+
+  attempt = @attempts[id]
+  attempt.touches.any(touch => {
+    @holders[touch].any(other => {
+      @standing(other).is_possible and waits_for(@defined, attempt, @attempts[other])
+    })
+  })
 }
 
 // If each attempt that's left were held up by another, their gestures would yield in a circle.

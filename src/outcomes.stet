@@ -19,12 +19,10 @@ pub data Announced { start: Notice, end: Notice }
 
 pub type Index {
   pub readonly book: read Ledger,
-  holders: List<List<Id>>,      // for each touch, the attempts that held it
   histories: List<List<Size>>,  // for each attempt, where its notices are in the log
   losses: List<List<Size>>,     // for each touch, where the attempts that it began went out
 }
   claim @book.is_decided()
-  claim are_holders(@book, @holders)
   claim are_histories(@book, @histories)
   claim are_losses(@book, @losses)
 
@@ -32,7 +30,7 @@ pub fn Index.new(book: Ledger) -> Index {
   proved require book.is_decided()
   claim result.book == book
 
-  Index { book, holders: holders_in(book), histories: histories_in(book), losses: losses_in(book) }
+  Index { book, histories: histories_in(book), losses: losses_in(book) }
 }
 
 pub fn Index.outcome(self, touch: Touch) -> Outcome {
@@ -113,7 +111,8 @@ pub spec fn is_loss_from(book: Ledger, notice: Notice, touch: Int) -> Bool {
 }
 
 fn Index.winner(self, touch: Touch) -> Winner {
-  id = @holders[touch].first_where(holder => @book.standing(holder).has_won) else return :nobody
+  id = @book.holders[touch].first_where(holder => @book.standing(holder).has_won)
+    else return :nobody
   if @book.first_touch(id) == touch { :here(@win(id)) } else { :earlier(id) }
 }
 
@@ -171,7 +170,7 @@ fn Index.holders_of(self, touches: [Touch]) -> List<Id> {
       found.has(id) == any earlier in touches[..done] { attempt.touches.has(earlier) }
     }
 
-    found.extend(@holders[touch])
+    found.extend(@book.holders[touch])
   }
 
   found.keys()
@@ -189,32 +188,6 @@ fn Index.notice(self, id: Id, standing: Standing) -> Notice {
   position = @histories[id].first_where(each => @book.log[each].news.standing() == standing)
     else panic("the log has this notice")
   @book.log[position]
-}
-
-spec fn are_holders(book: Ledger, holders: [List<Id>]) -> Bool {
-  holders.size == book.touch_count and every touch, ids in holders {
-    (every id in ids { id < book.attempts.size })
-      and every id, attempt in book.attempts { ids.has(id) == attempt.touches.has(touch) }
-  }
-}
-
-fn holders_in(book: Ledger) -> List<List<Id>> {
-  claim are_holders(book, result)
-
-  var holders = List.filled(book.touch_count, List<Id>())
-  for id, attempt in book.attempts {
-    for index, held in attempt.touches {
-      invariant every touch, ids in holders {
-        (every other in ids { other <= id })
-          and ids.has(id) == attempt.touches[..index].has(touch)
-          and every other in 0..id { ids.has(other) == book.attempts[other].touches.has(touch) }
-      }
-
-      holders[held].push(id)
-    }
-  }
-
-  holders
 }
 
 spec fn are_histories(book: Ledger, histories: [List<Size>]) -> Bool {
