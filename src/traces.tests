@@ -106,6 +106,11 @@ test "a line that can't be read is refused" {
     == "1: expected `TIME down|move|up FINGER X Y` or `TIME up|cancel FINGER`"
 }
 
+test "a file whose lines end in CR alone isn't taken for an empty trace with a long name" {
+  expect mistake_in("trace tap\r0 down a 0 0\r9 up a\r")
+    == "1: lines must end with LF or CR LF, and not with CR alone"
+}
+
 test "a number may be at the very end of its range" {
   expect parse("1e13 down a -1000000 1000000", "file")[0].events
     == [Event { at: 10_000_000_000_000, change: :land(contact(0, -1_000_000, 1_000_000)) }]
