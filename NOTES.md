@@ -41,6 +41,7 @@
   limit, are out or cancelled. For the others, the clock runs on until their timers have all ended.
 - A gesture is refused if it presses after `start`, has a step without the fingers for it, or yields
   in a circle. A trace is refused if time goes backward, or a finger lands twice or acts while it's up.
+- Lines end with LF or CR LF. A file is refused if it has a CR in the middle of a line or a comment.
 - A coordinate is at most 1,000,000 either side of 0, a trace's time is from 0 to 10^13 ms, and a
   gesture's measures are above 0 and at most a day, 1,000,000px or 180deg.
 - A report lists each attempt once, under its first touch. A mistake in any file means no report.

@@ -12,6 +12,13 @@ pub fn each_line(contents: [u8], handle: fn(Line) fails Mistake) {
   var number = 0
   for bytes in (contents.strip_prefix("\u{feff}") else contents).split('\n') {
     number += 1
+    if bytes.trim().has('\r') {
+      fail Mistake {
+        line: number,
+        message: "lines must end with LF or CR LF, and not with CR alone",
+      }
+    }
+
     (code, _) = bytes.cut('#')
     text = code.utf8() else fail Mistake { line: number, message: "this line isn't UTF-8" }
     line = Line { number, words: text.words().list() }
