@@ -6,6 +6,18 @@
   hold up every tap elsewhere.
 - **May a gesture announce its start before it has won?** Here it may not: it wins and starts at the
   same moment. If it's cancelled later, it keeps its touches, and its rivals stay out.
+- **Is a rival still possible when the recording stops?** Here it isn't, if it has a finger down. So
+  if a trace ends during the second press of a double tap, the first is reported as a certain tap.
+  The alternative is to report it as undecided.
+- **May a gesture win with a touch that the system has cancelled?** Here it may, if it had done all
+  its steps and was only waiting. A hold that yields to a drag wins at the moment when the system
+  takes the touch away. The alternative is to put it out too.
+- **Should a `press` be able to pass over a stray finger?** Here it takes the first that lands near
+  enough, even with `allow resting`. So a knuckle that lands between the two fingers of a zoom spoils
+  it, unless the step has a `near`. The alternative is an attempt for each choice of fingers.
+- **Should a resting finger be able to win?** Here it can. With examples/forgiving.gestures, a knuckle
+  that brushes the glass beside a slow drag is a tap. The alternative is to bar a touch that a winner
+  counted as resting.
 
 ## Rules that must always hold
 1. Each touch belongs to at most one winning gesture.
