@@ -1,23 +1,12 @@
 # Notes
 
 ## Open questions
-- **How far does "wait for another" reach?** Here a gesture waits only for attempts that share a
-  touch with it. Otherwise a thumb at the edge of the glass, which might yet become a drag, would
-  hold up every tap elsewhere.
-- **May a gesture announce its start before it has won?** Here it may not: it wins and starts at the
-  same moment. If it's cancelled later, it keeps its touches, and its rivals stay out.
 - **Is a rival still possible when the recording stops?** Here it isn't, if it has a finger down. So
   if a trace ends during the second press of a double tap, the first is reported as a certain tap.
   The alternative is to report it as undecided.
 - **May a gesture win with a touch that the system has cancelled?** Here it may, if it had done all
   its steps and was only waiting. A hold that yields to a drag wins at the moment when the system
   takes the touch away. The alternative is to put it out too.
-- **Should a `press` be able to pass over a stray finger?** Here it takes the first that lands near
-  enough, even with `allow resting`. So a knuckle that lands between the two fingers of a zoom spoils
-  it, unless the step has a `near`. The alternative is an attempt for each choice of fingers.
-- **Should a resting finger be able to win?** Here it can. With examples/forgiving.gestures, a knuckle
-  that brushes the glass beside a slow drag is a tap. The alternative is to bar a touch that a winner
-  counted as resting.
 
 ## Rules that must always hold
 1. Each touch belongs to at most one winning gesture.
@@ -45,10 +34,15 @@
 - The durations in a report count from when the step began.
 - An attempt that has done all its steps can only lose to a winner. One that has reached `start` but
   has to wait goes on with its steps, and if it breaks one, it's out with nothing announced.
+- A gesture waits only for attempts that share a touch with it, so a thumb at the edge of the glass
+  holds up no tap elsewhere.
+- A start is announced only on winning. A winner that's cancelled later keeps its touches, and its
+  rivals stay out.
+- A `press` takes the first finger that lands near enough, even with `allow resting`.
 - Without `allow resting`, an attempt that begins while another finger is down is out at once, even if
   `press` is its only step.
-- A resting finger is measured from where the attempt first saw it. It has attempts of its own, so a
-  knuckle that lands and lifts like a tap can win as one.
+- A resting finger is measured from where the attempt first saw it. It has attempts of its own, and
+  can win.
 - When a trace ends, unfinished attempts that have a finger down, or that await a press with no time
   limit, are out or cancelled. For the others, the clock runs on until their timers have all ended.
 - A gesture is refused if it presses after `start`, has a step without the fingers for it, or yields

@@ -16,7 +16,7 @@ gesture double_tap
   lift within linger drift tremor
   allow resting tremor
 
-# This has no `start` and allows no other finger, so that a resting thumb doesn't become one.
+# Any other finger puts this out, but a thumb that rests alone for 1 to 4 s does become one.
 gesture long_press
   press
   wait linger drift tremor
