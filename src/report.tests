@@ -83,3 +83,43 @@ test "a rival that held a winner up is named once, however many touches they sha
 }
 
 test "a trace with no points has nothing to report" { expect report_on(taps, "trace empty") == "" }
+
+test "a hold that's waiting doesn't win a palm that the system takes away" {
+  defined = "gesture hold; press; wait 500ms drift 10px; yield to drag;"
+    + "gesture drag; press; move 20px; start; lift"
+  expect report_on(defined, "0 down palm 100 100; 700 cancel palm") == """
+    touch 1: finger palm, down at 0ms
+      no winner
+      out:
+        hold  700ms  the system cancelled touch 1 (line 3)
+        drag  700ms  the system cancelled touch 1 (line 7)
+    """
+  expect report_on(defined, "0 down index 100 100; 700 up index") == """
+    touch 1: finger index, down at 0ms
+      winner: hold, certain at 700ms
+        matched at 500ms: waited 500ms, needs 500ms (line 3)
+        waited until 700ms for drag
+      out:
+        drag  700ms  touch 1 lifted too soon: moved 0px, needs 20px (line 7)
+    """
+}
+
+const timed_taps = "gesture tap; press; lift within 400ms; yield to double_tap;"
+  + "gesture double_tap; press; lift within 400ms; press within 300ms; lift within 400ms"
+
+test "a tap still wins when only its rival's second touch is cancelled" {
+  points = "0 down index 100 100; 80 up index; 200 down index 102 100; 250 cancel index"
+  expect report_on(timed_taps, points) == """
+    touch 1: finger index, down at 0ms
+      winner: tap, certain at 250ms
+        matched at 80ms: touch 1 lifted after 80ms (line 3)
+        waited until 250ms for double_tap
+      out:
+        double_tap  250ms  the system cancelled touch 2 (line 9)
+    touch 2: finger index, down at 200ms
+      no winner
+      out:
+        tap         250ms  the system cancelled touch 2 (line 3)
+        double_tap  250ms  the system cancelled touch 2 (line 7)
+    """
+}
