@@ -3,7 +3,9 @@
 // its second touch has had attempts of its own all along.
 import ./findings { Fault, Reading }
 import ./gestures { Gesture, has_no_circle }
-import ./ledger { Attempt, Id, Ledger, Standing, are_rivals, nobody_waits_needlessly, times }
+import ./ledger {
+  Attempt, Id, Ledger, Standing, Withdrawal, are_rivals, nobody_waits_needlessly, times,
+}
 import ./recognizer { Instant, Recognizer }
 import ./traces { Contact, Event, Touch, is_in_order, is_numbered, touches_in }
 import ./units { Ms, Point }
@@ -15,6 +17,9 @@ pub fn run(defined: [Gesture], events: [Event]) -> Ledger {
   // The ledger is about these very gestures, and every touch of this trace.
   claim result.defined == defined
   claim result.touch_count == touches_in(events)
+
+  // The ledger knows of every touch that the system cancelled, and when.
+  claim has_withdrawals(result, events)
 
   // Every attempt gets a verdict.
   claim result.is_decided()
@@ -33,6 +38,7 @@ pub fn run(defined: [Gesture], events: [Event]) -> Ledger {
   var contest = Contest { book: Ledger(defined) }
   for index, event in events {
     invariant contest.book.touch_count == touches_in(events[..index])
+    invariant has_withdrawals(contest.book, events[..index])
 
     // All that's certain has been declared before the next point is looked at.
     invariant contest.is_settled()
@@ -47,6 +53,14 @@ pub fn run(defined: [Gesture], events: [Event]) -> Ledger {
   contest.cut_off(spares_timers: false)
   proof ledger.nobody_waits_forever(contest.book)
   contest.book
+}
+
+spec fn has_withdrawals(book: Ledger, events: [Event]) -> Bool {
+  every event in events {
+    if event.change is :cancel(touch) {
+      any withdrawal in book.withdrawals { withdrawal.touch == touch and withdrawal.at == event.at }
+    }
+  }
 }
 
 type Contest {
@@ -140,7 +154,16 @@ fn Contest.observe(edit self, event: Event) {
   claim @book.touch_count == old @book.touch_count + Int(event.change is :land(_))
   claim @is_settled() and @book.now == event.at
 
+  // A cancellation counts from before anything that it brings about.
+  claim @book.withdrawals
+    == if event.change is :cancel(touch) {
+      old @book.withdrawals + [Withdrawal { touch, at: event.at, log_size: old @book.log.size }]
+    } else {
+      old @book.withdrawals
+    }
+
   @book.move_clock(event.at)
+  if event.change is :cancel(touch) { @book.withdraw(touch) }
   first_new = @book.attempts.size
   if event.change is :land(contact) { @enter(contact) }
   @advance((each, now) => each.observe(now, event.change))

@@ -49,6 +49,9 @@ pub fn News.standing(self) -> Standing {
 
 pub data Notice { at: Ms, attempt: Id, news: News }
 
+// The system took a touch away, when the log had this many notices.
+pub data Withdrawal { touch: Touch, at: Ms, log_size: Size }
+
 // How many notices in this log bring an attempt to a standing.
 pub spec fn times(log: [Notice], id: Int, standing: Standing) -> Int {
   log.count(notice => notice.attempt == id and notice.news.standing() == standing)
@@ -85,12 +88,14 @@ pub type Ledger {
   pub readonly attempts: List<Attempt> = [],
   pub readonly holders: List<List<Id>> = [],  // for each touch, the attempts that took it
   pub readonly log: List<Notice> = [],
+  pub readonly withdrawals: ProofOnly<List<Withdrawal>> = proof_only([]),
 }
   claim every attempt in @attempts { attempt.gesture < @defined.size }
   claim every attempt in @attempts {
     every touch in attempt.touches { touch < @touch_count }
   }
   claim every notice in @log { notice.attempt < @attempts.size }
+  claim every withdrawal in @withdrawals { withdrawal.touch < @touch_count }
   claim @holders.size == @touch_count and are_holders(@attempts, @holders)
 
   // The log is in order of time.
@@ -137,6 +142,15 @@ pub type Ledger {
     every id, rival in @attempts {
       if notice.news is :won and is_told_to_wait(@defined, @attempts[notice.attempt], rival) {
         times(@log[..index], id, :out) == 1
+      }
+    }
+  }
+
+  // No gesture wins with a touch that the system has already cancelled, even at the same instant.
+  claim every withdrawal in @withdrawals {
+    every index, notice in @log {
+      if notice.news is :won and @attempts[notice.attempt].touches.has(withdrawal.touch) {
+        index < withdrawal.log_size and notice.at <= withdrawal.at
       }
     }
   }
@@ -273,8 +287,20 @@ pub spec fn is_extended(before: Attempt, after: Attempt, touch: Touch, takes: Bo
     and after.touches == if takes { before.touches + [touch] } else { before.touches }
 }
 
+// Notes that the system has cancelled a touch.
+pub fn Ledger.withdraw(edit self, touch: Touch) {
+  require touch < @touch_count
+  claim @withdrawals == old @withdrawals + [Withdrawal { touch, at: @now, log_size: @log.size }]
+
+  @withdrawals = proof_only(@withdrawals + [Withdrawal { touch, at: @now, log_size: @log.size }])
+}
+
+pub spec fn Ledger.has_lost_a_touch(self, attempt: Attempt) -> Bool {
+  any withdrawal in @withdrawals { attempt.touches.has(withdrawal.touch) }
+}
+
 pub spec fn Ledger.may_win(self, id: Id) -> Bool {
-  every other in @attempts {
+  not @has_lost_a_touch(@attempts[id]) and every other in @attempts {
     (if are_rivals(@attempts[id], other) { not other.standing.has_won })
       and (if waits_for(@defined, @attempts[id], other) { other.standing is :out })
   }

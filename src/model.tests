@@ -239,6 +239,16 @@ fn Fate.step(self, defined: [Gesture], now: Int) -> Int {
   min(@steps_ended.count(ended => ended <= now), defined[@gesture].steps.size)
 }
 
+// Why this tick puts it out, whatever its rivals do. A cancellation can, even after its last step.
+fn Fate.why_out(self, tick: Tick, now: Int) -> Text? {
+  if tick.cause is :cancel(touch) and @touches(now).has(touch) {
+    return "the system cancelled touch {touch + 1}"
+  }
+
+  (when, why) = try @failure
+  if when == now { why } else { none }
+}
+
 fn Fate.first_touch(self) -> Int { @taken[0].1 }
 
 fn Fate.name(self, seen_from: Int) -> Text {
@@ -292,7 +302,7 @@ pub fn play(defined: [Gesture], points: [Tick], horizon: Int) -> Outcome {
     if tick.cause == :trace_end or (is_felt and tick.cause != :clock_end) { time = tick.time }
     if tick.cause == :clock_end { ticks[now].time = time }
     for id, fate in fates {
-      if states[id] != :over and fate.failure is some((when, why)) and when == now {
+      if states[id] != :over and fate.why_out(tick, now) is some(why) {
         reason = explain(defined, fate, ticks, fate.step(defined, now), now, why)
         what = if states[id] == :started { "cancelled" } else { "out" }
         story.push(News { time, attempt: id, what, reason })
