@@ -4,9 +4,6 @@
 - **Is a rival still possible when the recording stops?** Here it isn't, if it has a finger down. So
   if a trace ends during the second press of a double tap, the first is reported as a certain tap.
   The alternative is to report it as undecided.
-- **May a gesture win with a touch that the system has cancelled?** Here it may, if it had done all
-  its steps and was only waiting. A hold that yields to a drag wins at the moment when the system
-  takes the touch away. The alternative is to put it out too.
 
 ## Rules that must always hold
 1. Each touch belongs to at most one winning gesture.
@@ -17,6 +14,7 @@
 5. Every rival that loses is reported once, with the time and the true measurement that put it out.
 6. A verdict never depends on points that came after it.
 7. Every attempt gets a verdict, and verdicts are in order of time.
+8. No gesture wins with a touch that the system has already cancelled.
 
 ## Other rules
 - A finger stays where it was last seen until its next point. Nothing is interpolated, and y grows
@@ -32,8 +30,9 @@
 - A point completes at most one step of an attempt. But the line `up FINGER X Y` is two points, a move
   and then a lift, so it can complete a `move`, `pinch` or `spread` and also the `lift` after it.
 - The durations in a report count from when the step began.
-- An attempt that has done all its steps can only lose to a winner. One that has reached `start` but
-  has to wait goes on with its steps, and if it breaks one, it's out with nothing announced.
+- An attempt that has done all its steps can only lose to a winner or a cancelled touch. One that has
+  reached `start` but has to wait goes on with its steps, and if it breaks one, it's out with nothing
+  announced.
 - A gesture waits only for attempts that share a touch with it, so a thumb at the edge of the glass
   holds up no tap elsewhere.
 - A start is announced only on winning. A winner that's cancelled later keeps its touches, and its

@@ -90,6 +90,11 @@ type Contest {
     }
   }
 
+  // Whatever held a cancelled touch is out of the running.
+  claim every attempt in @book.attempts {
+    if attempt.standing.is_possible { not @book.has_lost_a_touch(attempt) }
+  }
+
 fn is_open(book: Ledger, id: Id) -> Bool { book.standing(id) is :matching | :matched | :started }
 
 // The ledger has the gesture that a recognizer follows, and the touches that it really used.
@@ -163,7 +168,7 @@ fn Contest.observe(edit self, event: Event) {
     }
 
   @book.move_clock(event.at)
-  if event.change is :cancel(touch) { @book.withdraw(touch) }
+  if event.change is :cancel(touch) { @withdraw(touch) }
   first_new = @book.attempts.size
   if event.change is :land(contact) { @enter(contact) }
   @advance((each, now) => each.observe(now, event.change))
@@ -174,6 +179,30 @@ fn Contest.observe(edit self, event: Event) {
   }
 
   @settle()
+}
+
+// Stops every attempt that holds a touch that the system has cancelled, even one that has done all
+// its steps and is only waiting.
+fn Contest.withdraw(edit self, touch: Touch) {
+  claim @book.withdrawals
+    == old @book.withdrawals + [Withdrawal { touch, at: @book.now, log_size: old @book.log.size }]
+
+  @book.withdraw(touch)
+  for id, each in @running {
+    invariant only_changes(
+      old @book,
+      @book,
+      (id, was, now) => is_stop(was, now) and not _rest.has(id),
+    )
+    invariant every other, attempt in @book.attempts {
+      if is_open(@book, other) and attempt.touches.has(touch) { _rest.has(other) }
+    }
+
+    if not @book.attempts[id].touches.has(touch) { continue }
+    stop(edit @book, id, :interrupted(touch), each.reading(@book.now))
+  }
+
+  @running.retain((id, _) => is_open(@book, id))
 }
 
 // Every recognizer has its turn before anyone wins, so that a loser is put out by its own

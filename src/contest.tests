@@ -81,6 +81,22 @@ test "a started gesture is cancelled once, whatever stops it" {
     == ["7 drag/0 cancelled extra_finger(1)", "7 drag/1 extra_finger(0)"]
 }
 
+test "a cancelled touch puts out a gesture that's part of the way through" {
+  expect story(tap, "0 down a 0 0; 1 cancel a") == ["1 tap/0 interrupted(0)"]
+}
+
+test "a gesture that's waiting is out when its touch is cancelled, though its rival goes on" {
+  defined = "gesture two; press; press; yield to hold; gesture hold; press; wait 50ms;"
+    + "allow resting 5px"
+  expect story(defined, "0 down a 0 0; 5 down b 9 0; 9 cancel b; 60 up a")[1..]
+    == ["9 two/0 interrupted(1)", "9 hold/1 interrupted(1)", "50 hold/0 won"]
+}
+
+test "a win stands if its touch is cancelled afterward, even at the same instant" {
+  expect story("gesture hold; press; wait 5ms", "0 down a 0 0; {each(5, 6)} cancel a")
+    == ["5 hold/0 won"]
+}
+
 test "a finger that's down when the trace ends isn't assumed to stay" {
   expect story("gesture hold; press; wait 50ms", "0 down a 0 0; 9 move a 1 0")
     == ["9 hold/0 trace_ended"]

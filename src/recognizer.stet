@@ -150,7 +150,7 @@ pub fn Recognizer.try_press(edit self, at: Ms, contact: Contact) -> Bool {
   true
 }
 
-// An event completes at most one step. Once they're all complete, nothing can undo that.
+// An event completes at most one step. Once they're all complete, no finger can undo that.
 pub fn Recognizer.observe(edit self, at: Ms, change: Change) {
   claim if fails fault { fault.is_fair() }
   claim if (old self).is_quiet_until(at) { @is_quiet_until(at) }
@@ -161,7 +161,7 @@ pub fn Recognizer.observe(edit self, at: Ms, change: Change) {
     :land(contact) => @on_land(contact)
     :move(contacts) => @on_move(at, contacts)
     :lift(touch) => @on_lift(at, touch)
-    :cancel(touch) => if @holds(touch) { fail Fault.interrupted(touch) }
+    :cancel(_) => {}  // If the touch was its own, the contest has stopped it.
   }
 
   if change is :lift(gone) | :cancel(gone) { @resting.retain(finger => finger.touch != gone) }

@@ -79,10 +79,9 @@ test "a press has to be near where the first touch landed" {
   expect progress_after("lift; press near 5px", "1 up a 6 0; 2 down a 6 0") fails :too_far(1, 6, 5)
 }
 
-test "an extra finger or a cancelled touch ends a gesture, unless it's complete" {
+test "an extra finger ends a gesture, unless it's complete" {
   expect progress_after("lift", "1 down b 9 9") fails :extra_finger(1)
-  expect progress_after("lift", "1 cancel a") fails :interrupted(0)
-  expect progress_after("wait 1ms", "2 down b 9 9; 3 cancel a") == :waited(1, 1)
+  expect progress_after("wait 1ms", "2 down b 9 9") == :waited(1, 1)
 }
 
 test "a gesture that allows resting fingers lets them come, tremble and go" {
