@@ -57,6 +57,13 @@ test "the forgiving gestures suit both" with scenarios {
   })
 }
 
+test "a recording that's clipped during a double tap has no winner" with scenarios {
+  with_tool(() => {
+    write_file("clipped", "0 down i 100 100\n80 up i\n200 down i 102 100")
+    expect winners("standard.gestures clipped").is_empty()
+  })
+}
+
 test "a dash reads a trace from standard input" with scenarios {
   with_tool(() => {
     expect run_command("standard.gestures -", input: "0 down a 1 1\n9 up a").stdout

@@ -123,3 +123,80 @@ test "a tap still wins when only its rival's second touch is cancelled" {
         double_tap  250ms  the system cancelled touch 2 (line 7)
     """
 }
+
+test "half a double tap isn't a certain tap" {
+  points = "0 down index 100 100; 80 up index; 200 down index 102 100"
+  expect report_on(timed_taps, points) == """
+    touch 1: finger index, down at 0ms
+      no winner
+      out:
+        tap         200ms  the trace ended: still waiting for double_tap (line 3)
+        double_tap  200ms  the trace ended: no lift in 0ms (line 9)
+    touch 2: finger index, down at 200ms
+      no winner
+      out:
+        tap         200ms  the trace ended: no lift in 0ms (line 3)
+        double_tap  200ms  the trace ended: no lift in 0ms (line 7)
+    """
+}
+
+test "the end of a trace carries on along a chain of yields" {
+  again = "press within 300ms; lift"
+  defined = "gesture tap; press; lift; yield to double_tap;"
+    + "gesture double_tap; press; lift; {again}; yield to triple_tap;"
+    + "gesture triple_tap; press; lift; {again}; {again}"
+  points = "0 down i 0 0; 50 up i; 100 down i 0 0; 150 up i; 200 down i 0 0"
+  expect report_on(defined, points) == """
+    touch 1: finger i, down at 0ms
+      no winner
+      out:
+        tap         200ms  the trace ended: still waiting for double_tap (line 3)
+        double_tap  200ms  the trace ended: still waiting for triple_tap (line 9)
+        triple_tap  200ms  the trace ended: no lift in 0ms (line 17)
+    touch 2: finger i, down at 100ms
+      no winner
+      out:
+        tap         200ms  the trace ended: still waiting for double_tap (from touch 1) (line 3)
+        double_tap  200ms  the trace ended: no lift in 0ms (line 9)
+        triple_tap  200ms  the trace ended: no lift in 0ms (line 15)
+    touch 3: finger i, down at 200ms
+      no winner
+      out:
+        tap         200ms  the trace ended: no lift in 0ms (line 3)
+        double_tap  200ms  the trace ended: no lift in 0ms (line 7)
+        triple_tap  200ms  the trace ended: no lift in 0ms (line 13)
+    """
+}
+
+test "a tap doesn't outlast a rival that would wait forever" {
+  defined = "gesture tap; press; lift; yield to double_tap;"
+    + "gesture double_tap; press; lift; press; lift"
+  points = "0 down index 100 100; 80 up index"
+  expect report_on(defined, points) == """
+    touch 1: finger index, down at 0ms
+      no winner
+      out:
+        tap         80ms  the trace ended: still waiting for double_tap (line 3)
+        double_tap  80ms  the trace ended: no press in 0ms (line 8)
+    """
+}
+
+test "a trace that ends just after a tap gives a tap, even with a thumb still down" {
+  defined = "gesture tap; press; lift within 400ms; allow resting 10px; yield to double_tap;"
+    + "gesture double_tap; press; lift within 400ms; press within 300ms near 40px;"
+    + "lift within 400ms; allow resting 10px"
+  points = "0 down thumb 20 700; 1000 down index 100 100; 1080 up index"
+  expect report_on(defined, points) == """
+    touch 1: finger thumb, down at 0ms
+      no winner
+      out:
+        tap         400ms  time ran out: no lift in 400ms (line 3)
+        double_tap  400ms  time ran out: no lift in 400ms (line 8)
+    touch 2: finger index, down at 1000ms
+      winner: tap, certain at 1380ms
+        matched at 1080ms: touch 2 lifted after 80ms (line 3)
+        waited until 1380ms for double_tap
+      out:
+        double_tap  1380ms  time ran out: no press in 300ms (line 9)
+    """
+}
