@@ -47,6 +47,9 @@ pub fn News.standing(self) -> Standing {
   }
 }
 
+// It's the end of the trace that put the attempt out, and nothing that a finger did.
+pub spec fn News.is_cut_off(self) -> Bool { self is :missed(:trace_ended, _) }
+
 pub data Notice { at: Ms, attempt: Id, news: News }
 
 // The system took a touch away, when the log had this many notices.
@@ -61,6 +64,20 @@ pub spec fn times(log: [Notice], id: Int, standing: Standing) -> Int {
 pub spec fn is_told_to_wait(defined: [Gesture], attempt: Attempt, rival: Attempt) -> Bool {
   (any named in defined[attempt.gesture].yields_to { named == rival.gesture })
     and any touch in attempt.touches { rival.touches.has(touch) }
+}
+
+// It yields to a rival that the end of the trace has put out.
+pub spec fn waits_in_vain(
+  defined: [Gesture],
+  attempts: [Attempt],
+  log: [Notice],
+  attempt: Attempt,
+) -> Bool {
+  any notice in log {
+    notice.news.is_cut_off()
+      and attempts.get(notice.attempt) is some(rival)
+      and is_told_to_wait(defined, attempt, rival)
+  }
 }
 
 pub spec fn has_all_touches(defined: [Gesture], attempt: Attempt) -> Bool {
@@ -153,6 +170,11 @@ pub type Ledger {
         index < withdrawal.log_size and notice.at <= withdrawal.at
       }
     }
+  }
+
+  // No gesture wins if the end of the trace has put out a rival that it yields to.
+  claim every attempt in @attempts {
+    if attempt.standing.has_won { not waits_in_vain(@defined, @attempts, @log, attempt) }
   }
 
   // An attempt is only said to be beaten by a winner that has one of its touches.
@@ -300,10 +322,12 @@ pub spec fn Ledger.has_lost_a_touch(self, attempt: Attempt) -> Bool {
 }
 
 pub spec fn Ledger.may_win(self, id: Id) -> Bool {
-  not @has_lost_a_touch(@attempts[id]) and every other in @attempts {
-    (if are_rivals(@attempts[id], other) { not other.standing.has_won })
-      and (if waits_for(@defined, @attempts[id], other) { other.standing is :out })
-  }
+  not @has_lost_a_touch(@attempts[id])
+    and not waits_in_vain(@defined, @attempts, @log, @attempts[id])
+    and every other in @attempts {
+      (if are_rivals(@attempts[id], other) { not other.standing.has_won })
+        and (if waits_for(@defined, @attempts[id], other) { other.standing is :out })
+    }
 }
 
 // A gesture that has matched is left waiting only for a rival that's still possible.
@@ -373,6 +397,15 @@ pub fn Ledger.record(edit self, id: Id, news: News) {
       and attempt.touches == (old @attempts)[each].touches
       and attempt.standing
         == if each == id { news.standing() } else { (old @attempts)[each].standing }
+  }
+
+  // No winner yields to an attempt that's only now going out.
+  prove every winner, attempt in @attempts {
+    if attempt.standing.has_won and @standing(id).is_possible {
+      not is_told_to_wait(@defined, attempt, @attempts[id])
+    }
+  } by {
+    if attempt.standing.has_won { awaited_rivals_are_out(self, winner) }
   }
 
   @attempts[id].standing = news.standing()

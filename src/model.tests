@@ -279,6 +279,32 @@ fn next_winner(defined: [Gesture], fates: [Fate], states: [State], now: Int) -> 
   none
 }
 
+// The first of these attempts that this one yields to and shares a touch with.
+fn first_awaited(defined: [Gesture], fates: [Fate], id: Int, among: [Int], now: Int) -> Int? {
+  among
+    .filter(other => defined[fates[id].gesture].yields_to.has(fates[other].gesture))
+    .filter(other => share(fates[id], fates[other], now))
+    .min()
+}
+
+// The attempts that the end of the trace puts out at this tick, by themselves or through a rival.
+fn ended_by(tick: Tick, defined: [Gesture], fates: [Fate], states: [State], now: Int) -> List<Int> {
+  var ended = List<Int>()
+  if tick.cause is not :trace_end | :clock_end { return ended }
+
+  // No chain of yields is longer than the list of gestures.
+  for _ in defined {
+    for id, fate in fates {
+      if states[id] != :possible { continue }
+      if fate.failure?.0 == now or first_awaited(defined, fates, id, ended, now) is not none {
+        ended.push_unique(id)
+      }
+    }
+  }
+
+  ended
+}
+
 // One thing that was decided about an attempt.
 pub data News { time: Int, attempt: Int, what: Text, reason: Text? = none }
 
@@ -301,13 +327,18 @@ pub fn play(defined: [Gesture], points: [Tick], horizon: Int) -> Outcome {
 
     if tick.cause == :trace_end or (is_felt and tick.cause != :clock_end) { time = tick.time }
     if tick.cause == :clock_end { ticks[now].time = time }
+    ended = ended_by(tick, defined, fates, states, now)
     for id, fate in fates {
-      if states[id] != :over and fate.why_out(tick, now) is some(why) {
-        reason = explain(defined, fate, ticks, fate.step(defined, now), now, why)
-        what = if states[id] == :started { "cancelled" } else { "out" }
-        story.push(News { time, attempt: id, what, reason })
-        states[id] = :over
-      }
+      if states[id] == :over { continue }
+      waiting = first_awaited(defined, fates, id, ended, now).map(rival => {
+        "the trace ended: still waiting for {fates[rival].name(seen_from: fate.first_touch())}"
+      })
+
+      why = (fate.why_out(tick, now) else waiting) else continue
+      reason = explain(defined, fate, ticks, fate.step(defined, now), now, why)
+      what = if states[id] == :started { "cancelled" } else { "out" }
+      story.push(News { time, attempt: id, what, reason })
+      states[id] = :over
     }
 
     for id, fate in fates {

@@ -213,6 +213,33 @@ test "contests of two-finger gestures match the model's" (seed: u64) {
   }
 }
 
+// Few random gestures are still waiting when a trace ends, so these are all patient runs of taps
+// and pauses. They're cut short at every point.
+test "clipped recordings of taps match the model's" (seed: u64) {
+  var rng = random.new(seed)
+  defined = random_gestures(edit rng).map(gesture => {
+    lift = Step { kind: :lift, goal: 0 }
+    var steps: List<Step> = [lift]
+    for _ in 0..rng.below(3) {
+      if rng.below(3) == 0 { steps.push(Step { kind: :wait, goal: small(edit rng) }) }
+      steps.extend([Step { kind: :press, goal: 0, within: maybe_small(edit rng) }, lift])
+    }
+
+    Gesture { ..gesture, steps, start: if rng.below(4) == 0 { steps.size - 1 } else { none } }
+  })
+
+  var points = List<Tick>(), time = 0
+  for touch in 0..4 {
+    for is_down in [true, false] {
+      time += rng.below(4)
+      var glass = Map<Int, Place>()
+      if is_down { glass[touch] = (0, 0) }
+      points.push(Tick { time, cause: if is_down { :down(touch) } else { :up(touch) }, glass })
+      expect_agreement(defined, points)
+    }
+  }
+}
+
 // Chance may miss a boundary, so this falls short of each one, meets it and passes it.
 test "every goal and limit has its boundary where the model's is" {
   step = each(
