@@ -1,9 +1,7 @@
 # Notes
 
 ## Open questions
-- **Is a rival still possible when the recording stops?** Here it isn't, if it has a finger down. So
-  if a trace ends during the second press of a double tap, the first is reported as a certain tap.
-  The alternative is to report it as undecided.
+None.
 
 ## Rules that must always hold
 1. Each touch belongs to at most one winning gesture.
@@ -15,6 +13,7 @@
 6. A verdict never depends on points that came after it.
 7. Every attempt gets a verdict, and verdicts are in order of time.
 8. No gesture wins with a touch that the system has already cancelled.
+9. No gesture wins after the end of the trace has put out a rival that it yields to.
 
 ## Other rules
 - A finger stays where it was last seen until its next point. Nothing is interpolated, and y grows
@@ -30,9 +29,9 @@
 - A point completes at most one step of an attempt. But the line `up FINGER X Y` is two points, a move
   and then a lift, so it can complete a `move`, `pinch` or `spread` and also the `lift` after it.
 - The durations in a report count from when the step began.
-- An attempt that has done all its steps can only lose to a winner or a cancelled touch. One that has
-  reached `start` but has to wait goes on with its steps, and if it breaks one, it's out with nothing
-  announced.
+- An attempt that has done all its steps can only lose to a winner, a cancelled touch or the end of
+  the trace. One that has reached `start` but has to wait goes on with its steps, and if it breaks one,
+  it's out with nothing announced.
 - A gesture waits only for attempts that share a touch with it, so a thumb at the edge of the glass
   holds up no tap elsewhere.
 - A start is announced only on winning. A winner that's cancelled later keeps its touches, and its
@@ -43,7 +42,12 @@
 - A resting finger is measured from where the attempt first saw it. It has attempts of its own, and
   can win.
 - When a trace ends, unfinished attempts that have a finger down, or that await a press with no time
-  limit, are out or cancelled. For the others, the clock runs on until their timers have all ended.
+  limit, are out or cancelled. For the others, the clock runs on until their timers have all ended. Any
+  that has come to a press with no time limit by then is out then.
+- An attempt that goes out with a rival at the end is "still waiting for" it, unless the end puts it
+  out by itself at that time. Of several such rivals, it names the one with the earliest first touch,
+  and then the one that's defined first. Its own timer stops with it.
+- Under a touch, the attempts that the end puts out at one time are listed in order of definition.
 - A gesture is refused if it presses after `start`, has a step without the fingers for it, or yields
   in a circle. A trace is refused if time goes backward, or a finger lands twice or acts while it's up.
 - Lines end with LF or CR LF. A file is refused if it has a CR in the middle of a line or a comment.

@@ -1,10 +1,11 @@
 // Runs all the gestures together over a trace. Every touch begins an attempt at every gesture, and
 // attempts that share a touch are rivals. So when a double tap fails, nothing has to be replayed:
 // its second touch has had attempts of its own all along.
-import ./findings { Fault, Reading }
+import ./findings { Cause, Fault, Reading }
 import ./gestures { Gesture, has_no_circle }
 import ./ledger {
-  Attempt, Id, Ledger, Standing, Withdrawal, are_rivals, nobody_waits_needlessly, times,
+  Attempt, Id, Ledger, Standing, Withdrawal, are_rivals, is_told_to_wait, nobody_waits_needlessly,
+  times, waits_in_vain, was_cut_off,
 }
 import ./recognizer { Instant, Recognizer }
 import ./traces { Contact, Event, Touch, is_in_order, is_numbered, touches_in }
@@ -90,9 +91,15 @@ type Contest {
     }
   }
 
-  // Whatever held a cancelled touch is out of the running.
+  // Whatever held a cancelled touch, or yields to a rival that was cut off, is out of the running.
   claim every attempt in @book.attempts {
     if attempt.standing.is_possible { not @book.has_lost_a_touch(attempt) }
+  }
+
+  claim every attempt in @book.attempts {
+    if attempt.standing.is_possible {
+      not waits_in_vain(@book.defined, @book.attempts, @book.log, attempt)
+    }
   }
 
 fn is_open(book: Ledger, id: Id) -> Bool { book.standing(id) is :matching | :matched | :started }
@@ -218,18 +225,24 @@ fn Contest.advance(edit self, turn: fn(edit Recognizer, Ms) fails Fault, from: I
       is_recorded_as(state, @book.defined, (old @book).attempts[other])
     }
 
+    invariant every other in 0..@book.attempts.size {
+      was_cut_off(@book.log, other) == was_cut_off(old @book.log, other)
+    }
+
     if id < from { continue }
-    turn(edit each, @book.now) catch fault { stop(edit @book, id, fault, each.reading(@book.now)) }
+    turn(edit each, @book.now) catch fault {
+      stop(edit @book, id, :fault(fault), each.reading(@book.now))
+    }
   }
 
   @running.retain((id, _) => is_open(@book, id))
 }
 
-fn stop(edit book: Ledger, id: Id, fault: Fault, reading: Reading) {
+fn stop(edit book: Ledger, id: Id, cause: Cause, reading: Reading) {
   proved require id < book.attempts.size and is_open(book, id)
 
   has_started = book.standing(id) is :started
-  book.record(id, if has_started { :cancelled(fault, reading) } else { :missed(fault, reading) })
+  book.record(id, if has_started { :cancelled(cause, reading) } else { :missed(cause, reading) })
 }
 
 spec fn is_stop(was: Standing, now: Standing) -> Bool {
@@ -297,9 +310,6 @@ spec fn Contest.has_noted_finishes(self) -> Bool {
 // Declares every result that has become certain.
 fn Contest.settle(edit self) {
   claim @is_settled()
-  claim if all_complete(old @running) {
-    every attempt in @book.attempts { attempt.standing is not :matching | :started }
-  }
 
   @note_matches()
   while @next_winner() is some(id) {
@@ -342,7 +352,6 @@ fn Contest.next_winner(self) -> Id? {
 fn Contest.award(edit self, winner: Id) {
   proved require winner < @book.attempts.size and @book.standing(winner) is :matched
   proved require @book.may_win(winner)
-  claim if all_complete(old @running) { all_complete(@running) }
   claim if (old self).has_noted_matches() { @has_noted_matches() }
 
   @book.record(winner, :won)
@@ -368,11 +377,6 @@ fn Contest.award(edit self, winner: Id) {
 fn Contest.note_finishes(edit self) {
   claim @has_noted_finishes()
   claim if (old self).has_noted_matches() { @has_noted_matches() }
-  claim if all_complete(old @running) { all_complete(@running) }
-  claim if all_complete(old @running) {
-    every attempt in @book.attempts { attempt.standing is not :started }
-  }
-
   claim only_changes(old @book, @book, (_, was, now) => was is :started and now is :ended)
 
   for id, each in @running {
@@ -388,32 +392,58 @@ fn Contest.note_finishes(edit self) {
   @running.retain((id, _) => is_open(@book, id))
 }
 
-// Stops the attempts that need more of a trace that has ended. With `spares_timers`, it leaves
-// those that have no finger down and are counting time.
+// Stops the attempts that need more of a trace that has ended, and all that wait for them. Nobody
+// is left to win by that, so there's nothing new to settle.
 fn Contest.cut_off(edit self, spares_timers: Bool) {
+  proved require @is_settled()
   claim @is_settled()
   claim spares_timers
     or every attempt in @book.attempts { attempt.standing is not :matching | :started }
 
+  leaving = @running.keys().filter(id => needs_more(@running[id], spares_timers))
+  prove every id, each in @running { leaving.has(id) == needs_more(each, spares_timers) }
+  stranded = @book.stranded_by(leaving)
   for id, each in @running {
     invariant only_changes(
       old @book,
       @book,
       (id, was, now) => is_stop(was, now) and not _rest.has(id),
     )
-    invariant spares_timers or every other, state in @running {
-      _rest.has(other) or state.is_complete() or not is_open(@book, other)
+    invariant every other, _ in @running {
+      is_open(@book, other) == (_rest.has(other) or not (leaving.has(other) or stranded.has(other)))
     }
 
-    is_spared = spares_timers and not each.is_touching() and each.alarm() is not none
-    if each.is_complete() or is_spared { continue }
-    stop(edit @book, id, :trace_ended, each.reading(@book.now))
+    invariant every other in 0..@book.attempts.size {
+      if was_cut_off(@book.log, other) {
+        was_cut_off(old @book.log, other) or leaving.has(other) or stranded.has(other)
+      }
+    }
+
+    if needs_more(each, spares_timers) {
+      stop(edit @book, id, :trace_ended, each.reading(@book.now))
+    } else if stranded.get(id) is some(rival) {
+      @book.record(id, :stranded(rival, each.reading(@book.now)))
+    }
+  }
+
+  // Whoever is left has lost none of the rivals that it yields to.
+  prove every id, attempt in @book.attempts {
+    every other, rival in @book.attempts {
+      if attempt.standing.is_possible and is_told_to_wait(@book.defined, attempt, rival) {
+        (old @book).depends_on(id, other)
+          and not leaving.has(other)
+          and not stranded.has(other)
+          and rival.standing == (old @book).attempts[other].standing
+      }
+    }
   }
 
   @running.retain((id, _) => is_open(@book, id))
-  @settle()
 }
 
-spec fn all_complete(running: Map<Id, Recognizer>) -> Bool {
-  every _, each in running { each.is_complete() }
+// With `spares_timers`, one that has no finger down and is counting time can do without more
+// points.
+fn needs_more(each: Recognizer, spares_timers: Bool) -> Bool {
+  is_spared = spares_timers and not each.is_touching() and each.alarm() is not none
+  not each.is_complete() and not is_spared
 }

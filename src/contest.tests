@@ -8,9 +8,12 @@ fn story(definitions: Str, points: Str) -> List<Text> {
   book = run(defined, traces.parse(points.replace(";", "\n"), "test")[0].events)
   book.log.filter(notice => notice.news is not :matched(_)).map(notice => {
     news = match notice.news {
-      :cancelled(fault, _) => "cancelled {fault}"
-      :missed(fault, _) => "{fault}"
+      :cancelled(:fault(fault), _) => "cancelled {fault}"
+      :cancelled(cause, _) => "cancelled {cause}"
+      :missed(:fault(fault), _) => "{fault}"
+      :missed(cause, _) => "{cause}"
       :beaten(winner, _) => "beaten by {book.gesture(winner).name}"
+      :stranded(rival, _) => "waiting for {book.gesture(rival).name}/{book.first_touch(rival)}"
       else => "{notice.news}"
     }
 
@@ -54,7 +57,7 @@ test "the touches of a failed double tap can go to two winners" {
 }
 
 test "a rival that's itself waiting is still possible" {
-  triple = "gesture triple; press; lift; press; lift; press within 100ms; lift;"
+  triple = "gesture triple; press; lift; press within 100ms; lift; press within 100ms; lift;"
   points = "0 down a 0 0; 9 up a; 50 down a 0 0; 60 up a"
   news = story("{triple}{tap} yield to double; {double} yield to triple", points)
   expect news.filter(line => line.ends_with("won")) == ["160 double/0 won"]
@@ -102,9 +105,29 @@ test "a finger that's down when the trace ends isn't assumed to stay" {
     == ["9 hold/0 trace_ended"]
 }
 
-test "a press with no time limit is given up when the trace ends" {
+test "a press with no time limit is given up when the trace ends, with those that wait for it" {
   patient = "gesture slow; press; lift; wait 50ms; press; {tap} yield to slow"
-  expect story(patient, "0 down a 0 0; 9 up a") == ["59 slow/0 trace_ended", "59 tap/0 won"]
+  expect story(patient, "0 down a 0 0; 9 up a")
+    == ["59 slow/0 trace_ended", "59 tap/0 waiting for slow/0"]
+}
+
+test "a gesture that hasn't matched goes out with its rival, though its own timer is running" {
+  defined = "gesture pause; press; lift; wait 50ms; yield to slow; gesture slow; press; lift; press"
+  expect story(defined, "0 down a 0 0; 9 up a")
+    == ["9 pause/0 waiting for slow/0", "9 slow/0 trace_ended"]
+}
+
+test "of the rivals that the end puts out, it names the first, even one that was itself waiting" {
+  defined = "{tap} yield to slow; yield to other;"
+    + "gesture other; press; lift; yield to slow; gesture slow; press; lift; press"
+  expect story(defined, "0 down a 0 0; 9 up a")
+    == ["9 tap/0 waiting for other/0", "9 other/0 waiting for slow/0", "9 slow/0 trace_ended"]
+}
+
+test "the end of a trace doesn't stop a gesture that yields to none of those that it puts out" {
+  defined = "gesture slow; press; lift; press; {double}{tap} yield to double"
+  expect story(defined, "0 down a 0 0; 9 up a")
+    == ["9 slow/0 trace_ended", "109 double/0 timed_out(100)", "109 tap/0 won"]
 }
 
 test "a thumb that rests throughout holds up no tap, and can still win by itself" {

@@ -31,8 +31,9 @@ pub type Fault =
   | lifted_early(Touch)
   | extra_finger(Touch)
   | restless(Touch, Px, limit: Px)
-  | interrupted(Touch)
-  | trace_ended
+
+// Why an attempt was stopped. A recognizer can only find a fault, and the contest finds the rest.
+pub type Cause = fault(Fault) | interrupted(Touch) | trace_ended
 
 // If it sets a measurement beside a limit, then the measurement is over that limit.
 pub spec fn Fault.is_fair(self) -> Bool {
@@ -40,6 +41,6 @@ pub spec fn Fault.is_fair(self) -> Bool {
     :drifted(_, length, limit) | :too_far(_, length, limit) | :restless(_, length, limit) =>
       length > limit
     :veered(_, angle, heading) => angle > heading.veer
-    :timed_out(_) | :lifted_early(_) | :extra_finger(_) | :interrupted(_) | :trace_ended => true
+    :timed_out(_) | :lifted_early(_) | :extra_finger(_) => true
   }
 }

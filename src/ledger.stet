@@ -1,6 +1,6 @@
 // The record of a contest: who tried, with which touches, and what became of them. Reports are
 // written from it, and its claims are the spec's rules, so no contest can record a breach of them.
-import ./findings { Fault, Reading }
+import ./findings { Cause, Reading }
 import ./gestures { Gesture, has_no_circle, is_circle, presses_in }
 import ./traces { Touch }
 import ./units { Ms }
@@ -33,9 +33,10 @@ pub type News =
   | won
   | started
   | finished
-  | cancelled(Fault, Reading)
-  | missed(Fault, Reading)
+  | cancelled(Cause, Reading)
+  | missed(Cause, Reading)
   | beaten(winner: Id, Reading)
+  | stranded(rival: Id, Reading)  // the end of the trace put out a rival that it yields to
 
 pub fn News.standing(self) -> Standing {
   match self {
@@ -43,12 +44,12 @@ pub fn News.standing(self) -> Standing {
     :won => :won
     :started => :started
     :finished | :cancelled(_, _) => :ended
-    :missed(_, _) | :beaten(_, _) => :out
+    :missed(_, _) | :beaten(_, _) | :stranded(_, _) => :out
   }
 }
 
 // It's the end of the trace that put the attempt out, and nothing that a finger did.
-pub spec fn News.is_cut_off(self) -> Bool { self is :missed(:trace_ended, _) }
+pub spec fn News.is_cut_off(self) -> Bool { self is :missed(:trace_ended, _) | :stranded(_, _) }
 
 pub data Notice { at: Ms, attempt: Id, news: News }
 
@@ -66,6 +67,10 @@ pub spec fn is_told_to_wait(defined: [Gesture], attempt: Attempt, rival: Attempt
     and any touch in attempt.touches { rival.touches.has(touch) }
 }
 
+pub spec fn was_cut_off(log: [Notice], id: Int) -> Bool {
+  any notice in log { notice.attempt == id and notice.news.is_cut_off() }
+}
+
 // It yields to a rival that the end of the trace has put out.
 pub spec fn waits_in_vain(
   defined: [Gesture],
@@ -73,10 +78,8 @@ pub spec fn waits_in_vain(
   log: [Notice],
   attempt: Attempt,
 ) -> Bool {
-  any notice in log {
-    notice.news.is_cut_off()
-      and attempts.get(notice.attempt) is some(rival)
-      and is_told_to_wait(defined, attempt, rival)
+  any id, rival in attempts {
+    was_cut_off(log, id) and is_told_to_wait(defined, attempt, rival)
   }
 }
 
@@ -182,6 +185,14 @@ pub type Ledger {
     if notice.news is :beaten(winner, _) { beats(@attempts, winner, notice.attempt) }
   }
 
+  // An attempt is only said to be still waiting for a rival that it was told to wait for.
+  claim every notice in @log {
+    if notice.news is :stranded(rival, _) {
+      rival < @attempts.size
+        and is_told_to_wait(@defined, @attempts[notice.attempt], @attempts[rival])
+    }
+  }
+
   // A win comes after a match.
   claim every index, notice in @log {
     if notice.news is :won { times(@log[..index], notice.attempt, :matched) == 1 }
@@ -215,7 +226,7 @@ pub proof fn times_keep_the_rules(book: Ledger) {
       :won => has_reached(book.log, notice.attempt, :matched, notice.at)
       :started => has_reached(book.log, notice.attempt, :won, notice.at)
       :finished | :cancelled(_, _) => has_reached(book.log, notice.attempt, :started, notice.at)
-      :matched(_) | :missed(_, _) | :beaten(_, _) => true
+      :matched(_) | :missed(_, _) | :beaten(_, _) | :stranded(_, _) => true
     }
   }
 }
@@ -356,6 +367,102 @@ pub fn Ledger.must_wait(self, id: Id) -> Bool {
   })
 }
 
+pub fn Ledger.holders_of(self, touches: [Touch]) -> List<Id> {
+  proved require every touch in touches { touch < @touch_count }
+  claim every id in result { id < @attempts.size }
+  claim every id, attempt in @attempts {
+    result.has(id) == any touch in touches { attempt.touches.has(touch) }
+  }
+
+  var found = Set<Id>()
+  for done, touch in touches {
+    invariant every id in found { id < @attempts.size }
+    invariant every id, attempt in @attempts {
+      found.has(id) == any earlier in touches[..done] { attempt.touches.has(earlier) }
+    }
+
+    found.extend(@holders[touch])
+  }
+
+  found.keys()
+}
+
+// It's still possible, and can't win before this rival has gone out.
+pub spec fn Ledger.depends_on(self, id: Int, rival: Int) -> Bool {
+  @attempts.get(id) is some(attempt)
+    and @attempts.get(rival) is some(other)
+    and attempt.standing.is_possible
+    and is_told_to_wait(@defined, attempt, other)
+}
+
+fn Ledger.dependents(self, rival: Id) -> List<Id> {
+  proved require rival < @attempts.size
+  claim every id in result { id < @attempts.size }
+  claim every id in 0..@attempts.size { result.has(id) == @depends_on(id, rival) }
+
+  other = @attempts[rival]
+  @holders_of(other.touches)
+    .filter(id => @standing(id).is_possible and waits_for(@defined, @attempts[id], other))
+}
+
+// Finds the attempts that wait for any of these, directly or along a chain of yields. With each, it
+// gives the first rival that it yields to, among these and those that it found.
+pub fn Ledger.stranded_by(self, leaving: [Id]) -> Map<Id, Id> {
+  proved require every id in leaving { id < @attempts.size }
+  claim every id, rival in result {
+    @depends_on(id, rival) and (leaving.has(rival) or result.has(rival))
+  }
+
+  claim every rival in 0..@attempts.size {
+    if leaving.has(rival) or result.has(rival) { has_dependents(self, result, rival) }
+  }
+
+  var found = Map<Id, Id>(), pending = copy leaving
+  while pending.pop() is some(rival) {
+    invariant every id in pending { id < @attempts.size and (leaving.has(id) or found.has(id)) }
+    invariant every id, first in found {
+      @depends_on(id, first) and (leaving.has(first) or found.has(first))
+    }
+
+    invariant every other in 0..@attempts.size {
+      if leaving.has(other) or found.has(other) {
+        pending.has(other) or has_dependents(self, found, other)
+      }
+    }
+
+    dependents = @dependents(rival)
+    for done, id in dependents {
+      invariant every each in dependents[..done] {
+        found.get(each) is some(first) and first <= rival
+      }
+
+      invariant every other in 0..@attempts.size {
+        if other != rival and (leaving.has(other) or found.has(other)) {
+          pending.has(other) or has_dependents(self, found, other)
+        }
+      }
+
+      invariant every each, first in found {
+        @depends_on(each, first) and (leaving.has(first) or found.has(first))
+      }
+
+      invariant leaving.has(rival) or found.has(rival)
+
+      if not found.has(id) { pending.push(id) }
+      found[id] = min(found.get(id) else rival, rival)
+    }
+  }
+
+  found
+}
+
+// Each attempt that depends on this rival was found, and is given this rival or an earlier one.
+pub spec fn has_dependents(book: Ledger, found: Map<Id, Id>, rival: Int) -> Bool {
+  every id in 0..book.attempts.size {
+    if book.depends_on(id, rival) { found.get(id) is some(first) and first <= rival }
+  }
+}
+
 // If each attempt that's left were held up by another, their gestures would yield in a circle.
 pub proof fn nobody_waits_forever(book: Ledger) {
   require has_no_circle(book.defined) and nobody_waits_needlessly(book)
@@ -391,12 +498,17 @@ pub fn Ledger.record(edit self, id: Id, news: News) {
   proved require if news is :matched(_) { has_all_touches(@defined, @attempts[id]) }
   proved require if news is :won { @may_win(id) }
   proved require if news is :beaten(winner, _) { beats(@attempts, winner, id) }
+  proved require if news is :stranded(rival, _) { @depends_on(id, rival) }
   claim @attempts.size == old @attempts.size
   claim every each, attempt in @attempts {
     attempt.gesture == (old @attempts)[each].gesture
       and attempt.touches == (old @attempts)[each].touches
       and attempt.standing
         == if each == id { news.standing() } else { (old @attempts)[each].standing }
+  }
+
+  claim every each in 0..@attempts.size {
+    was_cut_off(@log, each) == (was_cut_off(old @log, each) or (each == id and news.is_cut_off()))
   }
 
   // No winner yields to an attempt that's only now going out.

@@ -153,27 +153,8 @@ fn Index.awaited_rivals(self, winner: Id) -> List<Id> {
 
   proof ledger.awaited_rivals_are_out(@book, winner)
   attempt = @book.attempts[winner]
-  @holders_of(attempt.touches).filter(id => waits_for(@book.defined, attempt, @book.attempts[id]))
-}
-
-fn Index.holders_of(self, touches: [Touch]) -> List<Id> {
-  proved require every touch in touches { touch < @book.touch_count }
-  claim every id in result { id < @book.attempts.size }
-  claim every id, attempt in @book.attempts {
-    result.has(id) == any touch in touches { attempt.touches.has(touch) }
-  }
-
-  var found = Set<Id>()
-  for done, touch in touches {
-    invariant every id in found { id < @book.attempts.size }
-    invariant every id, attempt in @book.attempts {
-      found.has(id) == any earlier in touches[..done] { attempt.touches.has(earlier) }
-    }
-
-    found.extend(@book.holders[touch])
-  }
-
-  found.keys()
+  @book.holders_of(attempt.touches)
+    .filter(id => waits_for(@book.defined, attempt, @book.attempts[id]))
 }
 
 // Returns the one notice that brought an attempt to a standing.

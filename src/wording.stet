@@ -1,5 +1,5 @@
 // Puts measurements into words.
-import ./findings { Fault, Progress, Reading }
+import ./findings { Cause, Fault, Progress, Reading }
 import ./ledger { Id, Ledger, News }
 import ./traces { Touch }
 import ./units { Px, deg, ms, px }
@@ -18,12 +18,16 @@ pub fn attempt_name(book: Ledger, id: Id, seen_from: Touch) -> Text {
 pub fn reason(book: Ledger, id: Id, news: News) -> Text? {
   match news {
     :matched(reading) => "{progress_text(reading.progress)} (line {reading.line})"
-    :cancelled(fault, reading) | :missed(fault, reading) => {
-      "{fault_text(fault, reading.progress)} (line {reading.line})"
+    :cancelled(cause, reading) | :missed(cause, reading) => {
+      "{cause_text(cause, reading.progress)} (line {reading.line})"
     }
     :beaten(winner, reading) => {
       name = attempt_name(book, winner, seen_from: book.first_touch(id))
       "{name} won first: {progress_text(reading.progress)} (line {reading.line})"
+    }
+    :stranded(rival, reading) => {
+      name = attempt_name(book, rival, seen_from: book.first_touch(id))
+      "the trace ended: still waiting for {name} (line {reading.line})"
     }
     :won | :started | :finished => none
   }
@@ -40,6 +44,14 @@ fn progress_text(progress: Progress) -> Text {
     :moved(length, goal) => "moved {px(length)}, needs {px(goal)}"
     :pinched(length, goal) => "pinched {px(length)}, needs {px(goal)}"
     :spread(length, goal) => "spread {px(length)}, needs {px(goal)}"
+  }
+}
+
+fn cause_text(cause: Cause, progress: Progress) -> Text {
+  match cause {
+    :fault(fault) => fault_text(fault, progress)
+    :interrupted(touch) => "the system cancelled {touch_name(touch)}"
+    :trace_ended => "the trace ended: {progress_text(progress)}"
   }
 }
 
@@ -60,8 +72,6 @@ fn fault_text(fault: Fault, progress: Progress) -> Text {
     :restless(touch, length, limit) => {
       "{touch_name(touch)} wasn't resting: it moved {px(length)}, limit {px(limit)}"
     }
-    :interrupted(touch) => "the system cancelled {touch_name(touch)}"
-    :trace_ended => "the trace ended: {progress_text(progress)}"
   }
 }
 

@@ -15,7 +15,8 @@ awk 'BEGIN {
 
 failed=0
 
-# Takes the steps that keep the rival possible after a tap, and any last line for the tap.
+# Takes the steps that keep the rival possible after a tap, any last line for the tap, and what the
+# report should say of every tap.
 try_rival() {
   printf 'gesture rival\n press\n lift\n %b\n allow resting 24px\n' "$1" > defined
   began=$(date +%s)
@@ -26,13 +27,13 @@ try_rival() {
   if ! timeout "$limit" "$PROGRAM" defined session > out; then
     echo "no report in $limit s, with a rival that has: $1"
     failed=1
-  elif [ "$(grep -c 'winner: tap,' out)" != 2000 ]; then
-    echo "not every tap won, with a rival that has: $1"
+  elif [ "$(grep -c "$3" out)" != 2000 ]; then
+    echo "not every tap has '$3', with a rival that has: $1"
     failed=1
   fi
 }
 
-try_rival 'press near 20px\n lift' ''
-try_rival 'press near 20px within 1000000ms' 'start'
-try_rival 'wait 1000000ms\n press within 1ms' ''
+try_rival 'press near 20px\n lift' '' 'tap .* the trace ended: still waiting for rival (line 9)'
+try_rival 'press near 20px within 1000000ms' 'start' 'winner: tap,'
+try_rival 'wait 1000000ms\n press within 1ms' '' 'winner: tap,'
 exit "$failed"
