@@ -89,3 +89,35 @@ test "a missing file or argument exits with 2" with scenarios {
     expect run_command("standard.gestures").exit_code == 2
   })
 }
+
+// A ghost that never lifts, and then this many more fingers.
+fn crowd(others: Int) -> Text {
+  var text = "trace crowd\n0 down ghost 0 0\n"
+  for finger in 1..=others { text.add("{finger * 10} down f{finger} {finger * 30} 0\n") }
+  text
+}
+
+test "twenty fingers may be down at once, and a trace with one more is refused" with scenarios {
+  var expected = "== crowd ==\n"
+  for touch in 1..=21 {
+    finger = match touch {
+      1 => "ghost"
+      21 => "f1"
+      else => "f{touch - 1}"
+    }
+
+    time = "{(touch - 1) * 10}ms"
+    expected.add("touch {touch}: finger {finger}, down at {time}\n")
+    expected.add("  winner: touch, certain at {time}\n")
+    expected.add("    matched at {time}: touch {touch} landed (line 2)\n")
+  }
+
+  refusal = "more than 20 fingers are down at once, and `ghost` has been down longest"
+  with_tool(() => {
+    write_file("g", "gesture touch\n  press\n  allow resting 10px\n")
+    expect run_command("g -", input: "{crowd(19)}200 up f1\n200 down f1 30 0\n")
+      == CommandResult { stdout: expected }
+    expect run_command("g -", input: crowd(20))
+      == CommandResult { exit_code: 1, stderr: "gestures: standard input:22: {refusal}\n" }
+  })
+}
