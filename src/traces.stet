@@ -40,6 +40,9 @@ pub spec fn Trace.is_sound(self) -> Bool {
 // This leaves room for times that count from 1970.
 const latest_time: Ms = 10_000_000_000_000
 
+// A recording with more fingers down than this has lost some of its lifts.
+const max_fingers = 20
+
 // Reads all of a file's traces. Points that come before any `trace` line make one named
 // `file_name`.
 pub fn parse(contents: [u8], file_name: Str) -> List<Trace> {
@@ -67,6 +70,7 @@ pub fn parse(contents: [u8], file_name: Str) -> List<Trace> {
 // A trace that's being read, and its fingers that are on the glass.
 type Builder { built: Trace, fingers: Map<Text, Finger> = Map() }
   claim @built.is_sound()
+  claim @fingers.size <= max_fingers
 
 // `last_event` is the position of the event that has its latest point.
 data Finger { touch: Touch, last_event: Size }

@@ -99,6 +99,35 @@ test "a trace that can't have happened is refused" {
   expect mistake_in(each("0 move a 0 0", "0 up a", "0 cancel a")) == "1: finger `a` isn't down"
 }
 
+test "a trace is refused just where a 21st finger lands, however the others came and went" (
+  seed: u64,
+) {
+  var rng = random.new(seed)
+  var text = "", down = List<Int>(), time = 0  // `down` is in order of landing.
+  for line in 1..=200 {
+    time += rng.below(2)
+    finger = rng.below(36)
+    if rng.below(150) == 0 {
+      text.add("trace another\n")
+      down.clear()
+    } else if down.find(finger) is some(position) {
+      text.add("{time} {if rng.below(2) == 0 { "up" } else { "cancel" }} f{finger}\n")
+      _ = down.remove(position)
+    } else {
+      text.add("{time} down f{finger} 0 0\n")
+      down.push(finger)
+    }
+
+    if down.size == 21 {
+      expect mistake_in(text)
+        == "{line}: more than 20 fingers are down at once, and `f{down[0]}` has been down longest"
+      return
+    }
+  }
+
+  expect mistake_in(text) == "no mistake"
+}
+
 test "a line that can't be read is refused" {
   expect mistake_in("# nothing") == "0: there are no traces"
   expect mistake_in("trace") == "1: a trace needs a name"
