@@ -104,10 +104,18 @@ fn Builder.land(edit self, line: Line, at: Ms, finger: Str, point: Point) {
   proved require may_come_next(@built.events, at)
 
   if @fingers.has(finger) { fail line.mistake("finger `{finger}` is already down") }
+  if @fingers.size == max_fingers { fail @too_many_fingers(line) }
   contact = Contact { touch: @built.landings.size, point }
   @fingers[finger] = Finger { touch: contact.touch, last_event: @built.events.size }
   @built.landings.push(Landing { finger, at, point })
   @built.events.push(Event { at, change: :land(contact) })
+}
+
+fn Builder.too_many_fingers(self, line: Line) -> Mistake {
+  oldest = @fingers.keys().min_by(name => @fingers[name].touch) else panic("fingers are down")
+  line.mistake(
+    "more than {max_fingers} fingers are down at once, and `{oldest}` has been down longest"
+  )
 }
 
 fn Builder.move(edit self, line: Line, at: Ms, finger: Str, point: Point) {
