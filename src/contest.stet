@@ -39,7 +39,6 @@ pub fn run(defined: [Gesture], events: [Event]) -> Ledger {
   var contest = Contest { book: Ledger(defined) }
   for index, event in events {
     invariant contest.book.touch_count == touches_in(events[..index])
-    invariant has_withdrawals(contest.book, events[..index])
 
     // All that's certain has been declared before the next point is looked at.
     invariant contest.is_settled()

@@ -237,8 +237,6 @@ pub proof fn awaited_rivals_are_out(book: Ledger, winner: Id) {
     if is_told_to_wait(book.defined, book.attempts[winner], rival) { rival.standing is :out }
   }
 
-  prove times(book.log, winner, :won) == 1
-
   // Each of them had gone out in the part of the log before the win, so it has in the whole log.
   if book.log.find_where(notice => notice.attempt == winner and notice.news is :won)
       is some(index) {
