@@ -322,7 +322,7 @@ pub fn play(defined: [Gesture], points: [Tick], horizon: Int) -> Outcome {
   for now, tick in copy ticks {
     // The clock stops at the last point or the last timer, whichever is later.
     is_felt = any id, fate in fates {
-      states[id] != :over and (fate.steps_ended.has(now) or fate.failure?.0 == now)
+      states[id] != :over and (fate.steps_ended.has(now) or fate.why_out(tick, now) is not none)
     }
 
     if tick.cause == :trace_end or (is_felt and tick.cause != :clock_end) { time = tick.time }

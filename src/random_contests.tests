@@ -240,6 +240,20 @@ test "clipped recordings of taps match the model's" (seed: u64) {
   }
 }
 
+test "a cancellation that only a waiting gesture feels has its own time in the model too" {
+  defined = [
+    Gesture { steps: [Step { kind: :press, goal: 0 }], start: none, yields_to: [1], resting: none },
+    Gesture { steps: [Step { kind: :wait, goal: 6 }], start: none, yields_to: [], resting: 1 },
+  ]
+
+  expect_agreement(defined, [
+    Tick { time: 0, cause: :down(0), glass: Map.of_pairs([(0, (0, 0))]) },
+    Tick { time: 1, cause: :down(1), glass: Map.of_pairs([(0, (0, 0)), (1, (5, 0))]) },
+    Tick { time: 2, cause: :moves, glass: Map.of_pairs([(0, (2, 0)), (1, (5, 0))]) },
+    Tick { time: 3, cause: :cancel(1), glass: Map.of_pairs([(0, (2, 0))]) },
+  ])
+}
+
 // Chance may miss a boundary, so this falls short of each one, meets it and passes it.
 test "every goal and limit has its boundary where the model's is" {
   step = each(
