@@ -14,6 +14,10 @@ None.
 7. Every attempt gets a verdict, and verdicts are in order of time.
 8. No gesture wins with a touch that the system has already cancelled.
 9. No gesture wins after the end of the trace has put out a rival that it yields to.
+10. The counts for tried values are exactly those that come of writing the values into the file and
+    scoring it.
+11. Every labelled trace is counted once, and as its own report reads it.
+12. A label never changes a verdict.
 
 ## Other rules
 - A finger stays where it was last seen until its next point. Nothing is interpolated, and y grows
@@ -53,4 +57,12 @@ None.
 - Lines end with LF or CR LF. A file is refused if it has a CR in the middle of a line or a comment.
 - A coordinate is at most 1,000,000 either side of 0, a trace's time is from 0 to 10^13 ms, and a
   gesture's measures are above 0 and at most a day, 1,000,000px or 180deg.
-- A report lists each attempt once, under its first touch. A mistake in any file means no report.
+- A report lists each attempt once, under its first touch. A mistake in any file, or a wrong
+  argument, means no output.
+- Every name in a `meant` line has to be a defined gesture. `(nothing)` stands alone, and then means
+  that nothing should win, even if a gesture has that name.
+- A `meant` line before any `trace` line makes the file's unnamed trace, even if no point follows.
+- Traces that have the same name, or whose file is given twice, are each counted.
+- A `let` that no gesture uses can be tried, and changes nothing.
+- Repeated values count toward the 1,000 combinations, and the file as written doesn't.
+- `--try` is checked after the gestures are read, and before any trace is.
