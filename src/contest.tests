@@ -5,7 +5,7 @@ import ./traces
 // break.
 fn story(definitions: Str, points: Str) -> List<Text> {
   defined = language.parse(definitions.replace(";", "\n"))
-  book = run(defined, traces.parse(points.replace(";", "\n"), "test")[0].events)
+  book = run(defined, traces.parse(points.replace(";", "\n"), "test", defined)[0].events)
   book.log.filter(notice => notice.news is not :matched(_)).map(notice => {
     news = match notice.news {
       :cancelled(:fault(fault), _) => "cancelled {fault}"

@@ -6,6 +6,7 @@ import io
 import printf
 import system
 import ./contest
+import ./gestures { Gesture }
 import ./language
 import ./report
 import ./source { Mistake }
@@ -31,7 +32,7 @@ fn in_file<T>(name: Str, parse: fn() -> T fails Mistake) -> T {
   }
 }
 
-fn read_traces(file: cli.FileOrDash) -> List<Trace> {
+fn read_traces(file: cli.FileOrDash, defined: [Gesture]) -> List<Trace> {
   claim if succeeds {
     every recording in result { recording.is_sound() }
   }
@@ -43,7 +44,7 @@ fn read_traces(file: cli.FileOrDash) -> List<Trace> {
   }
 
   contents = io.reader_or_stdin(file.path()).read_all()
-  in_file(name, () => traces.parse(contents, name))
+  in_file(name, () => traces.parse(contents, name, defined))
 }
 
 // Reads every file before it prints, so that a mistake never leaves half a report.
@@ -54,7 +55,7 @@ fn run(options: Options) {
   for file in options.trace_files {
     invariant every recording in recordings { recording.is_sound() }
 
-    recordings.append(read_traces(file))
+    recordings.append(read_traces(file, defined))
   }
 
   for index, recording in recordings {

@@ -158,7 +158,7 @@ data Played { story: List<News>, report: List<Text> }
 // Runs the program from text to report.
 fn play(defined: [Gesture], points: [Tick]) -> Played {
   parsed = language.parse(gestures_text(defined))
-  recording = traces.parse(trace_text(points), "random")[0]
+  recording = traces.parse(trace_text(points), "random", parsed)[0]
   book = contest.run(parsed, recording.events)
 
   // Each attempt is in the report once, as a winner or as a loser.

@@ -5,7 +5,7 @@ import ./traces
 // last point leaves it. A semicolon stands for a line break.
 fn progress_after(steps: Str, points: Str) -> Progress {
   defined = language.parse("gesture g; press; {steps}".replace(";", "\n"))
-  events = traces.parse("0 down a 0 0; {points}".replace(";", "\n"), "test")[0].events
+  events = traces.parse("0 down a 0 0; {points}".replace(";", "\n"), "test", defined)[0].events
   var recognizer = Recognizer(defined[0], 0, Contact { touch: 0, point: Point { x: 0, y: 0 } })
   for event in events[1..] {
     arrival = Instant { at: event.at, phase: :points_arrive }

@@ -5,7 +5,7 @@ import ./traces
 // A semicolon stands for a line break.
 fn report_on(definitions: Str, points: Str) -> Text {
   defined = language.parse(definitions.replace(";", "\n"))
-  recording = traces.parse(points.replace(";", "\n"), "test")[0]
+  recording = traces.parse(points.replace(";", "\n"), "test", defined)[0]
   verdicts(contest.run(defined, recording.events), recording.landings).trim_end()
 }
 

@@ -1,4 +1,5 @@
 // Touch traces, and how they're read from a file.
+import ./gestures { Gesture }
 import ./source { Line, Mistake }
 import ./units { Coordinate, Ms, Point, Px, ms }
 
@@ -17,7 +18,15 @@ pub data Event { at: Ms, change: Change }
 
 pub data Landing { finger: Text, at: Ms, point: Point }
 
-pub data Trace { name: Text, landings: List<Landing> = [], events: List<Event> = [] }
+pub data Trace {
+  name: Text,
+  meant: List<Text>? = none,  // the gestures that its label names, if it has a label
+  landings: List<Landing> = [],
+  events: List<Event> = [],
+}
+
+// How a list of no gestures is written.
+pub const nothing = "(nothing)"
 
 pub spec fn is_in_order(events: [Event]) -> Bool {
   every later in 1..events.size { events[later - 1].at <= events[later].at }
@@ -43,9 +52,9 @@ const latest_time: Ms = 10_000_000_000_000
 // A recording with more fingers down than this has lost some of its lifts.
 const max_fingers = 20
 
-// Reads all of a file's traces. Points that come before any `trace` line make one named
-// `file_name`.
-pub fn parse(contents: [u8], file_name: Str) -> List<Trace> {
+// Reads all of a file's traces. Lines that come before any `trace` line make one named
+// `file_name`. A label may only name gestures that are `defined`.
+pub fn parse(contents: [u8], file_name: Str, defined: [Gesture]) -> List<Trace> {
   claim if succeeds {
     every trace in result { trace.is_sound() }
   }
@@ -57,7 +66,8 @@ pub fn parse(contents: [u8], file_name: Str) -> List<Trace> {
       builders.push(Builder(line.words[1..].join(" ")))
     } else {
       if builders.is_empty() { builders.push(Builder(file_name)) }
-      builders[builders.size - 1].add(line)
+      edit builder = builders[builders.size - 1]
+      if line.words[0] == "meant" { builder.label(line, defined) } else { builder.add(line) }
     }
   })
 
@@ -76,6 +86,31 @@ type Builder { built: Trace, fingers: Map<Text, Finger> = Map() }
 data Finger { touch: Touch, last_event: Size }
 
 fn Builder.new(name: Str) -> Builder { Builder { built: Trace { name } } }
+
+fn Builder.label(edit self, line: Line, defined: [Gesture]) {
+  if @built.meant is not none { fail line.mistake("`meant` is given twice") }
+  if not @built.events.is_empty() {
+    fail line.mistake("`meant` comes before a trace's first point")
+  }
+
+  @built.meant = parse_meaning(line, defined)
+}
+
+fn parse_meaning(line: Line, defined: [Gesture]) -> List<Text> {
+  names = line.words[1..]
+  if names.is_empty() {
+    fail line.mistake("expected `meant GESTURE...` or `meant {nothing}`")
+  }
+
+  if names == [nothing] { return [] }
+  for name in names {
+    if not defined.any(gesture => gesture.name == name) {
+      fail line.mistake("no gesture is named `{name}`")
+    }
+  }
+
+  names.map(name => Text(name))
+}
 
 fn Builder.add(edit self, line: Line) {
   at = parse_time(line)

@@ -4,15 +4,19 @@ fn contact(touch: Touch, x: Coordinate, y: Coordinate) -> Contact {
   Contact { touch, point: Point { x, y } }
 }
 
-fn changes(text: Str) -> List<Change> { parse(text, "file")[0].events.map(event => event.change) }
+fn traces_in(text: Str) -> List<Trace> {
+  parse(text, "file", [Gesture { name: "tap" }, Gesture { name: "drag" }])
+}
+
+fn changes(text: Str) -> List<Change> { traces_in(text)[0].events.map(event => event.change) }
 
 fn mistake_in(text: Str) -> Text {
-  _ = parse(text, "file") catch e { return "{e.line else 0}: {e.message}" }
+  _ = traces_in(text) catch e { return "{e.line else 0}: {e.message}" }
   "no mistake"
 }
 
 test "each trace has its own name, clock and fingers" {
-  traces = parse("50 down a 1 2\ntrace shaky  tap\n0 down a 3 4\ntrace empty", "file")
+  traces = traces_in("50 down a 1 2\ntrace shaky  tap\n0 down a 3 4\ntrace empty")
   expect traces.map(each => each.name) == ["file", "shaky tap", "empty"]
   expect traces[1].landings == [Landing { finger: "a", at: 0, point: Point { x: 3, y: 4 } }]
 }
@@ -28,7 +32,7 @@ test "a finger that lands again makes a new touch" {
 }
 
 test "a device's long fractions are rounded" {
-  expect parse("1800000000016.667 down 7 -1.004 2.345678", "file")[0].events
+  expect traces_in("1800000000016.667 down 7 -1.004 2.345678")[0].events
     == [Event { at: 1_800_000_000_016.67, change: :land(contact(0, -1, 2.35)) }]
 }
 
@@ -38,11 +42,10 @@ test "fingers that move at the same instant share an event, even as they lift" {
 }
 
 test "a move is never shared with an earlier instant" {
-  expect parse("0 down a 0 0\n0 down b 9 0\n5 move a 1 0\n5.01 move b 8 0", "file")[0].events[2..]
-    == [
-      Event { at: 5, change: :move([contact(0, 1, 0)]) },
-      Event { at: 5.01, change: :move([contact(1, 8, 0)]) },
-    ]
+  expect traces_in("0 down a 0 0\n0 down b 9 0\n5 move a 1 0\n5.01 move b 8 0")[0].events[2..] == [
+    Event { at: 5, change: :move([contact(0, 1, 0)]) },
+    Event { at: 5.01, change: :move([contact(1, 8, 0)]) },
+  ]
 }
 
 test "one finger's points stay apart and in order, even at the same instant" {
@@ -141,7 +144,7 @@ test "a file whose lines end in CR alone isn't taken for an empty trace with a l
 }
 
 test "a number may be at the very end of its range" {
-  expect parse("1e13 down a -1000000 1000000", "file")[0].events
+  expect traces_in("1e13 down a -1000000 1000000")[0].events
     == [Event { at: 10_000_000_000_000, change: :land(contact(0, -1_000_000, 1_000_000)) }]
 }
 
@@ -153,4 +156,34 @@ test "a number outside its range is refused" {
   x = each("nan", "1000000.01", "-1e300")
   expect mistake_in("0 down a {x} 0")
     == "1: expected a coordinate from -1000000 to 1000000, but found `{x}`"
+}
+
+test "each trace may say what was meant" {
+  text = "trace a\nmeant tap\ntrace b\ntrace c\nmeant drag tap tap\ntrace d\nmeant (nothing)"
+  [one, unlabelled, several, brush] = traces_in(text)[..] else panic("there are four")
+  expect one.meant == ["tap"]
+  expect unlabelled.meant is none
+  expect several.meant == ["drag", "tap", "tap"]
+  expect brush.meant is some([])
+}
+
+test "a label before any `trace` line is the unnamed trace's, even if it has no points" {
+  traces = traces_in("meant tap\n{each("", "0 down a 0 0\n")}trace next")
+  expect traces.map(each => each.name) == ["file", "next"]
+  expect traces[0].meant == ["tap"] and traces[1].meant is none
+}
+
+test "a second, late or empty label is refused" {
+  expect mistake_in("meant {each("tap", "(nothing)")}\nmeant tap") == "2: `meant` is given twice"
+  expect mistake_in("0 down a 0 0\nmeant tap") == "2: `meant` comes before a trace's first point"
+  expect mistake_in(each("meant", "meant # tap"))
+    == "1: expected `meant GESTURE...` or `meant (nothing)`"
+}
+
+test "a label names only gestures that are defined" {
+  expect mistake_in("meant {each("tpa", "tap tpa", "tpa tap")}\n0 up a")
+    == "1: no gesture is named `tpa`"
+  expect mistake_in("meant {each("tap (nothing)", "(nothing) tap", "(nothing) (nothing)")}")
+    == "1: no gesture is named `(nothing)`"
+  expect mistake_in("meant drag (cancelled)") == "1: no gesture is named `(cancelled)`"
 }
