@@ -1,4 +1,5 @@
 trace a shaky tap
+meant tap
 0    down index 200 300
 40   move index 204 297
 80   move index 195 304

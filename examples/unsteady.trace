@@ -1,11 +1,13 @@
-# Each of these was meant as a tap, except the last.
+# Gestures made by a hand that lingers, rests and strays.
 
 trace a lingering tap
+meant tap
 0    down index 200 300
 300  move index 202 301
 650  up   index 201 303
 
 trace a tap beside a resting thumb
+meant tap
 0    down thumb 20 700
 900  move thumb 23 702
 1000 down index 200 300
@@ -14,6 +16,7 @@ trace a tap beside a resting thumb
 2500 up   thumb
 
 trace a knuckle lands during a drag
+meant drag
 0    down index 200 300
 200  move index 203 340
 600  move index 198 420

@@ -8,6 +8,7 @@ import system
 import ./contest
 import ./gestures { Gesture }
 import ./language
+import ./marks
 import ./report
 import ./source { Mistake }
 import ./traces { Trace }
@@ -61,7 +62,8 @@ fn run(options: Options) {
   for index, recording in recordings {
     if index > 0 { Console.print("") }
     book = contest.run(defined, recording.events)
-    body = report.verdicts(book, recording.landings)
+    var body = report.verdicts(book, recording.landings)
+    if marks.mark(recording, book) is some(mark) { body.add(report.mark_line(mark)) }
     Console.print("== {recording.name} ==\n{body}".trim_end())
   }
 }

@@ -33,6 +33,7 @@ test "the report shows why a shaky tap became a drag" with scenarios {
         long_press  120ms  touch 1 drifted 12.04px, limit 10px (line 16)
         swipe_left  150ms  time ran out: moved 12.04px, needs 80px in 150ms (line 29)
         zoom_in     150ms  time ran out: no press in 150ms (line 34)
+    meant tap: read as drag
 
     """
   with_tool(() => {
@@ -119,5 +120,91 @@ test "twenty fingers may be down at once, and a trace with one more is refused" 
       == CommandResult { stdout: expected }
     expect run_command("g -", input: crowd(20))
       == CommandResult { exit_code: 1, stderr: "gestures: standard input:22: {refusal}\n" }
+  })
+}
+
+const tap_and_drag = """
+  let tremor = 10px
+  let linger = 400ms
+  gesture tap
+    press
+    lift within linger drift tremor
+    allow resting tremor
+  gesture drag
+    press
+    move tremor
+    start
+    lift
+
+  """
+
+// Runs the command with `tap_and_drag` in the file g.
+fn run_on(arguments: Str, input: Str) -> CommandResult {
+  write_file("g", tap_and_drag)
+  run_command(arguments, input)
+}
+
+test "a labelled trace's report ends with how it was read" with scenarios {
+  input = """
+    meant tap
+    0 down i 100 100
+    80 up i
+    trace shaky
+    meant tap
+    0 down i 100 100
+    50 move i 112 100
+    100 up i
+    trace no label
+    0 down i 100 100
+    100 up i
+    trace clipped
+    meant drag
+    0 down i 100 100
+    50 move i 140 100
+    trace untouched
+    meant (nothing)
+    """
+  expected = """
+    == standard input ==
+    touch 1: finger i, down at 0ms
+      winner: tap, certain at 80ms
+        matched at 80ms: touch 1 lifted after 80ms (line 5)
+      out:
+        drag  80ms  touch 1 lifted too soon: moved 0px, needs 10px (line 9)
+    meant tap: right
+
+    == shaky ==
+    touch 1: finger i, down at 0ms
+      winner: drag, certain at 50ms
+        matched at 50ms: moved 12px, needs 10px (line 9)
+        started at 50ms
+        finished at 100ms
+      out:
+        tap  50ms  touch 1 drifted 12px, limit 10px (line 5)
+    meant tap: read as drag
+
+    == no label ==
+    touch 1: finger i, down at 0ms
+      winner: tap, certain at 100ms
+        matched at 100ms: touch 1 lifted after 100ms (line 5)
+      out:
+        drag  100ms  touch 1 lifted too soon: moved 0px, needs 10px (line 9)
+
+    == clipped ==
+    touch 1: finger i, down at 0ms
+      winner: drag, certain at 50ms
+        matched at 50ms: moved 40px, needs 10px (line 9)
+        started at 50ms
+        cancelled at 50ms: the trace ended: no lift in 0ms (line 11)
+      out:
+        tap  50ms  touch 1 drifted 40px, limit 10px (line 5)
+    meant drag: read as drag (cancelled)
+
+    == untouched ==
+    meant (nothing): right
+
+    """
+  with_tool(() => {
+    expect run_on("g -", input) == CommandResult { stdout: expected }
   })
 }

@@ -429,3 +429,20 @@ fn Outcome.loss_lines(self, touch: Int) -> List<Text> {
 
   lines
 }
+
+// The winners of each touch in turn, each under its first touch alone.
+pub fn Outcome.read_as(self, points: [Tick]) -> Text {
+  var words = List<Text>()
+  for point in points {
+    :down(touch) = point.cause else continue
+    for win in @story {
+      if win.what != "won" or @fates[win.attempt].first_touch() != touch { continue }
+      words.push(@fates[win.attempt].name(touch))
+      if @story.any(news => news.attempt == win.attempt and news.what == "cancelled") {
+        words.push("(cancelled)")
+      }
+    }
+  }
+
+  if words.is_empty() { "(nothing)" } else { words.join(" ") }
+}

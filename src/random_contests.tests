@@ -3,6 +3,7 @@ import random { Rng }
 import ./contest
 import ./language
 import ./ledger { Ledger, Notice }
+import ./marks
 import ./model { Gesture, Kind, News, Place, Step, Tick, Way }
 import ./report
 import ./traces
@@ -153,12 +154,12 @@ fn trace_text(points: [Tick]) -> Text {
 
 fn place_text(place: Place) -> Text { "{place.0} {place.1}" }
 
-data Played { story: List<News>, report: List<Text> }
+data Played { story: List<News>, report: List<Text>, mark_line: Text? }
 
 // Runs the program from text to report.
-fn play(defined: [Gesture], points: [Tick]) -> Played {
+fn play(defined: [Gesture], points: [Tick], label: Str = "") -> Played {
   parsed = language.parse(gestures_text(defined))
-  recording = traces.parse(trace_text(points), "random", parsed)[0]
+  recording = traces.parse("{label}\n{trace_text(points)}", "random", parsed)[0]
   book = contest.run(parsed, recording.events)
 
   // Each attempt is in the report once, as a winner or as a loser.
@@ -166,7 +167,9 @@ fn play(defined: [Gesture], points: [Tick]) -> Played {
   expect lines.count(line => line.contains("certain at") or line.starts_with("    g"))
     == defined.size * recording.landings.size
 
+  mark_line = marks.mark(recording, book).map(mark => report.mark_line(mark))
   Played {
+    mark_line,
     story: book.log.map(notice => news_of(book, notice)),
     report: lines.map(line => Text(line)),
   }
@@ -292,5 +295,29 @@ test "later points don't change an earlier verdict" (seed: u64) {
   for last, point in points {
     expect play(defined, points[..last + 1]).story.filter(news => news.time < point.time)
       == whole.filter(news => news.time < point.time)
+  }
+}
+
+fn model_reading(defined: [Gesture], points: [Tick]) -> Text {
+  model.play(defined, points, horizon: points[points.size - 1].time + 30).read_as(points)
+}
+
+// Half the time, it names the very gestures that won.
+fn random_meaning(edit rng: Rng, defined: [Gesture], read_as: Str) -> Text {
+  if rng.below(2) == 0 { return read_as.replace(" (cancelled)", "") }
+  names = List.filled_by(rng.below(3), _ => "g{rng.below(defined.size)}")
+  if names.is_empty() { "(nothing)" } else { names.join(" ") }
+}
+
+test "a label changes no verdict, and is marked as the model reads the trace" (seed: u64) {
+  var rng = random.new(seed)
+  for _ in 0..5 {
+    defined = random_gestures(edit rng)
+    points = random_points(edit rng)
+    read_as = model_reading(defined, points)
+    meant = random_meaning(edit rng, defined, read_as)
+    mark_line = "meant {meant}: {if read_as == meant { "right" } else { "read as {read_as}" }}\n"
+    expect play(defined, points, label: "meant {meant}")
+      == Played { ..play(defined, points), mark_line }
   }
 }

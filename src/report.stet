@@ -1,6 +1,7 @@
 // Says, for each touch of a trace, who won it, when that became certain, and why the others lost.
 import unicode
 import ./ledger { Ledger, Notice }
+import ./marks { Mark }
 import ./outcomes { Announced, Index, Win, Winner }
 import ./traces { Landing, Touch }
 import ./units { ms }
@@ -19,6 +20,12 @@ pub fn verdicts(book: Ledger, landings: [Landing]) -> Text {
   }
 
   text
+}
+
+// The last line of a labelled trace's report.
+pub fn mark_line(mark: Mark) -> Text {
+  verdict = if mark.is_right { "right" } else { "read as {mark.read_as}" }
+  "meant {mark.meant}: {verdict}\n"
 }
 
 fn reason(book: Ledger, notice: Notice) -> Text {
