@@ -1,4 +1,4 @@
-// gestures GESTURES TRACES...
+// gestures [--score] GESTURES TRACES...
 //
 // Exits with 1 for a mistake in a file, and with 2 for a wrong option or a file that can't be read.
 import cli
@@ -6,17 +6,19 @@ import io
 import printf
 import system
 import ./contest
-import ./gestures { Gesture }
+import ./gestures { Gesture, has_no_circle }
 import ./language
 import ./marks
 import ./report
+import ./score
 import ./source { Mistake }
 import ./traces { Trace }
 
 // Runs gesture definitions together over touch traces, and says which won, when and why.
 data Options {
-  definitions: cli.File,    // the file of gestures
+  definitions: cli.File,  // the file of gestures
   trace_files: TraceFiles,  // files of traces, or - for standard input
+  score: Bool,  // print one tally of how the labelled traces were read, in place of the reports
 }
 
 type TraceFiles = List<cli.FileOrDash> where it.size > 0
@@ -58,6 +60,17 @@ fn run(options: Options) {
 
     recordings.append(read_traces(file, defined))
   }
+
+  if options.score {
+    Console.print(score.tally(score.mark_all(defined, recordings), recordings.size).trim_end())
+  } else {
+    print_reports(defined, recordings)
+  }
+}
+
+fn print_reports(defined: [Gesture], recordings: [Trace]) {
+  proved require has_no_circle(defined) and every gesture in defined { gesture.is_playable() }
+  proved require every recording in recordings { recording.is_sound() }
 
   for index, recording in recordings {
     if index > 0 { Console.print("") }

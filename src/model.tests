@@ -446,3 +446,32 @@ pub fn Outcome.read_as(self, points: [Tick]) -> Text {
 
   if words.is_empty() { "(nothing)" } else { words.join(" ") }
 }
+
+// How one trace came out.
+pub data Result { trace: Text, meant: Text?, read_as: Text }
+
+pub fn Result.is_right(self) -> Bool { @meant == @read_as }
+
+pub fn tally(results: [Result]) -> Text {
+  labelled = results.filter(each => each.meant is not none)
+  right = labelled.count(each => each.is_right())
+  unlabelled = results.count(each => each.meant is none)
+  var text = "{right} of {labelled.size} right, {unlabelled} unlabelled\n"
+  for index, first in labelled {
+    if labelled[..index].any(each => each.meant == first.meant) { continue }
+    same = labelled.filter(each => each.meant == first.meant)
+    text.add("{first.meant else ""}: {same.count(each => each.is_right())} of {same.size} right\n")
+    for count in reverse 1..same.size + 1 {
+      for position, wrong in same {
+        if wrong.is_right() or same[..position].any(each => each.read_as == wrong.read_as) {
+          continue
+        }
+
+        if same.count(each => each.read_as == wrong.read_as) != count { continue }
+        text.add("  {count} read as {wrong.read_as}, first: {wrong.trace}\n")
+      }
+    }
+  }
+
+  text
+}
