@@ -4,14 +4,22 @@ import ./gestures { Gesture, Step, has_no_circle, is_circle }
 import ./source { Line, Mistake }
 import ./steps { Names, Words }
 
-pub fn parse(contents: [u8]) -> List<Gesture> {
+// A `let` whose name is in `tried` is read as if it had the measure that's there.
+pub fn parse(contents: [u8], tried: Names = Map()) -> List<Gesture> {
   claim if succeeds {
     has_no_circle(result) and every gesture in result { gesture.is_playable() }
   }
 
   var parser = Parser {}
-  source.each_line(contents, line => parser.add(line))
+  source.each_line(contents, line => parser.add(line, tried))
   parser.finish()
+}
+
+// Returns what the file's `let` lines say.
+pub fn names_in(contents: [u8]) -> Names {
+  var parser = Parser {}
+  source.each_line(contents, line => parser.add(line, tried: Map()))
+  parser.names
 }
 
 type Parser { drafts: List<Draft> = [], positions: Map<Text, Size> = Map(), names: Names = Map() }
@@ -22,7 +30,7 @@ type Draft { gesture: Gesture, line: Int, fingers_down: Size = 0, yields: List<Y
 
 data Yield { line: Int, name: Text }
 
-fn Parser.add(edit self, line: Line) {
+fn Parser.add(edit self, line: Line, tried: Names) {
   match line.words[..] {
     ["gesture", name] => {
       if @positions.has(name) { fail line.mistake("`{name}` is already defined") }
@@ -31,7 +39,7 @@ fn Parser.add(edit self, line: Line) {
     }
     ["let", name, "=", value] if steps.is_measure(value) and not steps.is_measure(name) => {
       if @names.has(name) { fail line.mistake("`{name}` is already defined") }
-      @names[name] = value
+      @names[name] = tried.get(name) else value
     }
     ["let", ..] => fail line.mistake("expected a name and a measure, as in `let tremor = 20px`")
     [first, ..] if first != "gesture" and not @drafts.is_empty() => {

@@ -77,3 +77,10 @@ test "a name stands for a measure" {
   expect mistake_in(each("let far 9px", "let far = 9", "let 1px = 2px"))
     == "1: expected a name and a measure, as in `let tremor = 20px`"
 }
+
+test "a tried value stands in for a `let`'s, and for no measure that's written out" {
+  text = "let far = 9px\nlet near = 9px\ngesture a\npress\nmove far\nmove near\nmove 9px"
+  expect parse(text, Map.of_pairs([("far", "5px")]))
+    == parse(text.replace("far = 9px", "far = 5px"))
+  expect names_in(text) == Map.of_pairs([("far", "9px"), ("near", "9px")])
+}

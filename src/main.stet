@@ -1,4 +1,4 @@
-// gestures [--score] GESTURES TRACES...
+// gestures [--score] [--try NAME=VALUES]... GESTURES TRACES...
 //
 // Exits with 1 for a mistake in a file, and with 2 for a wrong option or a file that can't be read.
 import cli
@@ -12,18 +12,23 @@ import ./marks
 import ./report
 import ./score
 import ./source { Mistake }
+import ./sweep
 import ./traces { Trace }
+import ./trials { BadTrial }
 
 // Runs gesture definitions together over touch traces, and says which won, when and why.
 data Options {
   definitions: cli.File,  // the file of gestures
   trace_files: TraceFiles,  // files of traces, or - for standard input
   score: Bool,  // print one tally of how the labelled traces were read, in place of the reports
+  tries: List<Text>,  // score with other values for a `let`, as in tremor=8px,16px
 }
 
 type TraceFiles = List<cli.FileOrDash> where it.size > 0
 
-Options is cli.Cli { definitions as "GESTURES", trace_files as "TRACES" }
+Options is cli.Cli {
+  definitions as "GESTURES", trace_files as "TRACES", tries as "--try NAME=VALUES"
+}
 
 data BadInput { message: Text }
 
@@ -54,6 +59,8 @@ fn read_traces(file: cli.FileOrDash, defined: [Gesture]) -> List<Trace> {
 fn run(options: Options) {
   contents = io.read(options.definitions.path())
   defined = in_file(options.definitions.text(), () => language.parse(contents))
+  written = in_file(options.definitions.text(), () => language.names_in(contents))
+  combinations = trials.combinations(options.tries, written)
   var recordings = List<Trace>()
   for file in options.trace_files {
     invariant every recording in recordings { recording.is_sound() }
@@ -61,7 +68,9 @@ fn run(options: Options) {
     recordings.append(read_traces(file, defined))
   }
 
-  if options.score {
+  if not options.tries.is_empty() {
+    Console.print(sweep.run(contents, combinations, recordings).trim_end())
+  } else if options.score {
     Console.print(score.tally(score.mark_all(defined, recordings), recordings.size).trim_end())
   } else {
     print_reports(defined, recordings)
@@ -86,6 +95,7 @@ fn main() -> u8 {
   run(options) catch e {
     return match e {
       BadInput(bad) => io.report(1, "gestures: {system.unquoted_line(bad.message)}")
+      BadTrial(bad) => io.report(2, "gestures: --try: {system.unquoted_line(bad.message)}")
       io.Error(reason) => io.report(2, "gestures: {reason}")
     }
   }

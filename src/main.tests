@@ -317,10 +317,57 @@ test "a wrong label is a mistake at its line, with or without options" with scen
     0 down i 100 100
     100 up i
     """
-  options = each("", "--score")
+  options = each("", "--score", "--try tremor=5px")
   with_tool(() => {
     write_file("t.trace", recorded)
     expect run_on("{options} g t.trace", "")
       == CommandResult { exit_code: 1, stderr: "gestures: t.trace:6: no gesture is named `tpa`\n" }
+  })
+}
+
+test "the file as written is best unless something gets more right" with scenarios {
+  input = """
+    trace shaky 22
+    meant tap
+    0 down i 100 100
+    50 move i 122 100
+    100 up i
+    trace short drag
+    meant drag
+    0 down i 100 100
+    50 move i 121 100
+    100 up i
+    """
+  expected = """
+    as written: 1 right
+    tremor=5px: 1 right, 0 fixed, 0 broken
+    tremor=25px: 1 right, 1 fixed, 1 broken
+    tremor=5px: 1 right, 0 fixed, 0 broken
+    best: as written
+    1 of 2 right, 0 unlabelled
+    tap: 0 of 1 right
+      1 read as drag, first: shaky 22
+    drag: 1 of 1 right
+
+    """
+  with_tool(() => {
+    expect run_on("--try tremor=5px,25px,5px {each("", "--score")} g -", input)
+      == CommandResult { stdout: expected }
+    expect scenarios.read_file("g") == tap_and_drag
+  })
+}
+
+test "a value in another unit is a wrong argument" with scenarios {
+  wanted =
+    "a distance, such as 10px, above 0 and at most 1000000px, with at most two decimal places"
+  with_tool(() => {
+    expect run_on(
+      "--try tremor=16px,400ms g -",
+      "trace fine\nmeant tap\n0 down i 100 100\n100 up i\n",
+    )
+      == CommandResult {
+        exit_code: 2,
+        stderr: "gestures: --try: expected {wanted}, but found `400ms`\n",
+      }
   })
 }

@@ -1,17 +1,24 @@
 // Reads one step of a gesture, such as `lift within 300ms drift 10px`.
 import ./gestures { Action, Heading, Step }
 import ./source { Line }
-import ./units { Degrees, Direction, Ms, Px }
+import ./units { Amount, Degrees, Direction, Ms, Px }
 
 // With this much, the four directions cover every heading.
 const default_veer: Degrees = 45
 
 // The largest time is a day, which keeps sums of times far from overflowing.
-table Unit | largest: Int | example: Str {
-  ms       | 86_400_000   | "a time, such as 300ms"
-  px       | 1_000_000    | "a distance, such as 10px"
-  deg      | 180          | "an angle, such as 30deg"
+pub table Unit | largest: Int | example: Str {
+  ms           | 86_400_000   | "a time, such as 300ms"
+  px           | 1_000_000    | "a distance, such as 10px"
+  deg          | 180          | "an angle, such as 30deg"
 }
+
+// Whether a gesture may have this much of the unit as a measure.
+pub fn Unit.allows<D: Decimal>(self, amount: D) -> Bool {
+  amount.units > 0 and amount.to_int(:up) <= @largest
+}
+
+pub fn Unit.range(self) -> Text { "above 0 and at most {@largest}{@name}" }
 
 // The measures that `let` has named, as they were written.
 pub type Names = Map<Text, Text>
@@ -34,10 +41,7 @@ fn Words.measure<D: Decimal>(edit self, unit: Unit) -> D {
   word = @next() else fail @line.mistake("expected {unit.example}, but the line ends")
   amount = amount_in<D>(@names.get(word) else word, unit)
     else fail @line.mistake("expected {unit.example}, but found `{word}`")
-  if amount.units <= 0 or amount.to_int(:up) > unit.largest {
-    fail @line.mistake("`{word}` must be above 0 and at most {unit.largest}{unit.name}")
-  }
-
+  if not unit.allows(amount) { fail @line.mistake("`{word}` must be {unit.range()}") }
   amount
 }
 
@@ -51,13 +55,15 @@ pub fn Words.resting_limit(edit self) -> Px {
 }
 
 // Whether a word is a number with a unit. Its range is checked where it's used.
-pub fn is_measure(word: Str) -> Bool {
-  amount_in<Ms>(word, :ms) is not none
-    or amount_in<Px>(word, :px) is not none
-    or amount_in<Degrees>(word, :deg) is not none
+pub fn is_measure(word: Str) -> Bool { unit_of(word) is not none }
+
+pub fn unit_of(word: Str) -> Unit? {
+  Unit.all.first_where(unit => amount_in<Amount>(word, unit) is not none)
 }
 
-fn amount_in<D: Decimal>(word: Str, unit: Unit) -> D? { D.read(try word.strip_suffix(unit.name)) }
+pub fn amount_in<D: Decimal>(word: Str, unit: Unit) -> D? {
+  D.read(try word.strip_suffix(unit.name))
+}
 
 // Returns none if the line's first word isn't the name of a step.
 pub fn Words.step(edit self) -> Step? {

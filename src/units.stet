@@ -5,6 +5,9 @@ pub type Ms = Decimal(2)
 pub type Px = Decimal(2)
 pub type Degrees = Decimal(2)
 
+// Any one of those, without its unit.
+pub type Amount = Decimal(2)
+
 // The range keeps the square of a distance within an Int.
 pub type Coordinate = Px where -1_000_000 <= it <= 1_000_000
 
