@@ -21,7 +21,7 @@ data Options {
   definitions: cli.File,  // the file of gestures
   trace_files: TraceFiles,  // files of traces, or - for standard input
   score: Bool,  // print one tally of how the labelled traces were read, in place of the reports
-  tries: List<Text>,  // score with other values for a `let`, as in tremor=8px,16px
+  tries: List<Text>,  // score with other values for a `let`, as in tremor=8px,10px..20px/5px
 }
 
 type TraceFiles = List<cli.FileOrDash> where it.size > 0

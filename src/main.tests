@@ -371,3 +371,108 @@ test "a value in another unit is a wrong argument" with scenarios {
       }
   })
 }
+
+test "the best of the tried values has the most right, then the fewest broken, and is first"
+    with scenarios {
+  arguments = "--try tremor=25px,10px..21px/5px,12.50px g -"
+  input = """
+    trace shaky 12
+    meant tap
+    0 down i 100 100
+    50 move i 112 100
+    100 up i
+    trace shaky 22
+    meant tap
+    0 down i 100 100
+    50 move i 122 100
+    100 up i
+    trace short drag
+    meant drag
+    0 down i 100 100
+    50 move i 121 100
+    100 up i
+    trace long drag
+    meant drag
+    0 down i 100 100
+    50 move i 190 100
+    100 up i
+    trace no label
+    0 down i 100 100
+    100 up i
+    """
+  expected = """
+    as written: 2 right
+    tremor=25px: 3 right, 2 fixed, 1 broken
+    tremor=10px: 2 right, 0 fixed, 0 broken
+    tremor=15px: 3 right, 1 fixed, 0 broken
+    tremor=20px: 3 right, 1 fixed, 0 broken
+    tremor=12.5px: 3 right, 1 fixed, 0 broken
+    best: tremor=15px
+    3 of 4 right, 1 unlabelled
+    tap: 1 of 2 right
+      1 read as drag, first: shaky 22
+    drag: 2 of 2 right
+
+    """
+  with_tool(() => {
+    expect run_on(arguments, input) == CommandResult { stdout: expected }
+  })
+}
+
+test "several tries make every combination" with scenarios {
+  arguments = "--try tremor=8px,16px --try linger=400ms..1000ms/200ms --score g -"
+  input = """
+    trace shaky
+    meant tap
+    0 down i 100 100
+    50 move i 112 100
+    100 up i
+    trace slow
+    meant tap
+    0 down i 100 100
+    700 up i
+    trace slow and shaky
+    meant tap
+    0 down i 100 100
+    50 move i 114 100
+    800 up i
+    trace a rest
+    meant (nothing)
+    0 down i 100 100
+    900 up i
+    trace drag
+    meant drag
+    0 down i 100 100
+    50 move i 160 100
+    300 up i
+    """
+  expected = """
+    as written: 2 right
+    tremor=8px linger=400ms: 2 right, 0 fixed, 0 broken
+    tremor=8px linger=600ms: 2 right, 0 fixed, 0 broken
+    tremor=8px linger=800ms: 3 right, 1 fixed, 0 broken
+    tremor=8px linger=1000ms: 2 right, 1 fixed, 1 broken
+    tremor=16px linger=400ms: 3 right, 1 fixed, 0 broken
+    tremor=16px linger=600ms: 3 right, 1 fixed, 0 broken
+    tremor=16px linger=800ms: 5 right, 3 fixed, 0 broken
+    tremor=16px linger=1000ms: 4 right, 3 fixed, 1 broken
+    best: tremor=16px linger=800ms
+    5 of 5 right, 0 unlabelled
+    tap: 3 of 3 right
+    (nothing): 1 of 1 right
+    drag: 1 of 1 right
+
+    """
+  with_tool(() => {
+    expect run_on(arguments, input) == CommandResult { stdout: expected }
+  })
+}
+
+test "too many combinations are refused at once, before any trace is read" with scenarios {
+  options = "--try tremor=0.01px..1000000px/0.01px --try linger=1ms..86400000ms/0.01ms"
+  input = each("trace fine\nmeant tap\n0 down i 100 100\n100 up i\n", "not a trace")
+  refusal = "gestures: --try: there are more than 1,000 combinations\n"
+  with_tool(() => {
+    expect run_on("{options} g -", input) == CommandResult { exit_code: 2, stderr: refusal }
+  })
+}

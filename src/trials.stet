@@ -4,8 +4,17 @@ import ./units { Amount }
 
 pub data BadTrial { message: Text }
 
+const max_combinations = 1000
+
 // One `--try`.
-data Trial { name: Text, unit: Unit, values: List<Amount> }
+data Trial { name: Text, unit: Unit, ranges: List<Range> }
+
+// A single value is a range that ends where it begins.
+data Range { first: Amount, last: Amount, step: Amount } where 0 < first <= last, step > 0
+
+fn Range.size(self) -> Int { (@last - @first).units / @step.units + 1 }
+
+fn Range.values(self) -> List<Amount> { List.filled_by(@size(), index => @first + @step * index) }
 
 // Each combination gives a measure for every name that's tried, in the order of the options. The
 // last option changes fastest. `written` is what the file's `let` lines say.
@@ -22,8 +31,13 @@ pub fn combinations(options: [Text], written: Names) -> List<Names> {
 
   var combined: List<Names> = [Map()]
   for trial in trials {
-    combined =
-      combined.flat_map(earlier => trial.values.map(value => trial.added_to(earlier, value)))
+    // The values are counted before they're listed, since a range may have billions.
+    if trial.ranges.sum(range => range.size()) > max_combinations / combined.size {
+      fail BadTrial { message: "there are more than {max_combinations.with_commas()} combinations" }
+    }
+
+    values = trial.ranges.flat_map(range => range.values())
+    combined = combined.flat_map(earlier => values.map(value => trial.added_to(earlier, value)))
   }
 
   combined
@@ -40,7 +54,24 @@ fn parse(option: Str, written: Names) -> Trial {
     else fail BadTrial { message: "expected NAME=VALUES, but found `{option}`" }
   measure = written.get(name) else fail BadTrial { message: "no `let` defines `{name}`" }
   unit = steps.unit_of(measure) else panic("a `let` names a measure")
-  Trial { name, unit, values: items.split(',').map(item => parse_amount(item, unit)) }
+  Trial { name, unit, ranges: items.split(',').map(item => parse_range(item, unit)) }
+}
+
+fn parse_range(item: Str, unit: Unit) -> Range {
+  (from, some(rest)) = item.cut_text("..") else {
+    value = parse_amount(item, unit)
+    return Range { first: value, last: value, step: value }
+  }
+
+  (to, some(stride)) = rest.cut('/')
+    else fail BadTrial { message: "expected FIRST..LAST/STEP, but found `{item}`" }
+  first = parse_amount(from, unit)
+  last = parse_amount(to, unit)
+  if first > last {
+    fail BadTrial { message: "the range `{item}` runs backward" }
+  }
+
+  Range { first, last, step: parse_amount(stride, unit) }
 }
 
 fn parse_amount(word: Str, unit: Unit) -> Amount {

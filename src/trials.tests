@@ -44,3 +44,33 @@ test "a value has the range of a gesture's measure" {
   word = each("0{unit}", "-1{unit}", "{largest}.01{unit}")
   expect refusal_of("{name}={word}") == "`{word}` must be above 0 and at most {largest}{unit}"
 }
+
+test "a range steps up from its first value, and never passes its last" {
+  expect tried_by("far=10px..{each(20, 21, 24)}px/5px") == ["far=10px", "far=15px", "far=20px"]
+  expect tried_by("far=0.1px..0.3px/0.1px,1px")
+    == ["far=0.1px", "far=0.2px", "far=0.3px", "far=1px"]
+  expect tried_by("far=10px..{each(10, 11)}px/1000000px") == ["far=10px"]
+}
+
+test "a range has two ends and a step, and each is a measure" {
+  expect refusal_of("far=1px..2px") == "expected FIRST..LAST/STEP, but found `1px..2px`"
+  expect refusal_of("far=2px..1.99px/1px") == "the range `2px..1.99px/1px` runs backward"
+  word = each("", "1", "1ms", "0px", "-1px", "1000000.01px", "1.005px")
+  expect refusal_of("far={each("{word}..9px/1px", "1px..{word}/1px", "1px..9px/{word}")}")
+    == refusal_of("far={word}")
+  expect refusal_of("far=1px..9px/1px/1px").ends_with("but found `1px/1px`")
+  expect refusal_of("far=1px/1px").ends_with("but found `1px/1px`")
+}
+
+test "there may be 1,000 combinations, and no more" {
+  expect tried_by(each("far=1px..1000px/1px", "far=1px..125px/1px slow=1ms..7ms/1ms,1ms")).size
+    == 1000
+  options = each(
+    "far=1px..1001px/1px",
+    "far=1px..1000px/1px,1px",
+    "far=1px..7px/1px slow=1ms..11ms/1ms askew=1deg..13deg/1deg",
+    "far=1px,2px slow=0.01ms..86400000ms/0.01ms",
+  )
+
+  expect refusal_of(options) == "there are more than 1,000 combinations"
+}
