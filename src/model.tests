@@ -475,3 +475,25 @@ pub fn tally(results: [Result]) -> Text {
 
   text
 }
+
+// Takes each combination's title and results, after those of the file as written.
+pub fn sweep(runs: [(Text, List<Result>)]) -> Text {
+  rights = runs.map(((_, results)) => {
+    Set.of(List.filled_by(results.size, index => index).filter(index => results[index].is_right()))
+  })
+
+  var text = "as written: {rights[0].size} right\n"
+  for index, right in rights {
+    (fixed, broken) = (right.difference(rights[0]).size, rights[0].difference(right).size)
+    if index > 0 {
+      text.add("{runs[index].0}: {right.size} right, {fixed} fixed, {broken} broken\n")
+    }
+  }
+
+  ranking = List.filled_by(runs.size, index => {
+    (-rights[index].size, rights[0].difference(rights[index]).size, index)
+  })
+
+  (title, results) = runs[ranking.sorted()[0].2]
+  "{text}best: {title}\n{tally(results)}"
+}

@@ -6,7 +6,9 @@ import ./ledger { Ledger, Notice }
 import ./marks
 import ./model { Gesture, Kind, News, Place, Step, Tick, Way }
 import ./report
+import ./sweep
 import ./traces
+import ./trials
 import ./wording
 
 fn small(edit rng: Rng) -> Int { 1 + rng.below(6) }
@@ -320,4 +322,69 @@ test "a label changes no verdict, and is marked as the model reads the trace" (s
     expect play(defined, points, label: "meant {meant}")
       == Played { ..play(defined, points), mark_line }
   }
+}
+
+// Returns how its own report reads a trace.
+fn reported_reading(definitions: Str, recording: Str) -> Text {
+  defined = language.parse(definitions)
+  parsed = traces.parse("meant (nothing)\n{recording}", "random", defined)[0]
+  mark = marks.mark(parsed, contest.run(defined, parsed.events)) else panic("it has a label")
+  report.mark_line(mark).trim_end().cut_text("read as ").1 else "(nothing)"
+}
+
+test "tried values score as they would if they were written into the file" (seed: u64) {
+  var rng = random.new(seed)
+  var named = gestures_text(random_gestures(edit rng))
+  for number in 1..=4 {
+    named = named
+      .replace(" {number}px", " far")
+      .replace(" {number}ms", " slow")
+      .replace(" {number * 30}deg", " askew")
+  }
+
+  // Each label is what some values would make of the trace, so that many are fixed or broken.
+  points = List.filled_by(8, _ => trace_text(random_points(edit rng)))
+  labels = points.map(each => {
+    reading = reported_reading(with_lets(named, small(edit rng), small(edit rng), 60), each)
+    if rng.below(8) == 0 { none } else { reading.replace(" (cancelled)", "") }
+  })
+
+  var recorded = ""
+  for number, label in labels {
+    recorded.add(
+      "trace t{number}\n{label.map(meant => "meant {meant}") else ""}\n{points[number]}\n"
+    )
+  }
+
+  written = with_lets(named, 3, 3, 60)
+  var files: List<(Text, Text)> = [("as written", written)]
+  for slow in [5, 2] {
+    for far in [1, 3, 5] {
+      for askew in [30, 120] {
+        files.push(
+          ("slow={slow}ms far={far}px askew={askew}deg", with_lets(named, far, slow, askew))
+        )
+      }
+    }
+  }
+
+  runs = files.map(((title, file)) => {
+    (
+      title,
+      List.filled_by(points.size, number => model.Result {
+        trace: "t{number}",
+        meant: labels[number],
+        read_as: reported_reading(file, points[number]),
+      }),
+    )
+  })
+
+  options: List<Text> = ["slow=5ms,2ms", "far=1px..6px/2px", "askew=30deg,120deg"]
+  combinations = trials.combinations(options, language.names_in(written))
+  recordings = traces.parse(recorded, "random", language.parse(written))
+  expect sweep.run(written, combinations, recordings) == model.sweep(runs)
+}
+
+fn with_lets(named: Str, far: Int, slow: Int, askew: Int) -> Text {
+  "let far = {far}px\nlet slow = {slow}ms\nlet askew = {askew}deg\n{named}"
 }
