@@ -8,6 +8,7 @@ pub data Mark { trace: Text, meant: Text, read_as: Text, is_right: Bool }
 // Returns none if the trace has no label. `book` is the record of its contest.
 pub fn mark(recording: Trace, book: Ledger) -> Mark? {
   claim (result is none) == (recording.meant is none)
+  claim if result is some(marked) { marked.trace == recording.name }
 
   // It's right if just the gestures that were meant won, in that order, and none was cancelled.
   claim if result is some(marked) and recording.meant is some(meant) {

@@ -8,7 +8,10 @@ import ./traces { Trace }
 pub fn mark_all(defined: [Gesture], recordings: [Trace]) -> List<Mark> {
   proved require has_no_circle(defined) and every gesture in defined { gesture.is_playable() }
   proved require every recording in recordings { recording.is_sound() }
-  claim result.size == recordings.count(recording => recording.meant is not none)
+
+  // Each labelled trace has one mark, in order.
+  claim result.map(mark => mark.trace)
+    == recordings.filter(recording => recording.meant is not none).map(recording => recording.name)
 
   var found = List<Mark>()
   for recording in recordings {
@@ -27,20 +30,64 @@ data Meaning { meant: Text, total: Int, right: Int, misreadings: List<Misreading
 
 data Misreading { read_as: Text, count: Int, first: Text }
 
+// `group` is all the marks that have its label.
+spec fn Meaning.is_true_to(self, group: [Mark]) -> Bool {
+  @total == group.size
+    and @right == group.count(mark => mark.is_right)
+    and are_misreadings(@misreadings, group.filter(mark => not mark.is_right))
+}
+
+spec fn are_misreadings(listed: [Misreading], wrong: [Mark]) -> Bool {
+  listed.sum(misreading => misreading.count) == wrong.size
+    and (every mark in wrong {
+      any misreading in listed { misreading.read_as == mark.read_as }
+    })
+    and every misreading in listed {
+      misreading.count == wrong.count(mark => mark.read_as == misreading.read_as)
+    }
+}
+
 // They're in order of first appearance.
 fn meanings_in(marked: [Mark]) -> List<Meaning> {
-  marked.group_by(mark => mark.meant).map((meant, group) => {
+  // Every mark is counted once.
+  claim result.sum(meaning => meaning.total) == marked.size
+  claim every mark in marked {
+    any meaning in result { meaning.meant == mark.meant }
+  }
+
+  claim every meaning in result {
+    meaning.is_true_to(marked.filter(mark => mark.meant == meaning.meant))
+  }
+
+  groups = marked.group_by(mark => mark.meant)
+  proof sum_by_groups(marked, mark => mark.meant, groups, _ => 1)
+  groups.map((meant, group) => {
     Meaning { meant, total: group.size, right: right_in(group), misreadings: misreadings_in(group) }
   })
 }
 
 // The commonest is first. The sort is stable, so ties are in order of first appearance.
 fn misreadings_in(marked: [Mark]) -> List<Misreading> {
-  marked
-    .filter(mark => not mark.is_right)
-    .group_by(mark => mark.read_as)
-    .map((read_as, group) => Misreading { read_as, count: group.size, first: group[0].trace })
-    .sorted_by(misreading => -misreading.count)
+  claim are_misreadings(result, marked.filter(mark => not mark.is_right))
+
+  wrong = marked.filter(mark => not mark.is_right)
+  groups = wrong.group_by(mark => mark.read_as)
+  proof sum_by_groups(wrong, mark => mark.read_as, groups, _ => 1)
+  found =
+    groups.map((read_as, group) => Misreading { read_as, count: group.size, first: group[0].trace })
+  prove wrong.sum(_ => 1) == wrong.size
+  prove groups.entry_list().sum(entry => entry.value.size) == wrong.size by {
+    sum_same(groups.entry_list(), entry => entry.value.size, entry => entry.value.sum(_ => 1))
+  }
+
+  prove found.sum(misreading => misreading.count)
+    == groups.entry_list().sum(entry => entry.value.size)
+  prove are_misreadings(found, wrong)
+  spec unsorted = found
+  sorted = found.sorted_by(misreading => -misreading.count)
+  proof permutation_sum(unsorted, sorted, misreading => misreading.count)
+  prove every misreading in sorted { unsorted.has(misreading) }
+  sorted
 }
 
 pub fn tally(marked: [Mark], trace_count: Size) -> Text {

@@ -11,6 +11,12 @@ data Comparison { right: Int, fixed: Int, broken: Int }
 fn compare(written: [Mark], tried: [Mark]) -> Comparison {
   require written.size == tried.size
 
+  // What's fixed and what's broken account for the whole change in the score.
+  claim result.right == tried.count(mark => mark.is_right)
+  claim result.right == written.count(mark => mark.is_right) + result.fixed - result.broken
+  claim result.broken == range_list(0, tried.size)
+    .count(index => written[index].is_right and not tried[index].is_right)
+
   var fixed = 0, broken = 0
   for index, mark in tried {
     if mark.is_right and not written[index].is_right { fixed += 1 }

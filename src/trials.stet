@@ -14,7 +14,14 @@ data Range { first: Amount, last: Amount, step: Amount } where 0 < first <= last
 
 fn Range.size(self) -> Int { (@last - @first).units / @step.units + 1 }
 
-fn Range.values(self) -> List<Amount> { List.filled_by(@size(), index => @first + @step * index) }
+fn Range.values(self) -> List<Amount> {
+  // It steps up from the first, and stops just where one more step would pass the last.
+  claim every index, value in result { value.units == @first.units + index * @step.units }
+  claim every value in result { @first <= value <= @last }
+  claim @first.units + result.size * @step.units > @last.units
+
+  List.filled_by(@size(), index => @first + @step * index)
+}
 
 // Each combination gives a measure for every name that's tried, in the order of the options. The
 // last option changes fastest. `written` is what the file's `let` lines say.
