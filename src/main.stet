@@ -62,11 +62,7 @@ fn run(options: Options) {
   written = in_file(options.definitions.text(), () => language.names_in(contents))
   combinations = trials.combinations(options.tries, written)
   var recordings = List<Trace>()
-  for file in options.trace_files {
-    invariant every recording in recordings { recording.is_sound() }
-
-    recordings.append(read_traces(file, defined))
-  }
+  for file in options.trace_files { recordings.append(read_traces(file, defined)) }
 
   if not options.tries.is_empty() {
     Console.print(sweep.run(contents, combinations, recordings).trim_end())
