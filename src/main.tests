@@ -476,3 +476,27 @@ test "too many combinations are refused at once, before any trace is read" with 
     expect run_on("{options} g -", input) == CommandResult { exit_code: 2, stderr: refusal }
   })
 }
+
+test "the run in README.md finds a better limit for the example recordings" with scenarios {
+  files = "forgiving.gestures shaky.trace steady.trace trembling.trace unsteady.trace"
+  expected = """
+    as written: 11 right
+    tremor=20px: 11 right, 0 fixed, 0 broken
+    tremor=25px: 11 right, 0 fixed, 0 broken
+    tremor=30px: 12 right, 1 fixed, 0 broken
+    tremor=35px: 13 right, 2 fixed, 0 broken
+    tremor=40px: 12 right, 2 fixed, 1 broken
+    best: tremor=35px
+    13 of 13 right, 0 unlabelled
+    tap: 6 of 6 right
+    double_tap: 1 of 1 right
+    long_press: 1 of 1 right
+    drag: 3 of 3 right
+    swipe_left: 1 of 1 right
+    zoom_in: 1 of 1 right
+
+    """
+  with_tool(() => {
+    expect run_command("--try tremor=20px..40px/5px {files}") == CommandResult { stdout: expected }
+  })
+}
