@@ -1,7 +1,10 @@
 # Notes
 
 ## Open questions
-None.
+- When a finger lands within the limits of two gestures whose fingers are both off the glass, the ticket
+  would have both carry on, and rule 1 forbids that. The one with the earlier first touch takes it, as
+  in any other tie. The other goes on waiting, and counts that finger as resting. Should the nearer one
+  take it instead?
 
 ## Rules that must always hold
 1. Each touch belongs to at most one winning gesture.
@@ -18,6 +21,9 @@ None.
     scoring it.
 11. Every labelled trace is counted once, and as its own report reads it.
 12. A label never changes a verdict.
+13. A gesture carries on only with a finger that lands within both limits of its `lift for … near …`.
+    That touch then belongs to it, for rule 1.
+14. Nothing cancels a gesture while it waits for its finger to come back.
 
 ## Other rules
 - A finger stays where it was last seen until its next point. Nothing is interpolated, and y grows
@@ -40,7 +46,16 @@ None.
   holds up no tap elsewhere.
 - A start is announced only on winning. A winner that's cancelled later keeps its touches, and its
   rivals stay out.
-- A `press` takes the first finger that lands near enough, even with `allow resting`.
+- A `press` takes the first finger that lands near enough, even with `allow resting`. If a winner
+  carries on with that finger, the attempt that pressed with it is out, since the winner "won first".
+- Every attempt that begins with a touch that a winner carries on with is out because that "won first",
+  even one that's a lone `press`, that the winner yields to, or that a resting finger would put out.
+- A lift that itself lets a gesture win, by putting a rival out, comes before the start, so it's plain.
+- Each skip is measured from the latest lift. Carrying on doesn't begin the step again, or change where
+  a resting finger is measured from.
+- A finger that lands too far away during a skip finishes the gesture even with `allow resting`. A
+  resting finger that lifts or is cancelled then changes nothing.
+- A step that follows `lift for … near …` is a mistake at the line of that `lift`.
 - Without `allow resting`, an attempt that begins while another finger is down is out at once, even if
   `press` is its only step.
 - A resting finger is measured from where the attempt first saw it. It has attempts of its own, and
