@@ -82,9 +82,13 @@ fn Draft.add_start(edit self, line: Line) {
 fn Draft.add_step(edit self, line: Line, step: Step) {
   proved require step.is_sound()
 
+  if @gesture.steps.last() is some(last) and last.action is :lift(some(_)) {
+    fail Mistake { line: last.line, message: "`lift for` has to be the last step" }
+  }
+
   if @objection_to(step) is some(message) { fail line.mistake(message) }
   if step.action is :press(_) { @fingers_down += 1 }
-  if step.action is :lift { @fingers_down -= 1 }
+  if step.action is :lift(_) { @fingers_down -= 1 }
   @gesture.steps.push(step)
 }
 
@@ -95,7 +99,9 @@ fn Draft.objection_to(self, step: Step) -> Str? {
 
   match step.action {
     :press(_) if @gesture.announces_start() => "a gesture takes no more fingers after `start`"
-    :lift | :move(_, _) if @fingers_down == 0 => "no finger is down at this step"
+    :lift(_) | :move(_, _) if @fingers_down == 0 => "no finger is down at this step"
+    :lift(some(_)) if not @gesture.announces_start() => "`lift for` has to come after `start`"
+    :lift(some(_)) if @fingers_down != 1 => "this step needs exactly one finger down"
     :pinch(_) | :spread(_) if @fingers_down != 2 => "this step needs exactly two fingers down"
     _ if step.drift is not none and @fingers_down == 0 => "no finger is down to drift at this step"
     else => none

@@ -11,12 +11,18 @@ test "a gesture has steps, may start, and may yield to one that's defined later"
     == [
       Gesture {
         name: "tap",
-        steps: [Step { line: 2, action: :press(near: none) }, Step { line: 3, action: :lift }],
+        steps: [
+          Step { line: 2, action: :press(near: none) },
+          Step { line: 3, action: :lift(none) },
+        ],
         yields_to: [1],
       },
       Gesture {
         name: "hold",
-        steps: [Step { line: 6, action: :press(near: none) }, Step { line: 8, action: :lift }],
+        steps: [
+          Step { line: 6, action: :press(near: none) },
+          Step { line: 8, action: :lift(none) },
+        ],
         start_after: 1,
       },
     ]
@@ -50,6 +56,30 @@ test "a gesture starts once, with all of its touches" {
   expect mistake_in("gesture a; press; start; start") == "4: a gesture starts only once"
   expect mistake_in("gesture a; press; start; press")
     == "4: a gesture takes no more fingers after `start`"
+}
+
+test "a lift with a grace is the last step, after the start, with one finger down" {
+  ending = "lift for 50ms near 30px"
+  expect mistake_in("gesture a; press; start; {ending}; yield to b; gesture b; press")
+    == "no mistake"
+  expect mistake_in("gesture a; press; press; start; lift; {ending}") == "no mistake"
+  expect mistake_in("gesture a; press; {ending}; {each("", "start")}")
+    == "3: `lift for` has to come after `start`"
+  expect mistake_in(
+    "gesture a; press; start; {ending}; {each("wait 1ms", "lift", "press", ending)}"
+  ) == "4: `lift for` has to be the last step"
+  expect mistake_in("gesture a; press; press; start; {ending}")
+    == "5: this step needs exactly one finger down"
+  expect mistake_in("gesture a; press; start; lift; {ending}")
+    == "5: no finger is down at this step"
+}
+
+test "`for` and `near` can still name measures" {
+  lets = "let for = 5ms; let near = 9px; gesture a; press; start"
+  expect gestures_in("{lets}; lift for for near near")
+    == gestures_in("{lets}; lift for 5ms near 9px")
+  expect gestures_in("{lets}; lift within for drift near")
+    == gestures_in("{lets}; lift within 5ms drift 9px")
 }
 
 test "a gesture can't wait for a stranger, or in a circle" {

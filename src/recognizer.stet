@@ -74,7 +74,7 @@ fn Recognizer.progress(self, now: Ms) -> Progress {
       :awaiting_nearer_press(touch, away, limit)
     }
     :press(_) => :awaiting_press(elapsed)
-    :lift => :awaiting_lift(elapsed)
+    :lift(_) => :awaiting_lift(elapsed)
     :wait(goal) => :waited(elapsed, goal)
     :move(goal, _) => :moved(@least_travel(), goal)
     :pinch(goal) => :pinched(-@gap_growth(), goal)
@@ -188,7 +188,7 @@ fn Recognizer.on_land(edit self, contact: Contact) {
 
 fn Recognizer.on_lift(edit self, at: Ms, touch: Touch) {
   if not @holds(touch) { return }
-  if @step().action is not :lift { fail Fault.lifted_early(touch) }
+  if @step().action is not :lift(_) { fail Fault.lifted_early(touch) }
   @fingers.retain(finger => finger.touch != touch)
   @finish_step(at, :lifted(touch, at - @step_began))
 }
@@ -223,7 +223,7 @@ fn Recognizer.on_move(edit self, at: Ms, contacts: [Contact]) {
     :move(goal, _) => @least_travel() >= goal
     :pinch(goal) => -@gap_growth() >= goal
     :spread(goal) => @gap_growth() >= goal
-    :press(_) | :lift | :wait(_) => false
+    :press(_) | :lift(_) | :wait(_) => false
   }
 
   if not has_arrived { return }

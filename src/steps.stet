@@ -1,5 +1,5 @@
 // Reads one step of a gesture, such as `lift within 300ms drift 10px`.
-import ./gestures { Action, Heading, Step }
+import ./gestures { Action, Grace, Heading, Step }
 import ./source { Line }
 import ./units { Amount, Degrees, Direction, Ms, Px }
 
@@ -81,10 +81,11 @@ pub fn Words.step(edit self) -> Step? {
 
 fn Words.action(edit self) -> Action? {
   claim if succeeds and result is some(:wait(goal)) { goal > 0 }
+  claim if succeeds and result is some(:lift(some(grace))) { grace.time > 0 }
 
   match @line.words[0] {
     "press" => :press(near: none)
-    "lift" => :lift
+    "lift" => :lift(@grace())
     "wait" => :wait(@measure<Ms>(:ms))
     "move" => :move(@measure<Px>(:px), @heading())
     "pinch" => :pinch(@measure<Px>(:px))
@@ -99,15 +100,37 @@ fn Words.heading(edit self) -> Heading? {
   Heading { direction, veer: default_veer }
 }
 
+const grace_form = "expected `lift for TIME near DISTANCE`, with both limits and no other"
+
+// Reads the rest of `lift for TIME near DISTANCE`. Returns none for any other lift.
+fn Words.grace(edit self) -> Grace? {
+  if @line.words.get(@used) is not some("for" | "near") { return none }
+
+  var time: Ms? = none, near: Px? = none
+  while @next() is some(limit) {
+    match limit {
+      "for" if time is none => time = @measure<Ms>(:ms)
+      "near" if near is none => near = @measure<Px>(:px)
+      else => fail @line.mistake(grace_form)
+    }
+  }
+
+  Grace {
+    time: time else fail @line.mistake(grace_form),
+    near: near else fail @line.mistake(grace_form),
+  }
+}
+
 fn Words.add_limit(edit self, edit step: Step, limit: Str) {
   claim if (old step).is_sound() { step.is_sound() }
 
   match (limit, step.action) {
-    ("within", :press(_) | :lift | :move(_, _) | :pinch(_) | :spread(_)) => {
+    ("within", :press(_) | :lift(none) | :move(_, _) | :pinch(_) | :spread(_)) => {
       step.within = @measure<Ms>(:ms)
     }
-    ("drift", :press(_) | :lift | :wait(_)) => step.drift = @measure<Px>(:px)
+    ("drift", :press(_) | :lift(none) | :wait(_)) => step.drift = @measure<Px>(:px)
     ("near", :press(_)) => step.action = :press(near: @measure<Px>(:px))
+    ("for" | "near", :lift(_)) => fail @line.mistake(grace_form)
     ("veer", :move(goal, some(heading))) => {
       step.action = :move(goal, Heading { ..heading, veer: @measure<Degrees>(:deg) })
     }
@@ -118,7 +141,7 @@ fn Words.add_limit(edit self, edit step: Step, limit: Str) {
 fn limits_of(action: Action) -> Str {
   match action {
     :press(_) => "`within`, `near` and `drift`"
-    :lift => "`within` and `drift`"
+    :lift(_) => "`within` and `drift`"
     :wait(_) => "`drift`"
     :move(_, none) => "a direction (left, right, up or down) after its distance, and `within`"
     :move(_, some(_)) => "`veer` and `within`"

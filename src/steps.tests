@@ -11,7 +11,7 @@ fn mistake_in(text: Str) -> Text {
 
 test "each kind of step is read" {
   expect step_in("press") == Step { line: 7, action: :press(near: none) }
-  expect step_in("lift") == Step { line: 7, action: :lift }
+  expect step_in("lift") == Step { line: 7, action: :lift(none) }
   expect step_in("wait 0.5ms") == Step { line: 7, action: :wait(0.5) }
   expect step_in("move 10px") == Step { line: 7, action: :move(10, none) }
   expect step_in("pinch 30px") == Step { line: 7, action: :pinch(30) }
@@ -43,6 +43,29 @@ test "a measure needs the right unit, and has a range" {
 test "a limit that would have no effect is refused" {
   expect mistake_in("lift drift 1px drift 2px") == "`drift` is given twice"
   expect mistake_in("wait 5ms within 9ms") == "`wait` takes `drift`, not `within`"
-  expect mistake_in("lift near 9px") == "`lift` takes `within` and `drift`, not `near`"
+  expect mistake_in("lift veer 9deg") == "`lift` takes `within` and `drift`, not `veer`"
   expect mistake_in("move 5px veer 9deg").starts_with("`move` takes a direction")
+}
+
+test "a lift may have both `for` and `near`, in either order, and then no other limit" {
+  expect step_in(each("lift for 50ms near 30px", "lift near 30px for 50ms"))
+    == Step { line: 7, action: :lift(Grace { time: 50, near: 30 }) }
+  expect mistake_in("lift for 0ms near 9px") == "`0ms` must be above 0 and at most 86400000ms"
+  expect mistake_in("lift for 5ms near 9ms") == "expected a distance, such as 10px, but found `9ms`"
+}
+
+test "a lift with half a grace, or with more than one, is refused" {
+  limits = each(
+    "near 9px",
+    "for 5ms",
+    "for 5ms for 5ms near 9px",
+    "near 9px for 5ms near 9px",
+    "for 5ms near 9px within 5ms",
+    "for 5ms drift 9px near 9px",
+    "within 5ms for 5ms near 9px",
+    "drift 9px near 9px for 5ms",
+  )
+
+  expect mistake_in("lift {limits}")
+    == "expected `lift for TIME near DISTANCE`, with both limits and no other"
 }
