@@ -369,7 +369,11 @@ fn Contest.award(edit self, winner: Id) {
     }
   }
 
-  if @book.gesture(winner).announces_start() { @book.record(winner, :started) }
+  if @book.gesture(winner).announces_start() {
+    @book.record(winner, :started)
+    @running[winner].start()
+  }
+
   @running.retain((id, _) => is_open(@book, id))
 }
 

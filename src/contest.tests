@@ -174,3 +174,41 @@ test "two fingers that slide side by side and lift at one instant don't pinch" {
     "0 down a 0 0; 0 down b 100 0;" + "16 move a 40 0; 16 up a 40 0; 16 move b 140 0; 16 up b 140 0"
   expect story(defined, points).filter(line => line.ends_with("won")) == ["16 pan/0 won"]
 }
+
+const skipping = "gesture drag; press; move 10px; start; lift for 50ms near 30px;"
+const skipped = "0 down a 0 0; 5 move a 20 0; 100 up a 90 0"
+
+test "a drag with a grace finishes when that's up, even if the trace has ended" {
+  expect story(skipping, skipped)[2..] == ["150 drag/0 finished"]
+  expect story(skipping, "{skipped}; 150.01 down a 90 0")[2..]
+    == ["150 drag/0 finished", "150.01 drag/1 trace_ended"]
+}
+
+test "a finger that lands too far from the lift finishes it, even if fingers may rest" {
+  expect story(skipping + each("", "allow resting 5px"), "{skipped}; 120 down b 120.01 0")[2..]
+    == ["120 drag/0 finished", "120 drag/1 trace_ended"]
+}
+
+test "a resting finger can finish a drag whose finger is off, but can't cancel it" {
+  (point, finish) = each(
+    ("110 move t 505 0", 150),
+    ("110 move t 505.01 0", 110),
+    ("110 up t", 150),
+    ("110 cancel t", 150),
+  )
+
+  points = "0 down a 0 0; 5 move a 20 0; 9 down t 500 0; 100 up a 90 0; {point}"
+  expect story("{skipping} allow resting 5px", points)[2..]
+    == ["100 drag/1 restless(0, 70, 5)", "{finish} drag/0 finished"]
+}
+
+test "a lift before the start has no grace, even if it brings the start about" {
+  (steps, time) = each(("move 200px", 100), ("lift; press within 20ms", 120))
+  expect story("{skipping} yield to other; gesture other; press; {steps}", skipped)[1..]
+    == ["{time} drag/0 won", "{time} drag/0 started", "{time} drag/0 finished"]
+}
+
+test "a lift whose own move brings the start about has its grace" {
+  expect story(skipping, "0 down a 0 0; 9 up a 10 0")
+    == ["9 drag/0 won", "9 drag/0 started", "59 drag/0 finished"]
+}

@@ -1,6 +1,6 @@
 // Follows one gesture's steps, from one first touch. It knows nothing of its rivals.
 import ./findings { Fault, Progress, Reading }
-import ./gestures { Gesture, Heading, Step, presses_in }
+import ./gestures { Gesture, Grace, Heading, Step, presses_in }
 import ./traces { Change, Contact, Touch }
 import ./units { Ms, Point, Px, distance }
 
@@ -10,6 +10,8 @@ pub type Recognizer {
   fingers: List<Finger>,           // its own touches that are still on the glass
   resting: List<Finger> = [],      // the other touches that are on the glass
   near_miss: (Touch, Px)? = none,  // the nearest touch that landed too far away for this step
+  pub readonly has_started: Bool = false,
+  pub readonly gap: Gap? = none,
   pub readonly steps_done: Size,
   step_began: Ms,
   pub readonly last_match: Reading,              // what completed the latest step
@@ -21,6 +23,17 @@ pub type Recognizer {
   claim @touches.size == presses_in(@gesture.steps[..@steps_done])
   claim if @steps_done >= @gesture.steps_to_win() { @touches.size == presses_in(@gesture.steps) }
   claim every finger in @fingers { @touches.has(finger.touch) }
+
+  // It waits for a finger to come back only after its start, and within its own step's grace.
+  claim if @has_started { @steps_done >= @gesture.steps_to_win() }
+  claim if @gap is some(gap) {
+    @has_started
+      and @gesture.steps.get(@steps_done) is some(step)
+      and step.action == :lift(gap.grace)
+  }
+
+// Its finger is off the glass, and may yet come back. This is when and where it lifted.
+pub data Gap { lifted: Contact, at: Ms, grace: Grace }
 
 // `from` is where the finger was when the step began, or for a resting one, when it was first seen.
 data Finger { touch: Touch, from: Point, now: Point }
@@ -58,6 +71,13 @@ pub fn Recognizer.has_matched(self) -> Bool { @steps_done >= @gesture.steps_to_w
 pub fn Recognizer.is_complete(self) -> Bool { @steps_done == @gesture.steps.size }
 pub fn Recognizer.is_touching(self) -> Bool { not @fingers.is_empty() }
 pub fn Recognizer.holds(self, touch: Touch) -> Bool { @fingers.any(each => each.touch == touch) }
+
+// Tells it that it has won, and that its start has been announced.
+pub fn Recognizer.start(edit self) {
+  proved require @has_matched()
+
+  @has_started = true
+}
 
 fn Recognizer.step(self) -> Step { @gesture.steps[@steps_done] }
 
@@ -102,6 +122,7 @@ fn Recognizer.finish_step(edit self, at: Ms, progress: Progress, pressed: Contac
   @steps_done += 1
   @step_began = at
   @near_miss = none
+  @gap = none
   for edit finger in @fingers { finger.from = finger.now }
   if pressed is some(contact) {
     @fingers.push(Finger(contact))
@@ -112,6 +133,10 @@ fn Recognizer.finish_step(edit self, at: Ms, progress: Progress, pressed: Contac
 // Returns when the step will end by itself, if no finger does anything.
 pub fn Recognizer.alarm(self) -> Instant? {
   if @is_complete() { return none }
+  if @gap is some(gap) {
+    return Instant { at: gap.at + gap.grace.time, phase: :limits_expire }
+  }
+
   if @step().action is :wait(goal) { return Instant { at: @step_began + goal, phase: :waits_end } }
   Instant { at: @step_began + (try @step().within), phase: :limits_expire }
 }
@@ -119,6 +144,7 @@ pub fn Recognizer.alarm(self) -> Instant? {
 // Its alarm, if it has one, isn't before this time.
 pub spec fn Recognizer.is_quiet_until(self, time: Ms) -> Bool {
   step = @gesture.steps.get(@steps_done) else return true
+  if @gap is some(gap) { return time.units <= gap.at.units + gap.grace.time.units }
   if step.action is :wait(goal) { return time.units <= @step_began.units + goal.units }
   if step.within is some(limit) { time.units <= @step_began.units + limit.units }
 }
@@ -128,6 +154,7 @@ pub fn Recognizer.ring(edit self, now: Instant) {
   claim @touches == old @touches and @steps_done >= old @steps_done
 
   if @alarm() != now { return }
+  if @gap is some(gap) { return @finish_gap(now.at, gap) }
   if @step().within is some(limit) { fail Fault.timed_out(limit) }
   @finish_step(now.at, @progress(now.at))
 }
@@ -158,6 +185,7 @@ pub fn Recognizer.observe(edit self, at: Ms, change: Change) {
 
   if @is_complete() { return }
   match change {
+    _ if @gap is some(gap) => @watch_gap(at, gap, change)
     :land(contact) => @on_land(contact)
     :move(contacts) => @on_move(at, contacts)
     :lift(touch) => @on_lift(at, touch)
@@ -187,10 +215,40 @@ fn Recognizer.on_land(edit self, contact: Contact) {
 }
 
 fn Recognizer.on_lift(edit self, at: Ms, touch: Touch) {
-  if not @holds(touch) { return }
-  if @step().action is not :lift(_) { fail Fault.lifted_early(touch) }
+  point = @fingers.first_where(finger => finger.touch == touch)?.now else return
+  :lift(allowed) = @step().action else fail Fault.lifted_early(touch)
   @fingers.retain(finger => finger.touch != touch)
-  @finish_step(at, :lifted(touch, at - @step_began))
+  if @has_started and allowed is some(grace) {
+    @gap = Gap { lifted: Contact { touch, point }, at, grace }
+  } else {
+    @finish_step(at, :lifted(touch, at - @step_began))
+  }
+}
+
+// While its finger is off the glass, other fingers can make it finish early, but never fault it.
+fn Recognizer.watch_gap(edit self, at: Ms, gap: Gap, change: Change) {
+  proved require @gap == gap
+
+  match change {
+    :land(contact) if distance(gap.lifted.point, contact.point) > gap.grace.near => {
+      @finish_gap(at, gap)
+    }
+    :land(contact) => @resting.push(Finger(contact))
+    :move(contacts) => {
+      follow(edit @resting, contacts)
+      if @gesture.resting is some(limit) and beyond(@resting, limit) is not none {
+        @finish_gap(at, gap)
+      }
+    }
+    :lift(_) | :cancel(_) => {}
+  }
+}
+
+// The finger hasn't come back, so its lift completes the step after all.
+fn Recognizer.finish_gap(edit self, at: Ms, gap: Gap) {
+  proved require @gap == gap
+
+  @finish_step(at, :lifted(gap.lifted.touch, gap.at - @step_began))
 }
 
 fn Recognizer.on_move(edit self, at: Ms, contacts: [Contact]) {
