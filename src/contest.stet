@@ -176,7 +176,11 @@ fn Contest.observe(edit self, event: Event) {
   @book.move_clock(event.at)
   if event.change is :cancel(touch) { @withdraw(touch) }
   first_new = @book.attempts.size
-  if event.change is :land(contact) { @enter(contact) }
+  if event.change is :land(contact) {
+    @enter(contact)
+    if @next_carrier(contact) is some(id) { @carry_on(id, contact) }
+  }
+
   @advance((each, now) => each.observe(now, event.change))
   match event.change {
     :land(contact) => @join_glass(contact, first_new)
@@ -194,6 +198,7 @@ fn Contest.withdraw(edit self, touch: Touch) {
     == old @book.withdrawals + [Withdrawal { touch, at: @book.now, log_size: old @book.log.size }]
 
   @book.withdraw(touch)
+  carrier = @book.carrier(touch)
   for id, each in @running {
     invariant only_changes(
       old @book,
@@ -204,7 +209,7 @@ fn Contest.withdraw(edit self, touch: Touch) {
       if is_open(@book, other) and attempt.touches.has(touch) { _rest.has(other) }
     }
 
-    if not @book.attempts[id].touches.has(touch) { continue }
+    if carrier != id and not @book.attempts[id].touches.has(touch) { continue }
     stop(edit @book, id, :interrupted(touch), each.reading(@book.now))
   }
 
@@ -287,6 +292,27 @@ fn Contest.enter(edit self, contact: Contact) {
   for id in first_id..@book.attempts.size {
     @running[id] = Recognizer(@book.defined[id - first_id], @book.now, contact)
   }
+}
+
+// A touch has only one winner, so if several could carry on with it, it goes as any tie does.
+fn Contest.next_carrier(self, contact: Contact) -> Id? {
+  for id, each in @running {
+    if each.can_carry_on(contact) { return id }
+  }
+
+  none
+}
+
+// Gives a touch that has just landed to a winner, which puts out each attempt that pressed with it.
+fn Contest.carry_on(edit self, winner: Id, contact: Contact) {
+  @book.carry_on(winner, @running[winner].carry_on(@book.now, contact))
+  for id, each in @running {
+    if @book.attempts[id].touches.has(contact.touch) {
+      @book.record(id, :beaten(winner, each.reading(@book.now)))
+    }
+  }
+
+  @running.retain((id, _) => is_open(@book, id))
 }
 
 // Each match, win and finish that has become certain is in the log.

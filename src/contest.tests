@@ -212,3 +212,38 @@ test "a lift whose own move brings the start about has its grace" {
   expect story(skipping, "0 down a 0 0; 9 up a 10 0")
     == ["9 drag/0 won", "9 drag/0 started", "59 drag/0 finished"]
 }
+
+test "a touch that a winner carries on with is won by nothing else, not even a lone press" {
+  defined = "{skipping} gesture poke; press; yield to drag"
+  expect story(defined, "{skipped}; 120 down b 90 0; 130 up b")[3..]
+    == ["120 drag/1 beaten by drag", "120 poke/1 beaten by drag", "180 drag/0 finished"]
+}
+
+test "an attempt that presses with that touch is out, which frees those that wait for it" {
+  resting = "allow resting 100px;"
+  defined = "{skipping}{resting} gesture two; press; lift; press near 500px; {resting}"
+    + "{tap}{resting} yield to two"
+  points = "0 down a 0 0; 5 move a 20 0; 9 down t 500 0; 20 up t; 100 up a 90 0; 120 down b 90 0"
+  expect story(defined, points).filter(line => line.starts_with("120")) == [
+    "120 two/1 beaten by drag",
+    "120 drag/2 beaten by drag",
+    "120 two/2 beaten by drag",
+    "120 tap/2 beaten by drag",
+    "120 tap/1 won",
+    "120 drag/0 cancelled trace_ended",
+  ]
+}
+
+test "of two drags that could carry on with a finger, the earlier does and the other waits on" {
+  defined = "{skipping} allow resting 100px"
+  both_off = "0 down a 0 0; 1 down b 0 20; 5 move a 20 0; 5 move b 20 20; 90 up b; 100 up a"
+  expect story(defined, "{both_off}; 110 down c 20 20; 200 up c")[4..]
+    == ["110 drag/2 beaten by drag", "140 drag/1 finished", "250 drag/0 finished"]
+  expect story(defined, "{both_off}; 110 down c 20 20; 120 down d 20 20; 200 up c; 300 up d")[6..]
+    == ["250 drag/0 finished", "350 drag/1 finished"]
+}
+
+test "once its finger is back, a drag can be cancelled as before" {
+  expect story(skipping, "{skipped}; 120 down a 90 0; 130 down b 90 0")[3..]
+    == ["130 drag/0 cancelled extra_finger(2)", "130 drag/2 extra_finger(1)"]
+}

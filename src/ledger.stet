@@ -1,6 +1,6 @@
 // The record of a contest: who tried, with which touches, and what became of them. Reports are
 // written from it, and its claims are the spec's rules, so no contest can record a breach of them.
-import ./findings { Cause, Reading }
+import ./findings { Cause, Reading, Skip }
 import ./gestures { Gesture, has_no_circle, is_circle, presses_in }
 import ./traces { Touch }
 import ./units { Ms }
@@ -8,7 +8,8 @@ import ./units { Ms }
 // An attempt's position in the ledger, which is by first touch, and then by order of definition.
 pub type Id = Size
 
-// One gesture's try at matching, which begins with the first of its touches.
+// One gesture's try at matching. Its touches are those that its presses took, and it begins with
+// the first.
 pub data Attempt { gesture: Size, touches: List<Touch>, standing: Standing = :matching }
 
 pub table Standing | is_possible: Bool | has_won: Bool {
@@ -52,6 +53,9 @@ pub fn News.standing(self) -> Standing {
 pub spec fn News.is_cut_off(self) -> Bool { self is :missed(:trace_ended, _) | :stranded(_, _) }
 
 pub data Notice { at: Ms, attempt: Id, news: News }
+
+// A winner that had started carried on with another touch. That's no change in its standing.
+pub data Carry { at: Ms, attempt: Id, skip: Skip }
 
 // The system took a touch away, when the log had this many notices.
 pub data Withdrawal { touch: Touch, at: Ms, log_size: Size }
@@ -108,6 +112,7 @@ pub type Ledger {
   pub readonly attempts: List<Attempt> = [],
   pub readonly holders: List<List<Id>> = [],  // for each touch, the attempts that took it
   pub readonly log: List<Notice> = [],
+  pub readonly carries: Map<Touch, Carry> = Map(),  // in order of landing
   pub readonly withdrawals: ProofOnly<List<Withdrawal>> = proof_only([]),
 }
   claim every attempt in @attempts { attempt.gesture < @defined.size }
@@ -268,6 +273,9 @@ pub fn Ledger.standing(self, id: Id) -> Standing { @attempts[id].standing }
 pub fn Ledger.gesture(self, id: Id) -> read Gesture { @defined[@attempts[id].gesture] }
 pub fn Ledger.first_touch(self, id: Id) -> Touch { @attempts[id].touches[0] }
 
+// The winner that carried on with this touch, if any did.
+pub fn Ledger.carrier(self, touch: Touch) -> Id? { @carries.get(touch)?.attempt }
+
 // Gives the next touch to the attempts that were expecting one, and begins an attempt at each
 // gesture with it.
 pub fn Ledger.land(edit self, takers: [Id]) {
@@ -316,6 +324,11 @@ pub spec fn is_extended(before: Attempt, after: Attempt, touch: Touch, takes: Bo
   after.gesture == before.gesture
     and after.standing == before.standing
     and after.touches == if takes { before.touches + [touch] } else { before.touches }
+}
+
+// Gives a touch that has just landed to a winner whose finger had skipped.
+pub fn Ledger.carry_on(edit self, id: Id, skip: Skip) {
+  @carries[skip.touch] = Carry { at: @now, attempt: id, skip }
 }
 
 // Notes that the system has cancelled a touch.

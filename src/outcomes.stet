@@ -1,6 +1,6 @@
 // Picks out of a finished contest what the report says about each touch. The claims here carry the
 // ledger's rules over to what's shown, which leaves the report only the wording.
-import ./ledger { Id, Ledger, Notice, Standing, is_told_to_wait, times, waits_for }
+import ./ledger { Carry, Id, Ledger, Notice, Standing, is_told_to_wait, times, waits_for }
 import ./traces { Touch }
 
 pub data Outcome { winner: Winner, losses: List<Notice> }
@@ -15,12 +15,13 @@ pub data Win {
   announced: Announced?,
 }
 
-pub data Announced { start: Notice, end: Notice }
+pub data Announced { start: Notice, carries: List<Carry>, end: Notice }
 
 pub type Index {
   pub readonly book: read Ledger,
-  histories: List<List<Size>>,  // for each attempt, where its notices are in the log
-  losses: List<List<Size>>,     // for each touch, where the attempts that it began went out
+  histories: List<List<Size>>,    // for each attempt, where its notices are in the log
+  losses: List<List<Size>>,       // for each touch, where the attempts that it began went out
+  carries: Map<Id, List<Carry>>,  // for each winner that carried on, the times that it did
 }
   claim @book.is_decided()
   claim are_histories(@book, @histories)
@@ -30,7 +31,8 @@ pub fn Index.new(book: Ledger) -> Index {
   proved require book.is_decided()
   claim result.book == book
 
-  Index { book, histories: histories_in(book), losses: losses_in(book) }
+  carries = book.carries.values().group_by(carry => carry.attempt)
+  Index { book, histories: histories_in(book), losses: losses_in(book), carries }
 }
 
 pub fn Index.outcome(self, touch: Touch) -> Outcome {
@@ -94,7 +96,7 @@ spec fn is_awaited(book: Ledger, winner: Int, loss: Notice) -> Bool {
 // If it started, then that's shown with its one finish or cancellation.
 spec fn Win.announced_rightly(self, book: Ledger) -> Bool {
   id = @won.attempt
-  Announced { start, end } = @announced else return times(book.log, id, :started) == 0
+  Announced { start, end, .. } = @announced else return times(book.log, id, :started) == 0
   is_logged(book, start, id, :started)
     and is_logged(book, end, id, :ended)
     and @won.at <= start.at <= end.at
@@ -111,6 +113,7 @@ pub spec fn is_loss_from(book: Ledger, notice: Notice, touch: Int) -> Bool {
 }
 
 fn Index.winner(self, touch: Touch) -> Winner {
+  if @book.carrier(touch) is some(carrier) { return :earlier(carrier) }
   id = @book.holders[touch].first_where(holder => @book.standing(holder).has_won)
     else return :nobody
   if @book.first_touch(id) == touch { :here(@win(id)) } else { :earlier(id) }
@@ -125,7 +128,8 @@ fn Index.win(self, id: Id) -> Win {
   announced = if @book.standing(id) is :won {
     none
   } else {
-    Announced { start: @notice(id, :started), end: @notice(id, :ended) }
+    carries = @carries.get(id) else []
+    Announced { start: @notice(id, :started), carries, end: @notice(id, :ended) }
   }
 
   Win { matched, waits: @waits(matched), won: @notice(id, :won), announced }

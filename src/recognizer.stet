@@ -1,5 +1,5 @@
 // Follows one gesture's steps, from one first touch. It knows nothing of its rivals.
-import ./findings { Fault, Progress, Reading }
+import ./findings { Fault, Progress, Reading, Skip }
 import ./gestures { Gesture, Grace, Heading, Step, presses_in }
 import ./traces { Change, Contact, Touch }
 import ./units { Ms, Point, Px, distance }
@@ -14,15 +14,17 @@ pub type Recognizer {
   pub readonly gap: Gap? = none,
   pub readonly steps_done: Size,
   step_began: Ms,
-  pub readonly last_match: Reading,              // what completed the latest step
-  pub readonly touches: ProofOnly<List<Touch>>,  // those that its presses took
+  pub readonly last_match: Reading,                               // what completed the latest step
+  pub readonly touches: ProofOnly<List<Touch>>,                   // those that its presses took
+  pub readonly carried: ProofOnly<List<Touch>> = proof_only([]),  // those that it carried on with
 }
   claim @gesture.is_playable() and @steps_done <= @gesture.steps.size
 
-  // It has taken one touch for each `press` so far, and follows no finger but those.
+  // It has taken one touch for each `press` so far, and follows no finger but those and the ones
+  // that it carried on with.
   claim @touches.size == presses_in(@gesture.steps[..@steps_done])
   claim if @steps_done >= @gesture.steps_to_win() { @touches.size == presses_in(@gesture.steps) }
-  claim every finger in @fingers { @touches.has(finger.touch) }
+  claim every finger in @fingers { @touches.has(finger.touch) or @carried.has(finger.touch) }
 
   // It waits for a finger to come back only after its start, and within its own step's grace.
   claim if @has_started { @steps_done >= @gesture.steps_to_win() }
@@ -34,6 +36,8 @@ pub type Recognizer {
 
 // Its finger is off the glass, and may yet come back. This is when and where it lifted.
 pub data Gap { lifted: Contact, at: Ms, grace: Grace }
+
+fn Gap.reaches(self, point: Point) -> Bool { distance(@lifted.point, point) <= @grace.near }
 
 // `from` is where the finger was when the step began, or for a resting one, when it was first seen.
 data Finger { touch: Touch, from: Point, now: Point }
@@ -160,7 +164,7 @@ pub fn Recognizer.ring(edit self, now: Instant) {
 }
 
 // Takes a touch that has just landed, if it's the press that the step is waiting for. This is the
-// only way that it gains a finger. It comes before the landing is observed.
+// only way that it gains a finger before its start. It comes before the landing is observed.
 pub fn Recognizer.try_press(edit self, at: Ms, contact: Contact) -> Bool {
   claim if result {
     not (old self).has_matched()
@@ -175,6 +179,23 @@ pub fn Recognizer.try_press(edit self, at: Ms, contact: Contact) -> Bool {
   if near is some(limit) and distance(@first_point, contact.point) > limit { return false }
   @finish_step(at, :pressed(contact.touch), pressed: contact)
   true
+}
+
+// Whether a touch that's landing could be its finger coming back. If it were too late, the alarm
+// would have ended the gap.
+pub fn Recognizer.can_carry_on(self, contact: Contact) -> Bool {
+  @gap is some(gap) and gap.reaches(contact.point)
+}
+
+// Follows this touch in place of the one that lifted. It comes before the landing is observed.
+pub fn Recognizer.carry_on(edit self, at: Ms, contact: Contact) -> Skip {
+  proved require @can_carry_on(contact) and @is_quiet_until(at)
+
+  gap = @gap.take() else panic("its finger is off the glass")
+  @fingers.push(Finger(contact))
+  @carried = proof_only(@carried + [contact.touch])
+  away = distance(gap.lifted.point, contact.point)
+  Skip { line: @step().line, touch: contact.touch, away, elapsed: at - gap.at }
 }
 
 // An event completes at most one step. Once they're all complete, no finger can undo that.
@@ -230,10 +251,8 @@ fn Recognizer.watch_gap(edit self, at: Ms, gap: Gap, change: Change) {
   proved require @gap == gap
 
   match change {
-    :land(contact) if distance(gap.lifted.point, contact.point) > gap.grace.near => {
-      @finish_gap(at, gap)
-    }
-    :land(contact) => @resting.push(Finger(contact))
+    :land(contact) if not gap.reaches(contact.point) => @finish_gap(at, gap)
+    :land(contact) => @resting.push(Finger(contact))  // Another winner has carried on with it.
     :move(contacts) => {
       follow(edit @resting, contacts)
       if @gesture.resting is some(limit) and beyond(@resting, limit) is not none {

@@ -48,8 +48,12 @@ fn win_lines(book: Ledger, touch: Touch, win: Win) -> Text {
     text.add("    waited until {ms(loss.at)} for {rival}\n")
   }
 
-  Announced { start, end } = win.announced else return text
+  Announced { start, carries, end } = win.announced else return text
   text.add("    started at {ms(start.at)}\n")
+  for carry in carries {
+    text.add("    carried on at {ms(carry.at)}: {wording.skip_text(carry.skip)}\n")
+  }
+
   if end.news is :finished { return text + "    finished at {ms(end.at)}\n" }
   text + "    cancelled at {ms(end.at)}: {reason(book, end)}\n"
 }

@@ -1,5 +1,5 @@
 // Puts measurements into words.
-import ./findings { Cause, Fault, Progress, Reading }
+import ./findings { Cause, Fault, Progress, Reading, Skip }
 import ./ledger { Id, Ledger, News }
 import ./traces { Touch }
 import ./units { Px, deg, ms, px }
@@ -31,6 +31,11 @@ pub fn reason(book: Ledger, id: Id, news: News) -> Text? {
     }
     :won | :started | :finished => none
   }
+}
+
+pub fn skip_text(skip: Skip) -> Text {
+  Skip { line, touch, away, elapsed } = skip
+  "{touch_name(touch)} landed {px(away)} away after {ms(elapsed)} (line {line})"
 }
 
 fn progress_text(progress: Progress) -> Text {
