@@ -1,5 +1,6 @@
 // A slow model of the rules in README.md, which shares no code with the program. It follows each
-// attempt alone, a millisecond at a time, and only then works out who beat whom.
+// attempt alone, a millisecond at a time, and only then works out who beat whom. Skips are the
+// exception: they depend on who has started, so they're followed as the contest goes.
 
 pub type Kind = press | lift | wait | move | pinch | spread
 
@@ -19,7 +20,10 @@ pub data Step {
   near: Int? = none,
   within: Int? = none,
   drift: Int? = none,
+  grace: Grace? = none,
 }
+
+pub data Grace { time: Int, near: Int }
 
 // `steps` are those after the first press, and `start` counts the ones that come before it.
 pub data Gesture { steps: List<Step>, start: Int?, yields_to: List<Int>, resting: Int? }
@@ -51,12 +55,16 @@ fn hundredths(number: F64) -> Int { (number * 100.0).round().to_int() else panic
 fn number_text(length: Int) -> Text { "{F64(length) / 100.0}" }
 fn apart(a: Place, b: Place) -> Int { hundredths(F64(a.0 - b.0).hypot(F64(a.1 - b.1))) }
 
+// At a lift with a grace, an attempt has the finger that it came with, or none, or a later one.
+type Finger = first | off(since: Int, Place) | back(touch: Int)
+
 // What would become of an attempt with no rivals. Its numbers are positions among the ticks.
 data Fate {
   gesture: Int,
   taken: List<(Int, Int)>,  // when it took each touch
   steps_ended: List<Int>,
   failure: (Int, Text)? = none,
+  finger: Finger = :first,
 }
 
 fn Fate.touches(self, now: Int) -> List<Int> {
@@ -176,6 +184,45 @@ fn fate_of(defined: [Gesture], gesture: Int, ticks: [Tick], began: Int, touch: I
   }
 
   fate
+}
+
+// Follows an attempt that has started through one tick, if it ends with a grace. Returns how it
+// carried on, if it did. `is_free` says that no other has carried on at this tick.
+fn Fate.skip(edit self, gesture: Gesture, ticks: [Tick], now: Int, is_free: Bool) -> Text? {
+  grace = try gesture.steps.last()?.grace
+  tick = ticks[now]
+  began = @taken[0].0
+  match (@finger, tick.cause) {
+    (:first, :up(touch)) if @steps_ended.get(gesture.steps.size) == now => {
+      _ = @steps_ended.pop()
+      @finger = :off(now, ticks[now - 1].glass[touch])
+    }
+    (:back(own), :up(touch)) if touch == own => @finger = :off(now, ticks[now - 1].glass[touch])
+    (:back(_), :trace_end) => @failure = (now, "the trace ended: %")
+    (:back(own), :down(_) | :moves) => {
+      check_other_fingers(gesture, [own], ticks, began, now) catch out { @failure = (now, out.why) }
+    }
+    (:off(since, _), :limits) if tick.time == ticks[since].time + grace.time => {
+      @steps_ended.push(now)
+    }
+    (:off(_, _), :moves) => {
+      check_other_fingers(gesture, [], ticks, began, now) catch _ { @steps_ended.push(now) }
+    }
+    (:off(since, place), :down(touch)) => {
+      away = apart(place, tick.glass[touch])
+      if away > grace.near * 100 {
+        @steps_ended.push(now)
+      } else if is_free {
+        @finger = :back(touch)
+        @taken.push((now, touch))
+        elapsed = tick.time - ticks[since].time
+        return "touch {touch + 1} landed {number_text(away)}px away after {elapsed}ms"
+      }
+    }
+    else => {}
+  }
+
+  none
 }
 
 // Where a touch was last seen.
@@ -308,6 +355,27 @@ fn ended_by(tick: Tick, defined: [Gesture], fates: [Fate], states: [State], now:
 // One thing that was decided about an attempt.
 pub data News { time: Int, attempt: Int, what: Text, reason: Text? = none }
 
+fn beat_rivals(
+  defined: [Gesture],
+  fates: [Fate],
+  edit states: [State],
+  winner: Int,
+  ticks: [Tick],
+  now: Int,
+  time: Int,
+) -> List<News> {
+  var losses = List<News>()
+  for id, fate in fates {
+    if states[id] != :possible or not share(fate, fates[winner], now) { continue }
+    why = "{fates[winner].name(seen_from: fate.first_touch())} won first: %"
+    reason = explain(defined, fate, ticks, fate.step(defined, now), now, why)
+    losses.push(News { time, attempt: id, what: "out", reason })
+    states[id] = :over
+  }
+
+  losses
+}
+
 pub type Outcome { fates: List<Fate>, pub story: List<News> }
 
 pub fn play(defined: [Gesture], points: [Tick], horizon: Int) -> Outcome {
@@ -320,6 +388,19 @@ pub fn play(defined: [Gesture], points: [Tick], horizon: Int) -> Outcome {
 
   var states = List.filled(fates.size, State.possible), story = List<News>(), time = 0
   for now, tick in copy ticks {
+    var carrier: Int? = none
+    for id, edit fate in fates {
+      if states[id] != :started { continue }
+      how = fate.skip(defined[fate.gesture], ticks, now, is_free: carrier is none) else continue
+      reason = explain(defined, fate, ticks, fate.step(defined, now), now, how)
+      story.push(News { time: tick.time, attempt: id, what: "carried on", reason })
+      carrier = id
+    }
+
+    if carrier is some(winner) {
+      story.append(beat_rivals(defined, fates, edit states, winner, ticks, now, tick.time))
+    }
+
     // The clock stops at the last point or the last timer, whichever is later.
     is_felt = any id, fate in fates {
       states[id] != :over and (fate.steps_ended.has(now) or fate.why_out(tick, now) is not none)
@@ -352,14 +433,7 @@ pub fn play(defined: [Gesture], points: [Tick], horizon: Int) -> Outcome {
     while next_winner(defined, fates, states, now) is some(winner) {
       story.push(News { time, attempt: winner, what: "won" })
       states[winner] = if defined[fates[winner].gesture].start is none { :over } else { :started }
-      for id, fate in fates {
-        if states[id] != :possible or not share(fate, fates[winner], now) { continue }
-        why = "{fates[winner].name(seen_from: fate.first_touch())} won first: %"
-        reason = explain(defined, fate, ticks, fate.step(defined, now), now, why)
-        story.push(News { time, attempt: id, what: "out", reason })
-        states[id] = :over
-      }
-
+      story.append(beat_rivals(defined, fates, edit states, winner, ticks, now, time))
       if states[winner] == :started { story.push(News { time, attempt: winner, what: "started" }) }
     }
 
@@ -402,7 +476,7 @@ fn Outcome.win_lines(self, defined: [Gesture], win: News, touch: Int) -> List<Te
     if news.what != "matched" { continue }
 
     // Rivals are named by the first touch that they share with the winner, and then by number.
-    rivals = @story
+    rivals = @story[..@story.find(win) else panic("it won")]
       .filter(other => other.what == "out" and other.time > news.time)
       .filter(other => defined[fate.gesture].yields_to.has(@fates[other.attempt].gesture))
       .filter_map(other => {

@@ -2,9 +2,9 @@
 import random { Rng }
 import ./contest
 import ./language
-import ./ledger { Ledger, Notice }
+import ./ledger { Carry, Ledger, Notice }
 import ./marks
-import ./model { Gesture, Kind, News, Place, Step, Tick, Way }
+import ./model { Gesture, Grace, Kind, News, Place, Step, Tick, Way }
 import ./report
 import ./sweep
 import ./traces
@@ -38,6 +38,10 @@ fn random_step(edit rng: Rng, fingers: Int, has_started: Bool) -> Step {
   step
 }
 
+fn random_grace(edit rng: Rng) -> Step {
+  Step { kind: :lift, goal: 0, grace: Grace { time: small(edit rng), near: small(edit rng) } }
+}
+
 fn random_gestures(edit rng: Rng) -> List<Gesture> {
   // A gesture yields only to those of a lower rank, so there's no circle.
   ranks = List.filled_by(1 + rng.below(4), _ => rng.below(4))
@@ -56,6 +60,10 @@ fn random_gestures(edit rng: Rng) -> List<Gesture> {
     }
 
     if gesture.start is none and rng.below(8) == 0 { gesture.start = gesture.steps.size }
+    if gesture.start is not none and fingers == 1 and rng.below(2) == 0 {
+      gesture.steps.push(random_grace(edit rng))
+    }
+
     gesture
   })
 }
@@ -106,6 +114,7 @@ fn step_text(step: Step) -> Text {
   if step.near is some(limit) { text.add(" near {limit}px") }
   if step.within is some(limit) { text.add(" within {limit}ms") }
   if step.drift is some(limit) { text.add(" drift {limit}px") }
+  if step.grace is some(grace) { text.add(" for {grace.time}ms near {grace.near}px") }
   text
 }
 
@@ -156,6 +165,7 @@ fn trace_text(points: [Tick]) -> Text {
 
 fn place_text(place: Place) -> Text { "{place.0} {place.1}" }
 
+// The story has the log, and then each time that a winner carried on.
 data Played { story: List<News>, report: List<Text>, mark_line: Text? }
 
 // Runs the program from text to report.
@@ -172,7 +182,7 @@ fn play(defined: [Gesture], points: [Tick], label: Str = "") -> Played {
   mark_line = marks.mark(recording, book).map(mark => report.mark_line(mark))
   Played {
     mark_line,
-    story: book.log.map(notice => news_of(book, notice)),
+    story: book.log.map(notice => news_of(book, notice)) + book.carries.values().map(carry_news),
     report: lines.map(line => Text(line)),
   }
 }
@@ -188,10 +198,15 @@ fn news_of(book: Ledger, notice: Notice) -> News {
   News { time: notice.at.to_int(:down), attempt: notice.attempt, what, reason }
 }
 
+fn carry_news(carry: Carry) -> News {
+  reason = wording.skip_text(carry.skip)
+  News { time: carry.at.to_int(:down), attempt: carry.attempt, what: "carried on", reason }
+}
+
 fn expect_agreement(defined: [Gesture], points: [Tick]) {
   played = play(defined, points)
   expected = model.play(defined, points, horizon: points[points.size - 1].time + 30)
-  expect played.story == expected.story
+  expect played.story == expected.story.sorted_by(news => news.what == "carried on")
   expect played.report == expected.report(defined, points)
 }
 
@@ -245,6 +260,29 @@ test "clipped recordings of taps match the model's" (seed: u64) {
   }
 }
 
+// Few random gestures get as far as a skip. Here about half start early and end with a grace, and
+// most allow resting fingers, so that several are often alive at one landing.
+fn skipping_gestures(edit rng: Rng) -> List<Gesture> {
+  random_gestures(edit rng).map(gesture => {
+    resting: Int? = if rng.below(4) == 0 { gesture.resting } else { 3 * small(edit rng) }
+    if rng.below(2) == 0 { return Gesture { ..gesture, resting } }
+    opening = List.filled(rng.below(2), Step {
+      kind: if rng.below(2) == 0 { :move } else { :wait },
+      goal: 1,
+    })
+
+    Gesture { ..gesture, steps: opening + [random_grace(edit rng)], start: opening.size, resting }
+  })
+}
+
+test "contests of fingers that skip match the model's" (seed: u64) {
+  var rng = random.new(seed)
+  for _ in 0..10 {
+    defined = skipping_gestures(edit rng)
+    expect_agreement(defined, random_points(edit rng))
+  }
+}
+
 test "a cancellation that only a waiting gesture feels has its own time in the model too" {
   defined = [
     Gesture { steps: [Step { kind: :press, goal: 0 }], start: none, yields_to: [1], resting: none },
@@ -291,12 +329,13 @@ test "every goal and limit has its boundary where the model's is" {
 
 test "later points don't change an earlier verdict" (seed: u64) {
   var rng = random.new(seed)
-  defined = random_gestures(edit rng)
-  points = random_points(edit rng)
-  whole = play(defined, points).story
-  for last, point in points {
-    expect play(defined, points[..last + 1]).story.filter(news => news.time < point.time)
-      == whole.filter(news => news.time < point.time)
+  for defined in [random_gestures(edit rng), skipping_gestures(edit rng)] {
+    points = random_points(edit rng)
+    whole = play(defined, points).story
+    for last, point in points {
+      expect play(defined, points[..last + 1]).story.filter(news => news.time < point.time)
+        == whole.filter(news => news.time < point.time)
+    }
   }
 }
 
