@@ -26,7 +26,7 @@ gesture drag
   press
   move tremor
   start
-  lift
+  lift for 50ms near 30px
   allow resting tremor
   yield to swipe_left
   yield to zoom_in

@@ -58,6 +58,19 @@ test "the forgiving gestures suit both" with scenarios {
   })
 }
 
+test "only the forgiving drag survives a finger that skips" with scenarios {
+  expected = """
+        started at 300ms
+        carried on at 632ms: touch 2 landed 5px away after 32ms (line 29)
+        finished at 1050ms
+    """
+  with_tool(() => {
+    expect winners("standard.gestures skipping.trace") == ["drag", "drag"]
+    expect winners("forgiving.gestures skipping.trace") == ["drag"]
+    expect run_command("forgiving.gestures skipping.trace").stdout.contains(expected)
+  })
+}
+
 test "a recording that's clipped during a double tap has no winner" with scenarios {
   with_tool(() => {
     write_file("clipped", "0 down i 100 100\n80 up i\n200 down i 102 100")
@@ -478,20 +491,21 @@ test "too many combinations are refused at once, before any trace is read" with 
 }
 
 test "the run in README.md finds a better limit for the example recordings" with scenarios {
-  files = "forgiving.gestures shaky.trace steady.trace trembling.trace unsteady.trace"
+  files =
+    "forgiving.gestures shaky.trace skipping.trace steady.trace trembling.trace unsteady.trace"
   expected = """
-    as written: 11 right
-    tremor=20px: 11 right, 0 fixed, 0 broken
-    tremor=25px: 11 right, 0 fixed, 0 broken
-    tremor=30px: 12 right, 1 fixed, 0 broken
-    tremor=35px: 13 right, 2 fixed, 0 broken
-    tremor=40px: 12 right, 2 fixed, 1 broken
+    as written: 12 right
+    tremor=20px: 12 right, 0 fixed, 0 broken
+    tremor=25px: 12 right, 0 fixed, 0 broken
+    tremor=30px: 13 right, 1 fixed, 0 broken
+    tremor=35px: 14 right, 2 fixed, 0 broken
+    tremor=40px: 13 right, 2 fixed, 1 broken
     best: tremor=35px
-    13 of 13 right, 0 unlabelled
+    14 of 14 right, 0 unlabelled
     tap: 6 of 6 right
+    drag: 4 of 4 right
     double_tap: 1 of 1 right
     long_press: 1 of 1 right
-    drag: 3 of 3 right
     swipe_left: 1 of 1 right
     zoom_in: 1 of 1 right
 
