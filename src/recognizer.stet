@@ -11,7 +11,7 @@ pub type Recognizer {
   resting: List<Finger> = [],      // the other touches that are on the glass
   near_miss: (Touch, Px)? = none,  // the nearest touch that landed too far away for this step
   pub readonly has_started: Bool = false,
-  pub readonly gap: Gap? = none,
+  pub readonly gap: Frozen<Gap>? = none,  // behind a pointer, so that other attempts stay small
   pub readonly steps_done: Size,
   step_began: Ms,
   pub readonly last_match: Reading,                               // what completed the latest step
@@ -137,12 +137,13 @@ fn Recognizer.finish_step(edit self, at: Ms, progress: Progress, pressed: Contac
 // Returns when the step will end by itself, if no finger does anything.
 pub fn Recognizer.alarm(self) -> Instant? {
   if @is_complete() { return none }
-  if @gap is some(gap) {
-    return Instant { at: gap.at + gap.grace.time, phase: :limits_expire }
+  if @step().action is :wait(goal) { return Instant { at: @step_began + goal, phase: :waits_end } }
+  if @step().within is some(limit) {
+    return Instant { at: @step_began + limit, phase: :limits_expire }
   }
 
-  if @step().action is :wait(goal) { return Instant { at: @step_began + goal, phase: :waits_end } }
-  Instant { at: @step_began + (try @step().within), phase: :limits_expire }
+  gap = try @gap
+  Instant { at: gap.at + gap.grace.time, phase: :limits_expire }
 }
 
 // Its alarm, if it has one, isn't before this time.
@@ -240,7 +241,7 @@ fn Recognizer.on_lift(edit self, at: Ms, touch: Touch) {
   :lift(allowed) = @step().action else fail Fault.lifted_early(touch)
   @fingers.retain(finger => finger.touch != touch)
   if @has_started and allowed is some(grace) {
-    @gap = Gap { lifted: Contact { touch, point }, at, grace }
+    @gap = Frozen.of(Gap { lifted: Contact { touch, point }, at, grace })
   } else {
     @finish_step(at, :lifted(touch, at - @step_began))
   }
@@ -270,7 +271,8 @@ fn Recognizer.finish_gap(edit self, at: Ms, gap: Gap) {
   @finish_step(at, :lifted(gap.lifted.touch, gap.at - @step_began))
 }
 
-fn Recognizer.on_move(edit self, at: Ms, contacts: [Contact]) {
+// Every open attempt comes here at every move, so the call itself is worth saving.
+inline fn Recognizer.on_move(edit self, at: Ms, contacts: [Contact]) {
   proved require not @is_complete()
 
   // A step is done if its distance has reached its goal, right at the boundary too, and not before.
