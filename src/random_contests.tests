@@ -283,6 +283,23 @@ test "contests of fingers that skip match the model's" (seed: u64) {
   }
 }
 
+// A thumb rests and then slides, while a finger is off the glass and another lands.
+test "a grace's limits, and a resting finger's during it, have their boundaries where the model's are" {
+  ending = Step { kind: :lift, goal: 0, grace: Grace { time: 2, near: 2 } }
+  defined = [Gesture { steps: [ending], start: 0, yields_to: [], resting: 2 }]
+  (slide, away, elapsed) = (each(1..=3), each(1..=3), each(1..=3))
+  thumb = (1, (50 + slide, 0))
+  expect_agreement(defined, [
+    Tick { time: 0, cause: :down(0), glass: Map.of_pairs([(0, (0, 0))]) },
+    Tick { time: 0, cause: :down(1), glass: Map.of_pairs([(0, (0, 0)), (1, (50, 0))]) },
+    Tick { time: 1, cause: :moves, glass: Map.of_pairs([(0, (9, 0)), (1, (51, 0))]) },
+    Tick { time: 2, cause: :up(0), glass: Map.of_pairs([(1, (51, 0))]) },
+    Tick { time: 3, cause: :moves, glass: Map.of_pairs([thumb]) },
+    Tick { time: 2 + elapsed, cause: :down(2), glass: Map.of_pairs([thumb, (2, (9 + away, 0))]) },
+    Tick { time: 9, cause: :up(2), glass: Map.of_pairs([thumb]) },
+  ])
+}
+
 test "a cancellation that only a waiting gesture feels has its own time in the model too" {
   defined = [
     Gesture { steps: [Step { kind: :press, goal: 0 }], start: none, yields_to: [1], resting: none },
