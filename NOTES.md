@@ -38,7 +38,7 @@
   second moves the next, and so on.
 - A point completes at most one step of an attempt. But the line `up FINGER X Y` is two points, a move
   and then a lift, so it can complete a `move`, `pinch` or `spread` and also the `lift` after it.
-- The durations in a report count from when the step began.
+- The durations in a report count from when the step began, except for a skip's.
 - An attempt that has done all its steps can only lose to a winner, a cancelled touch or the end of
   the trace. One that has reached `start` but has to wait goes on with its steps, and if it breaks one,
   it's out with nothing announced.

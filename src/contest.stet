@@ -82,12 +82,18 @@ type Contest {
   claim every attempt in @book.attempts { has_announced_rightly(@book.defined, attempt) }
 
   claim every id, each in @running { is_recorded_as(each, @book.defined, @book.attempts[id]) }
+  claim every id, each in @running { carries_as_recorded(each, @book, id) }
 
   // A winner has no rivals left.
   claim every winner in @book.attempts {
     every other in @book.attempts {
       if winner.standing.has_won and other.standing.is_possible { not are_rivals(winner, other) }
     }
+  }
+
+  // That includes those that pressed with a touch that it carried on with.
+  claim every attempt in @book.attempts {
+    if attempt.standing.is_possible { not @book.is_overtaken(attempt) }
   }
 
   // Whatever held a cancelled touch, or yields to a rival that was cut off, is out of the running.
@@ -108,6 +114,12 @@ spec fn is_recorded_as(each: Recognizer, defined: [Gesture], attempt: Attempt) -
   each.gesture == defined[attempt.gesture]
     and each.touches == attempt.touches
     and (attempt.standing is :matching or each.has_matched())
+}
+
+// A recognizer knows whether it has started, and the ledger has each touch that it carried on with.
+spec fn carries_as_recorded(each: Recognizer, book: Ledger, id: Id) -> Bool {
+  each.has_started == (book.attempts[id].standing is :started)
+    and every touch in each.carried { book.carrier(touch) == id }
 }
 
 spec fn has_announced_rightly(defined: [Gesture], attempt: Attempt) -> Bool {
@@ -229,6 +241,14 @@ fn Contest.advance(edit self, turn: fn(edit Recognizer, Ms) fails Fault, from: I
       is_recorded_as(state, @book.defined, (old @book).attempts[other])
     }
 
+    invariant every other, state in @running {
+      if is_open(@book, other) { carries_as_recorded(state, @book, other) }
+    }
+
+    invariant every other in 0..@book.attempts.size {
+      if is_open(@book, other) { @running.has(other) }
+    }
+
     invariant every other in 0..@book.attempts.size {
       was_cut_off(@book.log, other) == was_cut_off(old @book.log, other)
     }
@@ -264,7 +284,7 @@ fn Contest.join_glass(edit self, contact: Contact, first_new: Id) {
 
 fn Contest.enter(edit self, contact: Contact) {
   proved require contact.touch == @book.touch_count
-  claim @book.touch_count == old @book.touch_count + 1
+  claim @book.touch_count == old @book.touch_count + 1 and @book.is_free(contact.touch)
 
   var takers = List<Id>()
   for id, edit each in @running {
@@ -296,6 +316,8 @@ fn Contest.enter(edit self, contact: Contact) {
 
 // A touch has only one winner, so if several could carry on with it, it goes as any tie does.
 fn Contest.next_carrier(self, contact: Contact) -> Id? {
+  claim if result is some(id) { @running.has(id) and @running[id].can_carry_on(contact) }
+
   for id, each in @running {
     if each.can_carry_on(contact) { return id }
   }
@@ -305,8 +327,20 @@ fn Contest.next_carrier(self, contact: Contact) -> Id? {
 
 // Gives a touch that has just landed to a winner, which puts out each attempt that pressed with it.
 fn Contest.carry_on(edit self, winner: Id, contact: Contact) {
+  proved require @running.has(winner) and @running[winner].can_carry_on(contact)
+  proved require @book.is_free(contact.touch)
+
   @book.carry_on(winner, @running[winner].carry_on(@book.now, contact))
   for id, each in @running {
+    invariant only_changes(
+      old @book,
+      @book,
+      (id, was, now) => was.is_possible and now is :out and not _rest.has(id),
+    )
+    invariant every other, attempt in @book.attempts {
+      if attempt.standing.is_possible and attempt.touches.has(contact.touch) { _rest.has(other) }
+    }
+
     if @book.attempts[id].touches.has(contact.touch) {
       @book.record(id, :beaten(winner, each.reading(@book.now)))
     }
@@ -395,9 +429,20 @@ fn Contest.award(edit self, winner: Id) {
     }
   }
 
+  prove every id, each in @running {
+    if is_open(@book, id) or id == winner { carries_as_recorded(each, @book, id) }
+  }
+
   if @book.gesture(winner).announces_start() {
     @book.record(winner, :started)
     @running[winner].start()
+    prove @running[winner].has_started and @book.standing(winner) is :started
+  }
+
+  prove every id, each in @running {
+    if is_open(@book, id) {
+      each.has_started == (@book.attempts[id].standing is :started)
+    }
   }
 
   @running.retain((id, _) => is_open(@book, id))

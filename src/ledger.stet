@@ -91,11 +91,18 @@ pub spec fn has_all_touches(defined: [Gesture], attempt: Attempt) -> Bool {
   attempt.touches.size == presses_in(defined[attempt.gesture].steps)
 }
 
-pub spec fn beats(attempts: [Attempt], winner: Int, loser: Int) -> Bool {
+pub spec fn beats(
+  attempts: [Attempt],
+  carries: Map<Touch, Carry>,
+  winner: Int,
+  loser: Int,
+) -> Bool {
   attempts.get(winner) is some(one)
     and attempts.get(loser) is some(other)
     and one.standing.has_won
-    and any touch in one.touches { other.touches.has(touch) }
+    and any touch in other.touches {
+      one.touches.has(touch) or carries.get(touch)?.attempt == winner
+    }
 }
 
 pub spec fn are_holders(attempts: [Attempt], holders: [List<Id>]) -> Bool {
@@ -162,6 +169,32 @@ pub type Ledger {
     }
   }
 
+  // That goes for a touch that a winner carried on with, too: nothing that pressed with it wins.
+  claim every touch, _ in @carries {
+    every attempt in @attempts {
+      if attempt.standing.has_won { not attempt.touches.has(touch) }
+    }
+  }
+
+  // Only a gesture that has started carries on, and only within both limits of its grace.
+  claim every touch, carry in @carries {
+    touch < @touch_count
+      and carry.skip.touch == touch
+      and carry.attempt < @attempts.size
+      and @attempts[carry.attempt].standing is :started | :ended
+      and carry.skip.is_allowed_by(@defined[@attempts[carry.attempt].gesture])
+  }
+
+  // It does so between its start and its finish or cancellation.
+  claim every _, carry in @carries {
+    carry.at <= @now and every notice in @log {
+      if notice.attempt == carry.attempt {
+        (if notice.news is :started { notice.at <= carry.at })
+          and (if notice.news.standing() is :ended { carry.at <= notice.at })
+      }
+    }
+  }
+
   // Before a gesture wins, each rival that it yields to has already gone out.
   claim every index, notice in @log {
     every id, rival in @attempts {
@@ -187,7 +220,7 @@ pub type Ledger {
 
   // An attempt is only said to be beaten by a winner that has one of its touches.
   claim every notice in @log {
-    if notice.news is :beaten(winner, _) { beats(@attempts, winner, notice.attempt) }
+    if notice.news is :beaten(winner, _) { beats(@attempts, @carries, winner, notice.attempt) }
   }
 
   // An attempt is only said to be still waiting for a rival that it was told to wait for.
@@ -326,8 +359,26 @@ pub spec fn is_extended(before: Attempt, after: Attempt, touch: Touch, takes: Bo
     and after.touches == if takes { before.touches + [touch] } else { before.touches }
 }
 
+// The touch has landed, and belongs to no winner.
+pub spec fn Ledger.is_free(self, touch: Touch) -> Bool {
+  touch < @touch_count and not @carries.has(touch) and every attempt in @attempts {
+    if attempt.standing.has_won { not attempt.touches.has(touch) }
+  }
+}
+
+// A winner has carried on with one of its touches.
+pub spec fn Ledger.is_overtaken(self, attempt: Attempt) -> Bool {
+  any touch in attempt.touches { @carries.has(touch) }
+}
+
 // Gives a touch that has just landed to a winner whose finger had skipped.
 pub fn Ledger.carry_on(edit self, id: Id, skip: Skip) {
+  proved require id < @attempts.size and @standing(id) is :started
+  proved require skip.is_allowed_by(@gesture(id)) and @is_free(skip.touch)
+  claim every touch: Touch {
+    @carrier(touch) == if touch == skip.touch { id } else { (old self).carrier(touch) }
+  }
+
   @carries[skip.touch] = Carry { at: @now, attempt: id, skip }
 }
 
@@ -345,6 +396,7 @@ pub spec fn Ledger.has_lost_a_touch(self, attempt: Attempt) -> Bool {
 
 pub spec fn Ledger.may_win(self, id: Id) -> Bool {
   not @has_lost_a_touch(@attempts[id])
+    and not @is_overtaken(@attempts[id])
     and not waits_in_vain(@defined, @attempts, @log, @attempts[id])
     and every other in @attempts {
       (if are_rivals(@attempts[id], other) { not other.standing.has_won })
@@ -508,7 +560,7 @@ pub fn Ledger.record(edit self, id: Id, news: News) {
   proved require id < @attempts.size and may_follow(@standing(id), news.standing())
   proved require if news is :matched(_) { has_all_touches(@defined, @attempts[id]) }
   proved require if news is :won { @may_win(id) }
-  proved require if news is :beaten(winner, _) { beats(@attempts, winner, id) }
+  proved require if news is :beaten(winner, _) { beats(@attempts, @carries, winner, id) }
   proved require if news is :stranded(rival, _) { @depends_on(id, rival) }
   claim @attempts.size == old @attempts.size
   claim every each, attempt in @attempts {

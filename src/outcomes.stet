@@ -26,6 +26,7 @@ pub type Index {
   claim @book.is_decided()
   claim are_histories(@book, @histories)
   claim are_losses(@book, @losses)
+  claim every id in 0..@book.attempts.size { (@carries.get(id) else []) == carries_of(@book, id) }
 
 pub fn Index.new(book: Ledger) -> Index {
   proved require book.is_decided()
@@ -38,9 +39,10 @@ pub fn Index.new(book: Ledger) -> Index {
 pub fn Index.outcome(self, touch: Touch) -> Outcome {
   proved require touch < @book.touch_count
 
-  // The winner that's named is the one and only attempt that won with this touch.
+  // The winner that's named is the one and only attempt that won or carried on with this touch.
   claim every id, attempt in @book.attempts {
-    result.winner.names(id) == (attempt.standing.has_won and attempt.touches.has(touch))
+    result.winner.names(id)
+      == (attempt.standing.has_won and (attempt.touches.has(touch) or @book.carrier(touch) == id))
   }
 
   claim match result.winner {
@@ -93,13 +95,20 @@ spec fn is_awaited(book: Ledger, winner: Int, loss: Notice) -> Bool {
     and is_told_to_wait(book.defined, attempt, rival)
 }
 
-// If it started, then that's shown with its one finish or cancellation.
+// If it started, then that's shown with each time that it carried on, and its one finish or
+// cancellation.
 spec fn Win.announced_rightly(self, book: Ledger) -> Bool {
   id = @won.attempt
-  Announced { start, end, .. } = @announced else return times(book.log, id, :started) == 0
+  Announced { start, carries, end } = @announced else return times(book.log, id, :started) == 0
   is_logged(book, start, id, :started)
     and is_logged(book, end, id, :ended)
     and @won.at <= start.at <= end.at
+    and carries == carries_of(book, id)
+    and every carry in carries { start.at <= carry.at <= end.at }
+}
+
+spec fn carries_of(book: Ledger, id: Int) -> [Carry] {
+  book.carries.values().filter(carry => carry.attempt == id)
 }
 
 spec fn is_logged(book: Ledger, notice: Notice, id: Int, standing: Standing) -> Bool {

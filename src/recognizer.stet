@@ -59,6 +59,7 @@ pub fn Instant.order(self) -> (Ms, Int) { (@at, Int(@phase)) }
 pub fn Recognizer.new(gesture: Gesture, at: Ms, first: Contact) -> Recognizer {
   proved require gesture.is_playable()
   claim result.gesture == gesture and result.touches == [first.touch] and result.is_quiet_until(at)
+  claim result.carried.size == 0 and not result.has_started
 
   Recognizer {
     gesture,
@@ -79,6 +80,7 @@ pub fn Recognizer.holds(self, touch: Touch) -> Bool { @fingers.any(each => each.
 // Tells it that it has won, and that its start has been announced.
 pub fn Recognizer.start(edit self) {
   proved require @has_matched()
+  claim @has_started
 
   @has_started = true
 }
@@ -158,6 +160,14 @@ pub fn Recognizer.ring(edit self, now: Instant) {
   claim if (old self).is_quiet_until(now.at) { @is_quiet_until(now.at) }
   claim @touches == old @touches and @steps_done >= old @steps_done
 
+  // Time can't fault it while its finger is off, and finishes the step just when the grace is up.
+  claim if old @gap is some(gap) {
+    succeeds
+      and @steps_done
+        == old @steps_done
+          + Int(now.phase is :limits_expire and now.at.units == gap.at.units + gap.grace.time.units)
+  }
+
   if @alarm() != now { return }
   if @gap is some(gap) { return @finish_gap(now.at, gap) }
   if @step().within is some(limit) { fail Fault.timed_out(limit) }
@@ -191,6 +201,13 @@ pub fn Recognizer.can_carry_on(self, contact: Contact) -> Bool {
 // Follows this touch in place of the one that lifted. It comes before the landing is observed.
 pub fn Recognizer.carry_on(edit self, at: Ms, contact: Contact) -> Skip {
   proved require @can_carry_on(contact) and @is_quiet_until(at)
+  claim @is_quiet_until(at) and @carried == old @carried + [contact.touch]
+
+  // The skip is measured from the lift to this landing, and is within both limits of its step.
+  claim result.touch == contact.touch and result.is_allowed_by(@gesture)
+  claim old @gap is some(gap)
+    and result.away == distance(gap.lifted.point, contact.point)
+    and result.elapsed.units == at.units - gap.at.units
 
   gap = @gap.take() else panic("its finger is off the glass")
   @fingers.push(Finger(contact))
@@ -204,6 +221,16 @@ pub fn Recognizer.observe(edit self, at: Ms, change: Change) {
   claim if fails fault { fault.is_fair() }
   claim if (old self).is_quiet_until(at) { @is_quiet_until(at) }
   claim @touches == old @touches and old @steps_done <= @steps_done <= old @steps_done + 1
+
+  // No finger can fault it while its own is off the glass.
+  claim if old @gap is not none { succeeds }
+
+  // A gap begins when one of its own fingers lifts, and has the place where that was last seen.
+  claim if @gap is some(gap) and @gap != old @gap {
+    gap.at == at and change == :lift(gap.lifted.touch) and any finger in old @fingers {
+      finger.touch == gap.lifted.touch and finger.now == gap.lifted.point
+    }
+  }
 
   if @is_complete() { return }
   match change {
