@@ -134,14 +134,19 @@ fn Index.win(self, id: Id) -> Win {
 
   proof ledger.times_keep_the_rules(@book)
   matched = @notice(id, :matched)
-  announced = if @book.standing(id) is :won {
-    none
-  } else {
-    carries = @carries.get(id) else []
-    Announced { start: @notice(id, :started), carries, end: @notice(id, :ended) }
-  }
+  announced = if @book.standing(id) is :won { none } else { @announced(id) }
 
   Win { matched, waits: @waits(matched), won: @notice(id, :won), announced }
+}
+
+fn Index.announced(self, id: Id) -> Announced {
+  proved require id < @book.attempts.size and @book.attempts[id].standing is :ended
+  claim is_logged(@book, result.start, id, :started) and is_logged(@book, result.end, id, :ended)
+  claim result.carries == carries_of(@book, id)
+  claim every carry in result.carries { result.start.at <= carry.at <= result.end.at }
+
+  carries = @carries.get(id) else []
+  Announced { start: @notice(id, :started), carries, end: @notice(id, :ended) }
 }
 
 fn Index.waits(self, matched: Notice) -> List<Notice> {
