@@ -398,7 +398,8 @@ pub fn play(defined: [Gesture], points: [Tick], horizon: Int) -> Outcome {
     }
 
     if carrier is some(winner) {
-      story.append(beat_rivals(defined, fates, edit states, winner, ticks, now, tick.time))
+      time = tick.time
+      story.append(beat_rivals(defined, fates, edit states, winner, ticks, now, time))
     }
 
     // The clock stops at the last point or the last timer, whichever is later.

@@ -314,6 +314,30 @@ test "a cancellation that only a waiting gesture feels has its own time in the m
   ])
 }
 
+test "a win that a skip brings about has the skip's time in the model too" {
+  lift = Step { kind: :lift, goal: 0 }
+  ending = Step { ..lift, grace: Grace { time: 6, near: 1 } }
+  defined = [
+    Gesture { steps: [Step { kind: :move, goal: 1 }, ending], start: 1, yields_to: [], resting: 9 },
+    Gesture {
+      steps: [lift, Step { kind: :press, goal: 0 }],
+      start: none,
+      yields_to: [],
+      resting: 9,
+    },
+    Gesture { steps: [lift], start: none, yields_to: [1], resting: 9 },
+  ]
+
+  expect_agreement(defined, [
+    Tick { time: 0, cause: :down(0), glass: Map.of_pairs([(0, (0, 0))]) },
+    Tick { time: 1, cause: :moves, glass: Map.of_pairs([(0, (1, 0))]) },
+    Tick { time: 2, cause: :down(1), glass: Map.of_pairs([(0, (1, 0)), (1, (9, 0))]) },
+    Tick { time: 3, cause: :up(1), glass: Map.of_pairs([(0, (1, 0))]) },
+    Tick { time: 4, cause: :up(0), glass: Map() },
+    Tick { time: 7, cause: :down(2), glass: Map.of_pairs([(2, (1, 0))]) },
+  ])
+}
+
 // Chance may miss a boundary, so this falls short of each one, meets it and passes it.
 test "every goal and limit has its boundary where the model's is" {
   step = each(
