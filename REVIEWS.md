@@ -43,3 +43,54 @@ examples/forgiving.gestures unless they say otherwise, and `/` separates a trace
    that's cut within its last number, so that `90 up a 201 300` ends in `30`, turns a tap into a drag.
 9. **A step with no `within` slows a long session** (README.md's Speed). With a double tap whose second
    press is `press near 20px`, and `allow resting`, 5,000 scattered taps take 3 s and 20,000 take 14 s.
+
+## 2027-01-08, at 9027845
+**No bug found.** This review looked where the one above didn't.
+
+### What was tried
+- **Whether the fingers really did each step.** A separate model, which ticks through every millisecond,
+  played 400,000 random traces against 10,000 random gesture files. They had every step and limit, chains
+  of yields, several points in an instant, cancels, skips and clipped ends. It agreed with the reports on
+  each winner, time, wait and skip, on each loser's kind of reason and line, and on each distance or angle
+  that broke a limit. It follows README.md and NOTES.md, but was written after reading the code.
+- The same traces with times that count from 1970, fractions, and places near the edge of the range gave
+  the same verdicts and measurements.
+- Files and arguments: links, a folder, names that aren't UTF-8 or begin with a dash, `-` twice, a pipe that
+  stalls for 70 s, 5,000 files at once, files joined with `cat`, and a full disk (a message, and exit 101).
+- Text: keywords and `a=b` as names, other scripts and emoji, a byte order mark, tabs, a repeated yield,
+  and circles of yields. README.md's first report, its tally and its `--try` run are as printed.
+- Large inputs: 10 million points (4 s and 1.2 GB), and 1,000 combinations over 900 recordings (7 s). Each
+  of these took under 1 s: a chain of 5,000 yields, a gesture of 100,000 steps, 20,000 taps against
+  gestures of 1 to 20 taps, 600,000 moves at one instant, and 50,000 traces with long labels.
+
+### For the owner to decide
+These are in addition to the nine above, and are written in the same way. The most harmful is first.
+
+1. **A drag away from a thumb that has just come to rest is a zoom.** This is read as `zoom_in`, but as
+   `drag` if the finger lands at 400ms:
+   `0 down t 20 700 / 200 down a 200 300 / 600 move a 260 240 / 900 up a / 2000 up t`.
+   A `spread` can't ask that both fingers move.
+2. **A skip turns a zoom or a hold into another action,** and `lift for` can't be used with two fingers
+   down or before `start`.
+   - This zoom is `zoom_in drag`: `0 down a 200 300 / 20 down b 300 300 / 200 move b 360 300 / 400 up b /
+     430 down b 362 300 / 600 move b 420 300 / 800 up a / 800 up b`.
+   - This long press is a `double_tap`: `0 down a 200 300 / 800 up a / 830 down a 201 300 / 1600 up a`.
+   - This resting thumb is a `tap`: `0 down t 20 700 / 5000 up t / 5030 down t 21 700 / 5400 up t`.
+3. **Two fingers that slide side by side can zoom, if the recorder gives each its own time.** With
+   examples/standard.gestures this is `zoom_in`, but has no winner if both moves are at 100ms:
+   `0 down a 200 300 / 20 down b 300 300 / 100 move b 332 300 / 101 move a 232 300 / 300 up a / 300 up b`.
+4. **A thumb's twitch can let a gesture win with a touch that was cancelled on an earlier line.** An
+   instant's moves all count where the first does, so `b` moves before the cancel here. It's read as
+   `zoom_in (cancelled)`, but as `drag` without the thumb's move: `0 down t 20 700 / 1000 down a 200 300 /
+   1050 down b 300 300 / 1200 move t 21 700 / 1200 cancel a / 1200 move b 360 300 / 1300 up b / 1400 up t`.
+5. **A broken recording can skew a score with no warning.**
+   - One lost lift, with examples/standard.gestures, loses every later tap. This is `long_press (cancelled)`:
+     `0 down x 0 0 / 1000 down a 200 300 / 1050 up a / 2000 down b 200 300 / 2050 up b`.
+   - Under `meant (nothing)`, a trace with no points is right, and so is one clipped before its drag starts:
+     `0 down a 200 300 / 100 move a 200 400`.
+   - When files are joined with `cat`, one with no `trace` or `meant` line and later times becomes part of
+     the trace before it, so a right `tap` is read as `tap tap`.
+6. **Trying a `let` that no gesture uses says `best: as written`,** as if no value could help. Put
+   `let tremor = 10px` above examples/standard.gestures, and try `tremor=30px` on examples/shaky.trace.
+7. **A right-to-left mark (U+200F) in a trace's name refuses the file,** with `this line has a control
+   character`. It can't be seen, and often comes with pasted Hebrew or Arabic. No written rule gives this.
