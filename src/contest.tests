@@ -202,10 +202,18 @@ test "a resting finger can finish a drag whose finger is off, but can't cancel i
     == ["100 drag/1 restless(0, 70, 5)", "{finish} drag/0 finished"]
 }
 
-test "a lift before the start has no grace, even if it brings the start about" {
-  (steps, time) = each(("move 200px", 100), ("lift; press within 20ms", 120))
+test "a lift before the start has its grace only if it brings the start about" {
+  (steps, start, finish) = each(("move 200px", 100, 150), ("lift; press within 20ms", 120, 120))
   expect story("{skipping} yield to other; gesture other; press; {steps}", skipped)[1..]
-    == ["{time} drag/0 won", "{time} drag/0 started", "{time} drag/0 finished"]
+    == ["{start} drag/0 won", "{start} drag/0 started", "{finish} drag/0 finished"]
+}
+
+test "a lift is plain if something later in its instant brings the start about" {
+  defined = "{skipping} allow resting 5px; yield to two; gesture two; press; press; lift; wait 9ms"
+  ending = each("100 up b", "100 cancel b", "100 down c 20 0")
+  points = "0 down a 0 0; 1 down b 90 0; 5 move a 20 0; 100 up a; {ending}"
+  expect story(defined, points).filter(line => line.contains(" drag/0 "))
+    == ["100 drag/0 won", "100 drag/0 started", "100 drag/0 finished"]
 }
 
 test "a lift whose own move brings the start about has its grace" {

@@ -761,7 +761,7 @@ test "a thumb may rest through a skip, and finishes the drag if it slides" with 
   })
 }
 
-test "a lift is plain before the start, and has its grace after it" with scenarios {
+test "a lift has its grace if it brings the start about, or comes after it" with scenarios {
   defined = """
     gesture drag
       press
@@ -798,14 +798,15 @@ test "a lift is plain before the start, and has its grace after it" with scenari
         matched at 100ms: moved 50px, needs 10px (line 3)
         waited until 200ms for swipe
         started at 200ms
-        finished at 200ms
+        carried on at 230ms: touch 2 landed 0px away after 30ms (line 5)
+        finished at 310ms
       out:
         swipe  200ms  touch 1 lifted too soon: moved 50px, needs 80px (line 10)
     touch 2: finger a, down at 230ms
-      no winner
+      winner: drag (from touch 1)
       out:
-        drag   260ms  touch 2 lifted too soon: moved 0px, needs 10px (line 3)
-        swipe  260ms  touch 2 lifted too soon: moved 0px, needs 80px (line 10)
+        drag   230ms  drag (from touch 1) won first: moved 0px, needs 10px (line 3)
+        swipe  230ms  drag (from touch 1) won first: moved 0px, needs 80px (line 10)
     meant drag: right
 
     == a lift after the start ==
@@ -891,5 +892,206 @@ test "a grace with no start, or with two fingers down, is a mistake at its line"
   with_tool(() => {
     expect run_with("{opening}\n  lift for 50ms near 30px\n", "0 down a 0 0\n50 up a\n")
       == CommandResult { exit_code: 1, stderr: "gestures: g:{mistake}\n" }
+  })
+}
+
+const drag_and_zoom = """
+  gesture drag
+    press
+    move 24px
+    start
+    lift for 50ms near 30px
+    allow resting 24px
+    yield to zoom_in
+
+  gesture zoom_in
+    press
+    press within 300ms
+    spread 48px
+    start
+    lift
+    allow resting 24px
+  """
+
+test "a drag whose own lift lets it win waits for its finger" with scenarios {
+  input = """
+    trace an early skip
+    meant drag
+    0 down a 200 300
+    100 move a 200 340
+    250 up a 200 400
+    280 down a 200 404
+    600 up a 200 500
+    trace a late skip beside a thumb
+    meant drag
+    0 down t 20 700
+    200 down a 200 300
+    400 move a 240 300
+    900 up a 260 330
+    930 down a 262 330
+    1400 up a 330 380
+    2000 up t
+    trace a short drag that stays off
+    meant drag
+    0 down a 200 300
+    100 move a 200 340
+    250 up a
+    trace cancelled after an early skip
+    meant drag
+    0 down a 200 300
+    100 move a 200 340
+    250 up a
+    280 down a 200 340
+    400 cancel a
+    """
+  expected = """
+    == an early skip ==
+    touch 1: finger a, down at 0ms
+      winner: drag, certain at 250ms
+        matched at 100ms: moved 40px, needs 24px (line 3)
+        waited until 250ms for zoom_in
+        started at 250ms
+        carried on at 280ms: touch 2 landed 4px away after 30ms (line 5)
+        finished at 650ms
+      out:
+        zoom_in  250ms  touch 1 lifted too soon: no press in 250ms (line 11)
+    touch 2: finger a, down at 280ms
+      winner: drag (from touch 1)
+      out:
+        drag     280ms  drag (from touch 1) won first: moved 0px, needs 24px (line 3)
+        zoom_in  280ms  drag (from touch 1) won first: no press in 0ms (line 11)
+    meant drag: right
+
+    == a late skip beside a thumb ==
+    touch 1: finger t, down at 0ms
+      no winner
+      out:
+        drag     400ms  touch 2 wasn't resting: it moved 40px, limit 24px (line 3)
+        zoom_in  900ms  touch 2 lifted too soon: spread 2.39px, needs 48px (line 12)
+    touch 2: finger a, down at 200ms
+      winner: drag, certain at 900ms
+        matched at 400ms: moved 40px, needs 24px (line 3)
+        waited until 900ms for zoom_in (from touch 1)
+        waited until 500ms for zoom_in
+        started at 900ms
+        carried on at 930ms: touch 3 landed 2px away after 30ms (line 5)
+        finished at 1450ms
+      out:
+        zoom_in  500ms  time ran out: no press in 300ms (line 11)
+    touch 3: finger a, down at 930ms
+      winner: drag (from touch 2)
+      out:
+        drag     930ms  drag (from touch 2) won first: moved 0px, needs 24px (line 3)
+        zoom_in  930ms  drag (from touch 2) won first: no press in 0ms (line 11)
+    meant drag: right
+
+    == a short drag that stays off ==
+    touch 1: finger a, down at 0ms
+      winner: drag, certain at 250ms
+        matched at 100ms: moved 40px, needs 24px (line 3)
+        waited until 250ms for zoom_in
+        started at 250ms
+        finished at 300ms
+      out:
+        zoom_in  250ms  touch 1 lifted too soon: no press in 250ms (line 11)
+    meant drag: right
+
+    == cancelled after an early skip ==
+    touch 1: finger a, down at 0ms
+      winner: drag, certain at 250ms
+        matched at 100ms: moved 40px, needs 24px (line 3)
+        waited until 250ms for zoom_in
+        started at 250ms
+        carried on at 280ms: touch 2 landed 0px away after 30ms (line 5)
+        cancelled at 400ms: the system cancelled touch 2 (line 5)
+      out:
+        zoom_in  250ms  touch 1 lifted too soon: no press in 250ms (line 11)
+    touch 2: finger a, down at 280ms
+      winner: drag (from touch 1)
+      out:
+        drag     280ms  drag (from touch 1) won first: moved 0px, needs 24px (line 3)
+        zoom_in  280ms  drag (from touch 1) won first: no press in 0ms (line 11)
+    meant drag: read as drag (cancelled)
+
+    """
+  with_tool(() => {
+    expect run_with(drag_and_zoom, input) == CommandResult { stdout: expected }
+  })
+}
+
+test "a lift is plain if the drag is still waiting after it, or a rival wins by it" with scenarios {
+  defined = """
+    gesture drag
+      press
+      move 10px
+      start
+      lift for 50ms near 30px
+      yield to flick_and_tap
+      yield to swipe
+
+    gesture flick_and_tap
+      press
+      move 10px down
+      lift within 150ms
+      press within 20ms
+      lift
+
+    gesture swipe
+      press
+      move 80px left within 250ms
+      lift
+    """
+  input = """
+    trace still waiting after the lift
+    0 down a 0 0
+    100 move a 0 50
+    200 up a
+    230 down a 0 50
+    260 up a
+    trace a rival wins by the lift
+    meant swipe
+    0 down a 200 0
+    100 move a 100 0
+    200 up a
+    230 down a 100 0
+    260 up a
+    """
+  expected = """
+    == still waiting after the lift ==
+    touch 1: finger a, down at 0ms
+      winner: drag, certain at 220ms
+        matched at 100ms: moved 50px, needs 10px (line 3)
+        waited until 220ms for flick_and_tap
+        waited until 200ms for swipe
+        started at 220ms
+        finished at 220ms
+      out:
+        swipe          200ms  touch 1 lifted too soon: moved 50px, needs 80px (line 18)
+        flick_and_tap  220ms  time ran out: no press in 20ms (line 13)
+    touch 2: finger a, down at 230ms
+      no winner
+      out:
+        drag           260ms  touch 2 lifted too soon: moved 0px, needs 10px (line 3)
+        flick_and_tap  260ms  touch 2 lifted too soon: moved 0px, needs 10px (line 11)
+        swipe          260ms  touch 2 lifted too soon: moved 0px, needs 80px (line 18)
+
+    == a rival wins by the lift ==
+    touch 1: finger a, down at 0ms
+      winner: swipe, certain at 200ms
+        matched at 200ms: touch 1 lifted after 100ms (line 19)
+      out:
+        flick_and_tap  100ms  touch 1 veered 90deg from down, limit 45deg (line 11)
+        drag           200ms  swipe won first: touch 1 lifted after 100ms (line 5)
+    touch 2: finger a, down at 230ms
+      no winner
+      out:
+        drag           260ms  touch 2 lifted too soon: moved 0px, needs 10px (line 3)
+        flick_and_tap  260ms  touch 2 lifted too soon: moved 0px, needs 10px (line 11)
+        swipe          260ms  touch 2 lifted too soon: moved 0px, needs 80px (line 18)
+    meant swipe: right
+
+    """
+  with_tool(() => {
+    expect run_with(defined, input) == CommandResult { stdout: expected }
   })
 }
