@@ -435,7 +435,11 @@ pub fn play(defined: [Gesture], points: [Tick], horizon: Int) -> Outcome {
       story.push(News { time, attempt: winner, what: "won" })
       states[winner] = if defined[fates[winner].gesture].start is none { :over } else { :started }
       story.append(beat_rivals(defined, fates, edit states, winner, ticks, now, time))
-      if states[winner] == :started { story.push(News { time, attempt: winner, what: "started" }) }
+      if states[winner] != :started { continue }
+      story.push(News { time, attempt: winner, what: "started" })
+
+      // If its own lift let it win, the start counts as coming before this tick.
+      _ = fates[winner].skip(defined[fates[winner].gesture], ticks, now, is_free: false)
     }
 
     for id, fate in fates {

@@ -412,6 +412,33 @@ fn reported_reading(definitions: Str, recording: Str) -> Text {
   report.mark_line(mark).trim_end().cut_text("read as ").1 else "(nothing)"
 }
 
+const forgiving: [u8] = embed "../examples/forgiving.gestures"
+
+// This goes by what the hand meant, and not by the rules that the program and the model share.
+test "a forgiving drag that's under way is never dropped by a skip, whenever that comes" (
+  seed: u64,
+) {
+  var rng = random.new(seed)
+  for _ in 0..10 {
+    lift = 550 + rng.below(600)
+    back = lift + rng.below(51)
+    var lines: List<(Int, Text)> = [
+      (500, "down a 200 300"),
+      (550, "move a 200 340"),
+      (lift, "up a 200 400"),
+      (back, "down a 200 {400 + rng.below(31)}"),
+      (1300, "up a 200 500"),
+    ]
+
+    if rng.below(2) == 0 {
+      lines.extend([(rng.below(lift), "down t 20 700"), (3000, "up t")])
+    }
+
+    recording = lines.sorted_by(line => line.0).map(((time, what)) => "{time} {what}").join("\n")
+    expect reported_reading(forgiving.utf8_lossy(), recording) == "drag"
+  }
+}
+
 test "tried values score as they would if they were written into the file" (seed: u64) {
   var rng = random.new(seed)
   var named = gestures_text(random_gestures(edit rng))
