@@ -24,6 +24,7 @@
 13. A gesture carries on only with a finger that lands within both limits of its `lift for … near …`.
     That touch then belongs to it, for rule 1.
 14. Nothing cancels a gesture while it waits for its finger to come back.
+15. A gesture whose own lift lets it win survives a skip, just as if it had started earlier.
 
 ## Other rules
 - A finger stays where it was last seen until its next point. Nothing is interpolated, and y grows
@@ -50,7 +51,7 @@
   carries on with that finger, the attempt that pressed with it is out, since the winner "won first".
 - Every attempt that begins with a touch that a winner carries on with is out because that "won first",
   even one that's a lone `press`, that the winner yields to, or that a resting finger would put out.
-- A lift that itself lets a gesture win, by putting a rival out, comes before the start, so it's plain.
+- A lift at `lift for` is plain if it's something later that lets the gesture win, even at that instant.
 - Each skip is measured from the latest lift. Carrying on doesn't begin the step again, or change where
   a resting finger is measured from.
 - A finger that lands too far away during a skip finishes the gesture even with `allow resting`. A

@@ -201,6 +201,26 @@ fn Contest.observe(edit self, event: Event) {
   }
 
   @settle()
+  if event.change is :lift(_) { @settle_lift() }
+}
+
+// A lift may bring its own gesture's start about, so it's only once the winners are known that it
+// can be taken as plain.
+fn Contest.settle_lift(edit self) {
+  proved require @is_settled()
+  claim @is_settled()
+
+  // Only a gesture that has started is left waiting for its finger to come back.
+  claim every _, each in @running { each.gap is none or each.has_started }
+
+  for _, edit each in @running {
+    invariant @has_noted_matches() and @has_noted_finishes()
+    invariant every other, state in @running {
+      state.gap is none or state.has_started or _rest.has(other)
+    }
+
+    each.settle_lift(@book.now)
+  }
 }
 
 // Stops every attempt that holds a touch that the system has cancelled, even one that has done all

@@ -26,10 +26,10 @@ pub type Recognizer {
   claim if @steps_done >= @gesture.steps_to_win() { @touches.size == presses_in(@gesture.steps) }
   claim every finger in @fingers { @touches.has(finger.touch) or @carried.has(finger.touch) }
 
-  // It waits for a finger to come back only after its start, and within its own step's grace.
+  // It waits for a finger to come back only once it has matched, and within its own step's grace.
   claim if @has_started { @steps_done >= @gesture.steps_to_win() }
   claim if @gap is some(gap) {
-    @has_started
+    @steps_done >= @gesture.steps_to_win()
       and @gesture.steps.get(@steps_done) is some(step)
       and step.action == :lift(gap.grace)
   }
@@ -85,6 +85,16 @@ pub fn Recognizer.start(edit self) {
   @has_started = true
 }
 
+// Tells it that all who could win by a lift have won. If it still hasn't started, its own is plain.
+pub fn Recognizer.settle_lift(edit self, at: Ms) {
+  claim @gap == if @has_started { old @gap } else { none }
+  claim @has_matched() == (old self).has_matched() and @touches == old @touches
+  claim if @has_started { identical(self, old self) }
+  claim if (old self).is_quiet_until(at) { @is_quiet_until(at) }
+
+  if @gap is not none and not @has_started { @finish_gap(at) }
+}
+
 fn Recognizer.step(self) -> Step { @gesture.steps[@steps_done] }
 
 // Says how far it has got with the step that it's on.
@@ -100,6 +110,7 @@ fn Recognizer.progress(self, now: Ms) -> Progress {
       :awaiting_nearer_press(touch, away, limit)
     }
     :press(_) => :awaiting_press(elapsed)
+    :lift(_) if @gap is some(gap) => :lifted(gap.lifted.touch, gap.at - @step_began)
     :lift(_) => :awaiting_lift(elapsed)
     :wait(goal) => :waited(elapsed, goal)
     :move(goal, _) => :moved(@least_travel(), goal)
@@ -169,7 +180,7 @@ pub fn Recognizer.ring(edit self, now: Instant) {
   }
 
   if @alarm() != now { return }
-  if @gap is some(gap) { return @finish_gap(now.at, gap) }
+  if @gap is not none { return @finish_gap(now.at) }
   if @step().within is some(limit) { fail Fault.timed_out(limit) }
   @finish_step(now.at, @progress(now.at))
 }
@@ -195,7 +206,7 @@ pub fn Recognizer.try_press(edit self, at: Ms, contact: Contact) -> Bool {
 // Whether a touch that's landing could be its finger coming back. If it were too late, the alarm
 // would have ended the gap.
 pub fn Recognizer.can_carry_on(self, contact: Contact) -> Bool {
-  @gap is some(gap) and gap.reaches(contact.point)
+  @gap is some(gap) and @has_started and gap.reaches(contact.point)
 }
 
 // Follows this touch in place of the one that lifted. It comes before the landing is observed.
@@ -267,7 +278,7 @@ fn Recognizer.on_lift(edit self, at: Ms, touch: Touch) {
   point = @fingers.first_where(finger => finger.touch == touch)?.now else return
   :lift(allowed) = @step().action else fail Fault.lifted_early(touch)
   @fingers.retain(finger => finger.touch != touch)
-  if @has_started and allowed is some(grace) {
+  if @has_matched() and allowed is some(grace) {
     @gap = Frozen.of(Gap { lifted: Contact { touch, point }, at, grace })
   } else {
     @finish_step(at, :lifted(touch, at - @step_began))
@@ -279,23 +290,21 @@ fn Recognizer.watch_gap(edit self, at: Ms, gap: Gap, change: Change) {
   proved require @gap == gap
 
   match change {
-    :land(contact) if not gap.reaches(contact.point) => @finish_gap(at, gap)
+    :land(contact) if not gap.reaches(contact.point) => @finish_gap(at)
     :land(contact) => @resting.push(Finger(contact))  // Another winner has carried on with it.
     :move(contacts) => {
       follow(edit @resting, contacts)
-      if @gesture.resting is some(limit) and beyond(@resting, limit) is not none {
-        @finish_gap(at, gap)
-      }
+      if @gesture.resting is some(limit) and beyond(@resting, limit) is not none { @finish_gap(at) }
     }
     :lift(_) | :cancel(_) => {}
   }
 }
 
 // The finger hasn't come back, so its lift completes the step after all.
-fn Recognizer.finish_gap(edit self, at: Ms, gap: Gap) {
-  proved require @gap == gap
+fn Recognizer.finish_gap(edit self, at: Ms) {
+  proved require @gap is not none
 
-  @finish_step(at, :lifted(gap.lifted.touch, gap.at - @step_began))
+  @finish_step(at, @progress(at))
 }
 
 // Every open attempt comes here at every move, so the call itself is worth saving.
