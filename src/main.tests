@@ -1095,3 +1095,43 @@ test "a lift is plain if the drag is still waiting after it, or a rival wins by 
     expect run_with(defined, input) == CommandResult { stdout: expected }
   })
 }
+
+const tap_and_spare = """
+  let tremor = 10px
+  let spare = 10px
+
+  gesture tap
+    press
+    lift within 400ms drift tremor
+
+  """
+
+test "a label above the first `trace` line is a mistake at its own line" with scenarios {
+  recorded = "# recorded on Monday\nmeant tap\n\ntrace one\n0 down a 0 0\n50 up a\n"
+  refusal = "gestures: t.trace:2: this label belongs under its `trace` line\n"
+  with_tool(() => {
+    write_file("g", tap_and_spare)
+    write_file("t.trace", recorded)
+    expect run_command("{each("", "--score", "--try tremor=5px")} g t.trace")
+      == CommandResult { exit_code: 1, stderr: refusal }
+  })
+}
+
+test "a lone label, a named trace with no points and a spare `let` are all accepted"
+    with scenarios {
+  input = "trace untouched\nmeant (nothing)\ntrace shaky\nmeant tap\n0 down a 0 0\n50 up a 15 0\n"
+  expected = """
+    as written: 2 right
+    tremor=20px: 3 right, 1 fixed, 0 broken
+    best: tremor=20px
+    3 of 3 right, 0 unlabelled
+    (nothing): 2 of 2 right
+    tap: 1 of 1 right
+
+    """
+  with_tool(() => {
+    write_file("g", tap_and_spare)
+    write_file("n.trace", "meant (nothing)\n")
+    expect run_command("--try tremor=20px g n.trace -", input) == CommandResult { stdout: expected }
+  })
+}
