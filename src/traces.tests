@@ -167,10 +167,37 @@ test "each trace may say what was meant" {
   expect brush.meant is some([])
 }
 
-test "a label before any `trace` line is the unnamed trace's, even if it has no points" {
-  traces = traces_in("meant tap\n{each("", "0 down a 0 0\n")}trace next")
+test "a label before any `trace` line is the unnamed trace's, if that has points or is alone" {
+  traces = traces_in("meant tap\n0 down a 0 0\ntrace next")
   expect traces.map(each => each.name) == ["file", "next"]
   expect traces[0].meant == ["tap"] and traces[1].meant is none
+  expect traces_in("meant tap") == [Trace { name: "file", meant: ["tap"] }]
+}
+
+test "a label is refused unless it opens a trace that the file really has, wherever it stands" {
+  // Each letter is a line: T begins a trace, M is a label, P is a point and # is a comment.
+  shape = List.filled_by(5, _ => each("T", "M", "P", "#")).join("")
+  var text = ""
+  for index, letter in shape.bytes {
+    text.add(match letter {
+      'T' => "trace file\n"
+      'M' => "meant tap\n"
+      'P' => "0 down f{index} 0 0\n"
+      else => "# note\n"
+    })
+  }
+
+  lines = shape.replace("#", "")
+  if lines.is_empty() or lines.contains("MM") or lines.contains("PM") {
+    expect traces_in(text) fails Mistake { .. }
+  } else if lines.starts_with("MT") {
+    expect mistake_in(text)
+      == "{shape.cut('M').0.size + 1}: this label belongs under its `trace` line"
+  } else {
+    traces = traces_in(text)
+    expect traces.size == lines.count("T") + Int(not lines.starts_with("T"))
+    expect traces.count(each => each.meant is not none) == lines.count("M")
+  }
 }
 
 test "a second, late or empty label is refused" {
