@@ -77,7 +77,7 @@
   argument, means no output.
 - Every name in a `meant` line has to be a defined gesture. `(nothing)` stands alone, and then means
   that nothing should win, even if a gesture has that name.
-- A `meant` line before any `trace` line makes the file's unnamed trace, even if no point follows.
+- A file that has just a `meant` line is one unnamed trace, with no points.
 - Traces that have the same name, or whose file is given twice, are each counted.
 - A `let` that no gesture uses can be tried, and changes nothing.
 - Repeated values count toward the 1,000 combinations, and the file as written doesn't.

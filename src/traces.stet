@@ -60,11 +60,17 @@ pub fn parse(contents: [u8], file_name: Str, defined: [Gesture]) -> List<Trace> 
   }
 
   var builders = List<Builder>()
+  var opening_label: Int? = none  // the line of a label that comes before everything else
   source.each_line(contents, line => {
     if line.words[0] == "trace" {
       if line.words.size == 1 { fail line.mistake("a trace needs a name") }
+      if opening_label is some(number) and builders[0].built.events.is_empty() {
+        fail Mistake { line: number, message: "this label belongs under its `trace` line" }
+      }
+
       builders.push(Builder(line.words[1..].join(" ")))
     } else {
+      if builders.is_empty() and line.words[0] == "meant" { opening_label = line.number }
       if builders.is_empty() { builders.push(Builder(file_name)) }
       edit builder = builders[builders.size - 1]
       if line.words[0] == "meant" { builder.label(line, defined) } else { builder.add(line) }
