@@ -184,9 +184,19 @@ test "a drag with a grace finishes when that's up, even if the trace has ended" 
     == ["150 drag/0 finished", "150.01 drag/1 trace_ended"]
 }
 
-test "a finger that lands too far from the lift finishes it, even if fingers may rest" {
-  expect story(skipping + each("", "allow resting 5px"), "{skipped}; 120 down b 120.01 0")[2..]
-    == ["120 drag/0 finished", "120 drag/1 trace_ended"]
+test "a finger that lands too far from the lift finishes it, unless fingers may rest" {
+  points = "{skipped}; 120 down b 120.01 0"
+  expect story(skipping, points)[2..] == ["120 drag/0 finished", "120 drag/1 trace_ended"]
+  expect story("{skipping} allow resting 5px", points)[2..]
+    == ["120 drag/1 trace_ended", "150 drag/0 finished"]
+}
+
+test "a drag that allows no resting finger finishes when an earlier one takes the landing" {
+  defined = "gesture wide; press; move 10px right; start; lift for 50ms near 30px;"
+    + "allow resting 100px; {skipping}"
+  points = "{skipped}; 105 down b 90 40; 110 move b 90 20; 115 up b; 120 down a 90 10; 200 up a"
+  expect story(defined, points).filter(line => line.ends_with("finished"))
+    == ["120 drag/1 finished", "250 wide/0 finished"]
 }
 
 test "a resting finger can finish a drag whose finger is off, but can't cancel it" {

@@ -1135,3 +1135,86 @@ test "a lone label, a named trace with no points and a spare `let` are all accep
     expect run_command("--try tremor=20px g n.trace -", input) == CommandResult { stdout: expected }
   })
 }
+
+test "a thumb that lands during a skip counts as resting" with scenarios {
+  defined = """
+    gesture drag
+      press
+      move 10px
+      start
+      lift for 50ms near 30px
+      allow resting 8px
+    """
+  input = """
+    trace a thumb lands during a skip
+    meant drag
+    0 down a 200 300
+    100 move a 200 340
+    600 up a 200 420
+    610 down t 20 700
+    630 down a 200 424
+    1000 up a 200 500
+    1500 up t
+    trace the finger never comes back
+    meant drag
+    0 down a 200 300
+    100 move a 200 340
+    600 up a
+    610 down t 20 700
+    1500 up t
+    trace the thumb lands and slides
+    meant drag
+    0 down a 200 300
+    100 move a 200 340
+    600 up a
+    610 down t 20 700
+    620 move t 29 700
+    1500 up t
+    """
+  expected = """
+    == a thumb lands during a skip ==
+    touch 1: finger a, down at 0ms
+      winner: drag, certain at 100ms
+        matched at 100ms: moved 40px, needs 10px (line 3)
+        started at 100ms
+        carried on at 630ms: touch 3 landed 4px away after 30ms (line 5)
+        finished at 1050ms
+    touch 2: finger t, down at 610ms
+      no winner
+      out:
+        drag  1000ms  touch 3 wasn't resting: it moved 76px, limit 8px (line 3)
+    touch 3: finger a, down at 630ms
+      winner: drag (from touch 1)
+      out:
+        drag  630ms  drag (from touch 1) won first: moved 0px, needs 10px (line 3)
+    meant drag: right
+
+    == the finger never comes back ==
+    touch 1: finger a, down at 0ms
+      winner: drag, certain at 100ms
+        matched at 100ms: moved 40px, needs 10px (line 3)
+        started at 100ms
+        finished at 650ms
+    touch 2: finger t, down at 610ms
+      no winner
+      out:
+        drag  1500ms  touch 2 lifted too soon: moved 0px, needs 10px (line 3)
+    meant drag: right
+
+    == the thumb lands and slides ==
+    touch 1: finger a, down at 0ms
+      winner: drag, certain at 100ms
+        matched at 100ms: moved 40px, needs 10px (line 3)
+        started at 100ms
+        finished at 620ms
+    touch 2: finger t, down at 610ms
+      no winner
+      out:
+        drag  1500ms  touch 2 lifted too soon: moved 9px, needs 10px (line 3)
+    meant drag: right
+
+    """
+  with_tool(() => {
+    expect run_with(defined, input) == CommandResult { stdout: expected }
+  })
+}
