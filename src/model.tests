@@ -210,14 +210,14 @@ fn Fate.skip(edit self, gesture: Gesture, ticks: [Tick], now: Int, is_free: Bool
     }
     (:off(since, place), :down(touch)) => {
       away = apart(place, tick.glass[touch])
-      if away > grace.near * 100 {
-        @steps_ended.push(now)
-      } else if is_free {
+      if away <= grace.near * 100 and is_free {
         @finger = :back(touch)
         @taken.push((now, touch))
         elapsed = tick.time - ticks[since].time
         return "touch {touch + 1} landed {number_text(away)}px away after {elapsed}ms"
       }
+
+      check_other_fingers(gesture, [], ticks, began, now) catch _ { @steps_ended.push(now) }
     }
     else => {}
   }

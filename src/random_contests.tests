@@ -430,8 +430,10 @@ test "a forgiving drag that's under way is never dropped by a skip, whenever tha
       (1300, "up a 200 500"),
     ]
 
-    if rng.below(2) == 0 {
-      lines.extend([(rng.below(lift), "down t 20 700"), (3000, "up t")])
+    // A thumb may come to rest before the skip, during it or after it.
+    landings = [rng.below(lift), lift + rng.below(back - lift + 1), back + rng.below(100)]
+    if landings.get(rng.below(4)) is some(landing) {
+      lines.extend([(landing, "down t 20 700"), (3000, "up t")])
     }
 
     recording = lines.sorted_by(line => line.0).map(((time, what)) => "{time} {what}").join("\n")

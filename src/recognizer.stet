@@ -236,6 +236,11 @@ pub fn Recognizer.observe(edit self, at: Ms, change: Change) {
   // No finger can fault it while its own is off the glass.
   claim if old @gap is not none { succeeds }
 
+  // If it allows resting fingers, only one that has strayed too far can make it give up its own.
+  claim if old @gap is not none and @gap is none and @gesture.resting is some(limit) {
+    any finger in @resting { finger.travel() > limit }
+  }
+
   // A gap begins when one of its own fingers lifts, and has the place where that was last seen.
   claim if @gap is some(gap) and @gap != old @gap {
     gap.at == at and change == :lift(gap.lifted.touch) and any finger in old @fingers {
