@@ -1,11 +1,5 @@
 # Notes
 
-## Open questions
-- When a finger lands within the limits of two gestures whose fingers are both off the glass, the ticket
-  would have both carry on, and rule 1 forbids that. The one with the earlier first touch takes it, as
-  in any other tie. The other goes on waiting, and counts that finger as resting. Should the nearer one
-  take it instead?
-
 ## Rules that must always hold
 1. Each touch belongs to at most one winning gesture.
 2. A gesture told to wait for another never wins while that one is still possible.
@@ -54,8 +48,9 @@
 - A lift at `lift for` is plain if it's something later that lets the gesture win, even at that instant.
 - Each skip is measured from the latest lift. Carrying on doesn't begin the step again, or change where
   a resting finger is measured from.
-- A finger that lands too far away during a skip finishes the gesture even with `allow resting`. A
-  resting finger that lifts or is cancelled then changes nothing.
+- A landing that an earlier gesture carries on with is, to any other that's waiting for its finger, like
+  one that's too far away: it counts as resting, or finishes a gesture that has no `allow resting`.
+- A resting finger that lifts or is cancelled during a skip changes nothing.
 - A step that follows `lift for … near …` is a mistake at the line of that `lift`.
 - Without `allow resting`, an attempt that begins while another finger is down is out at once, even if
   `press` is its only step.

@@ -250,7 +250,7 @@ pub fn Recognizer.observe(edit self, at: Ms, change: Change) {
 
   if @is_complete() { return }
   match change {
-    _ if @gap is some(gap) => @watch_gap(at, gap, change)
+    _ if @gap is not none => @watch_gap(at, change)
     :land(contact) => @on_land(contact)
     :move(contacts) => @on_move(at, contacts)
     :lift(touch) => @on_lift(at, touch)
@@ -291,12 +291,13 @@ fn Recognizer.on_lift(edit self, at: Ms, touch: Touch) {
 }
 
 // While its finger is off the glass, other fingers can make it finish early, but never fault it.
-fn Recognizer.watch_gap(edit self, at: Ms, gap: Gap, change: Change) {
-  proved require @gap == gap
+fn Recognizer.watch_gap(edit self, at: Ms, change: Change) {
+  proved require @gap is not none
 
   match change {
-    :land(contact) if not gap.reaches(contact.point) => @finish_gap(at)
-    :land(contact) => @resting.push(Finger(contact))  // Another winner has carried on with it.
+    // It landed too far away, or another winner has carried on with it.
+    :land(_) if @gesture.resting is none => @finish_gap(at)
+    :land(contact) => @resting.push(Finger(contact))
     :move(contacts) => {
       follow(edit @resting, contacts)
       if @gesture.resting is some(limit) and beyond(@resting, limit) is not none { @finish_gap(at) }
