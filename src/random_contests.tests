@@ -4,7 +4,7 @@ import ./contest
 import ./language
 import ./ledger { Carry, Ledger, Notice }
 import ./marks
-import ./model { Gesture, Grace, Kind, News, Place, Step, Tick, Way }
+import ./model { Cause, Gesture, Grace, Kind, News, Place, Step, Tick, Way }
 import ./report
 import ./sweep
 import ./traces
@@ -281,6 +281,37 @@ test "contests of fingers that skip match the model's" (seed: u64) {
     defined = skipping_gestures(edit rng)
     expect_agreement(defined, random_points(edit rng))
   }
+}
+
+// Elsewhere, fingers move only once in an instant. Here they move on both sides of each cancel.
+test "contests with a cancel among an instant's moves match the model's" (seed: u64) {
+  var rng = random.new(seed)
+  var points = List<Tick>(), glass = Map<Int, Place>()
+  for touch in 0..3 {
+    glass[touch] = (rng.below(7), 0)
+    points.push(Tick { time: touch, cause: :down(touch), glass })
+  }
+
+  for time in 3..5 {
+    gone = glass.keys()[rng.below(glass.size)]
+    for cause in [Cause.moves, :cancel(gone), :moves] {
+      if cause == :moves {
+        for _, edit place in glass { place.0 += rng.below(5) - 2 }
+      } else {
+        glass.retain((touch, _) => touch != gone)
+      }
+
+      points.push(Tick { time, cause, glass })
+    }
+  }
+
+  defined = [Kind.pinch, :spread, :move].map(kind => {
+    var steps: List<Step> = [Step { kind, goal: 1 + rng.below(3) }]
+    if kind != :move { steps.insert(0, Step { kind: :press, goal: 0 }) }
+    Gesture { steps, start: steps.size, yields_to: [], resting: small(edit rng) }
+  })
+
+  expect_agreement(defined, points)
 }
 
 // A thumb rests and then slides, while a finger is off the glass and another lands.

@@ -88,6 +88,17 @@ type Builder { built: Trace, fingers: Map<Text, Finger> = Map() }
   claim @built.is_sound()
   claim @fingers.size <= max_fingers
 
+  // No later line adds to or changes what came before a cancel.
+  claim every method { keeps_cancels(old @built.events, @built.events) }
+
+spec fn keeps_cancels(before: [Event], after: [Event]) -> Bool {
+  every index, event in before {
+    if event.change is :cancel(_) {
+      index < after.size and every earlier in 0..=index { after[earlier] == before[earlier] }
+    }
+  }
+}
+
 // `last_event` is the position of the event that has its latest point.
 data Finger { touch: Touch, last_event: Size }
 

@@ -66,7 +66,7 @@ fn interleave(edit rng: Rng, take scripts: List<List<Text>>) -> Text {
   text
 }
 
-test "at one instant, the fingers' first moves are one point, then their second, and so on" (
+test "on each side of a cancel, an instant's first moves are one point, then its second, and so on" (
   seed: u64,
 ) {
   var rng = random.new(seed)
@@ -81,18 +81,31 @@ test "at one instant, the fingers' first moves are one point, then their second,
   })
 
   // Meanwhile, another finger may come and go.
-  stray: List<Text> = ["5 down 3 0 0", "5 move 3 0 0", "5 cancel 3"]
-  scripts.push(stray.first_items(rng.below(4)))
+  stray: List<Text> = [
+    "5 down 3 0 0",
+    "5 move 3 0 0",
+    if rng.below(3) == 0 { "5 up 3" } else { "5 cancel 3" },
+  ]
+  scripts.push(stray.first_items(rng.below(5)))
 
-  text = "0 down 0 0 0\n0 down 1 0 0\n0 down 2 0 0\n{interleave(edit rng, scripts)}"
-  points = changes(text).filter_map(change => {
-    :move(contacts) = change else return none
-    contacts.filter(moved => moved.touch < 3).sorted_by(moved => moved.touch)
-  })
+  instant = interleave(edit rng, scripts)
+  sides = changes("0 down 0 0 0\n0 down 1 0 0\n0 down 2 0 0\n{instant}")
+    .split_where(change => change is :cancel(_))
+  var done = [0, 0, 0]  // each finger's moves on an earlier side
+  for side, lines in instant.split_text("5 cancel 3").list() {
+    written = [0, 1, 2].map(finger => lines.count("move {finger} ") + lines.count("up {finger} "))
+    points = sides[side].filter_map(change => {
+      :move(contacts) = change else return none
+      contacts.filter(moved => moved.touch < 3).sorted_by(moved => moved.touch)
+    })
 
-  for nth in 0..3 {
-    movers = [0, 1, 2].filter(finger => nth < counts[finger])
-    expect (points.get(nth) else []) == movers.map(finger => contact(finger, Px(nth), 0))
+    for nth in 0..3 {
+      movers = [0, 1, 2].filter(finger => nth < written[finger])
+      expect (points.get(nth) else [])
+        == movers.map(finger => contact(finger, Px(done[finger] + nth), 0))
+    }
+
+    for finger, count in written { done[finger] += count }
   }
 }
 
