@@ -19,6 +19,7 @@
     That touch then belongs to it, for rule 1.
 14. Nothing cancels a gesture while it waits for its finger to come back.
 15. A gesture whose own lift lets it win survives a skip, just as if it had started earlier.
+16. No gesture wins by a move that's written after the cancel of one of its touches.
 
 ## Other rules
 - A finger stays where it was last seen until its next point. Nothing is interpolated, and y grows
@@ -30,7 +31,7 @@
 - Within one instant, waits end first, then points arrive in the file's order, and then time limits
   expire. But different fingers' moves at one instant count as one point, which comes where the first
   of them does. If fingers move more than once in an instant, their first moves are one point, their
-  second moves the next, and so on.
+  second moves the next, and so on. The moves on each side of any `cancel` line are grouped apart.
 - A point completes at most one step of an attempt. But the line `up FINGER X Y` is two points, a move
   and then a lift, so it can complete a `move`, `pinch` or `spread` and also the `lift` after it.
 - The durations in a report count from when the step began, except for a skip's.

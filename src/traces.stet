@@ -84,9 +84,16 @@ pub fn parse(contents: [u8], file_name: Str, defined: [Gesture]) -> List<Trace> 
 }
 
 // A trace that's being read, and its fingers that are on the glass.
-type Builder { built: Trace, fingers: Map<Text, Finger> = Map() }
+type Builder {
+  built: Trace,
+  fingers: Map<Text, Finger> = Map(),
+  past_cancels: Size = 0,  // the position after its latest cancel
+}
   claim @built.is_sound()
   claim @fingers.size <= max_fingers
+  claim every index, event in @built.events {
+    if event.change is :cancel(_) { index < @past_cancels }
+  }
 
   // No later line adds to or changes what came before a cancel.
   claim every method { keeps_cancels(old @built.events, @built.events) }
@@ -176,29 +183,32 @@ fn Builder.move(edit self, line: Line, at: Ms, finger: Str, point: Point) {
 
   edit held = @fingers.get(finger) else fail not_down(line, finger)
   contact = Contact { touch: held.touch, point }
-  held.last_event = add_move(edit @built.events, at, contact, after: held.last_event)
+  from = max(held.last_event + 1, @past_cancels)
+  held.last_event = add_move(edit @built.events, at, contact, from)
 }
 
 fn Builder.leave(edit self, line: Line, at: Ms, finger: Str, change: fn(Touch) -> Change) {
   proved require may_come_next(@built.events, at)
 
   held = @fingers.swap_remove(finger) else fail not_down(line, finger)
-  @built.events.push(Event { at, change: change(held.touch) })
+  event = Event { at, change: change(held.touch) }
+  if event.change is :cancel(_) { @past_cancels = @built.events.size + 1 }
+  @built.events.push(event)
 }
 
 fn not_down(line: Line, finger: Str) -> Mistake { line.mistake("finger `{finger}` isn't down") }
 
 // Fingers that move at the same instant share an event. Taken one at a time, two fingers that slide
 // side by side would seem to spread and then pinch. A move joins the instant's first such event
-// that's `after` the finger's latest, so its own points stay in order. Returns the event's
-// position.
-fn add_move(edit events: List<Event>, at: Ms, contact: Contact, after: Size) -> Size {
+// `from` this position on, so that it passes neither its own finger's points nor a cancel. Returns
+// the event's position.
+fn add_move(edit events: List<Event>, at: Ms, contact: Contact, from: Int) -> Size {
   proved require is_in_order(events) and is_numbered(events) and may_come_next(events, at)
   claim is_in_order(events) and is_numbered(events) and may_come_next(events, at)
   claim touches_in(events) == touches_in(old events)
 
   instant_begins = events.partition_point(event => event.at < at)
-  for index in max(instant_begins, after + 1)..events.size {
+  for index in max(instant_begins, from)..events.size {
     if edit events[index].change is :move(contacts) {
       contacts.push(contact)
       return index
