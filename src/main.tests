@@ -1299,3 +1299,12 @@ test "a zoom can't win by a move that's written after its touch is cancelled" wi
     expect run_with(drag_and_zoom, input) == CommandResult { stdout: expected }
   })
 }
+
+test "trying a `let` that no gesture uses is a wrong argument" with scenarios {
+  input = each("meant tap\n0 down a 0 0\n50 up a 15 0\n", "not a trace")
+  refusal = "gestures: --try: a `let` defines `spare`, but no gesture uses it\n"
+  with_tool(() => {
+    expect run_with(tap_and_spare, input, "--try tremor=20px --try spare=30px")
+      == CommandResult { exit_code: 2, stderr: refusal }
+  })
+}
