@@ -472,6 +472,24 @@ test "a forgiving drag that's under way is never dropped by a skip, whenever tha
   }
 }
 
+// The names are also words that a file has in other roles, which are no use of a `let`.
+test "a `let` can be tried just when its value makes a difference to the gestures" (seed: u64) {
+  var rng = random.new(seed)
+  plain = gestures_text(random_gestures(edit rng))
+  for name in ["far", "g0", "press", "left", "near", "resting"] {
+    unit = ["px", "ms", "deg"][rng.below(3)]
+    value = small(edit rng) * if unit == "deg" { 30 } else { 1 }
+    named = "# {name}\n{plain.replace(" {value}{unit}", " {name}")}"
+    (written, other) = ("let {name} = 7{unit}\n{named}", "let {name} = 8{unit}\n{named}")
+    options: List<Text> = ["{name}=8{unit}"]
+    if language.parse(written) == language.parse(other) {
+      expect trials.combinations(options, language.names_in(written)) fails trials.BadTrial { .. }
+    } else {
+      expect trials.combinations(options, language.names_in(written)).size == 1
+    }
+  }
+}
+
 test "tried values score as they would if they were written into the file" (seed: u64) {
   var rng = random.new(seed)
   var named = gestures_text(random_gestures(edit rng))
