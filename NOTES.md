@@ -75,7 +75,6 @@
   that nothing should win, even if a gesture has that name.
 - A file that has just a `meant` line is one unnamed trace, with no points.
 - Traces that have the same name, or whose file is given twice, are each counted.
-- A `let` that no gesture uses can be tried, and changes nothing.
 - Repeated values count toward the 1,000 combinations, and the file as written doesn't.
 - `--try` is checked after the gestures are read, and before any trace is.
 - A tried value is read as a measure in a gesture is, so `12.500px` is 12.5px and `12.505px` is refused.

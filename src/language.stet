@@ -15,17 +15,25 @@ pub fn parse(contents: [u8], tried: Names = Map()) -> List<Gesture> {
   parser.finish()
 }
 
-// Returns what the file's `let` lines say.
-pub fn names_in(contents: [u8]) -> Names {
+// What a file's `let` lines say, and which of their names its gestures use.
+pub data Lets { measures: Names, used: Set<Text> }
+
+pub fn lets_in(contents: [u8]) -> Lets {
   var parser = Parser {}
   source.each_line(contents, line => parser.add(line, tried: Map()))
-  parser.names
+  Lets { measures: parser.names, used: Set.of(parser.drafts.flat_map(draft => draft.named)) }
 }
 
 type Parser { drafts: List<Draft> = [], positions: Map<Text, Size> = Map(), names: Names = Map() }
 
 // A gesture that's being read. It may yield to gestures that haven't been defined yet.
-type Draft { gesture: Gesture, line: Int, fingers_down: Size = 0, yields: List<Yield> = [] }
+type Draft {
+  gesture: Gesture,
+  line: Int,
+  fingers_down: Size = 0,
+  yields: List<Yield> = [],
+  named: List<Text> = [],  // the `let` names that it uses
+}
   claim @gesture.is_sound() and (@gesture.steps.is_empty() or @gesture.is_playable())
 
 data Yield { line: Int, name: Text }
@@ -50,6 +58,7 @@ fn Parser.add(edit self, line: Line, tried: Names) {
 }
 
 fn Draft.add(edit self, line: Line, names: Names) {
+  var words = Words(line, names)
   match line.words[..] {
     ["start"] => @add_start(line)
     ["start", ..] => fail line.mistake("expected nothing after `start`")
@@ -57,17 +66,17 @@ fn Draft.add(edit self, line: Line, names: Names) {
     ["yield", ..] => fail line.mistake("expected `yield to NAME`")
     ["allow", ..] => {
       if @gesture.resting is not none { fail line.mistake("`allow resting` is given twice") }
-      var words = Words(line, names)
       @gesture.resting = words.resting_limit()
     }
     else => {
-      var words = Words(line, names)
       step =
         words.step() else fail line.mistake("expected {line_kinds}, but found `{line.words[0]}`")
 
       @add_step(line, step)
     }
   }
+
+  @named.extend(words.named)
 }
 
 const line_kinds = "press, lift, wait, move, pinch, spread, start, yield or allow"

@@ -59,7 +59,7 @@ fn read_traces(file: cli.FileOrDash, defined: [Gesture]) -> List<Trace> {
 fn run(options: Options) {
   contents = io.read(options.definitions.path())
   defined = in_file(options.definitions.text(), () => language.parse(contents))
-  written = in_file(options.definitions.text(), () => language.names_in(contents))
+  written = in_file(options.definitions.text(), () => language.lets_in(contents))
   combinations = trials.combinations(options.tries, written)
   var recordings = List<Trace>()
   for file in options.trace_files { recordings.append(read_traces(file, defined)) }

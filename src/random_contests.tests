@@ -483,9 +483,9 @@ test "a `let` can be tried just when its value makes a difference to the gesture
     (written, other) = ("let {name} = 7{unit}\n{named}", "let {name} = 8{unit}\n{named}")
     options: List<Text> = ["{name}=8{unit}"]
     if language.parse(written) == language.parse(other) {
-      expect trials.combinations(options, language.names_in(written)) fails trials.BadTrial { .. }
+      expect trials.combinations(options, language.lets_in(written)) fails trials.BadTrial { .. }
     } else {
-      expect trials.combinations(options, language.names_in(written)).size == 1
+      expect trials.combinations(options, language.lets_in(written)).size == 1
     }
   }
 }
@@ -499,6 +499,10 @@ test "tried values score as they would if they were written into the file" (seed
       .replace(" {number}ms", " slow")
       .replace(" {number * 30}deg", " askew")
   }
+
+  // Only a `let` that's used can be tried. This gesture uses all three, and no trace is long enough
+  // for it to win.
+  named.add("gesture idle\npress\nwait 1000ms\nmove far left veer askew within slow\n")
 
   // Each label is what some values would make of the trace, so that many are fixed or broken.
   points = List.filled_by(8, _ => trace_text(random_points(edit rng)))
@@ -538,7 +542,7 @@ test "tried values score as they would if they were written into the file" (seed
   })
 
   options: List<Text> = ["slow=5ms,2ms", "far=1px..6px/2px", "askew=30deg,120deg"]
-  combinations = trials.combinations(options, language.names_in(written))
+  combinations = trials.combinations(options, language.lets_in(written))
   recordings = traces.parse(recorded, "random", language.parse(written))
   expect sweep.run(written, combinations, recordings) == model.sweep(runs)
 }

@@ -24,7 +24,12 @@ pub fn Unit.range(self) -> Text { "above 0 and at most {@largest}{@name}" }
 pub type Names = Map<Text, Text>
 
 // A line, and how many of its words have been read.
-pub type Words { line: Line, names: read Names, used: Size }
+pub type Words {
+  line: Line,
+  names: read Names,
+  used: Size,
+  pub readonly named: List<Text> = [],  // the names that have been read as measures
+}
 
 // Starts after the line's first word, which says what kind of line it is.
 pub fn Words.new(line: Line, names: Names) -> Words { Words { line, names, used: 1 } }
@@ -42,6 +47,7 @@ fn Words.measure<D: Decimal>(edit self, unit: Unit) -> D {
   amount = amount_in<D>(@names.get(word) else word, unit)
     else fail @line.mistake("expected {unit.example}, but found `{word}`")
   if not unit.allows(amount) { fail @line.mistake("`{word}` must be {unit.range()}") }
+  if @names.has(word) { @named.push(word) }
   amount
 }
 

@@ -1,4 +1,5 @@
 // Reads the `--try` options, and lists the combinations of values that they ask for.
+import ./language { Lets }
 import ./steps { Names, Unit }
 import ./units { Amount }
 
@@ -25,7 +26,7 @@ fn Range.values(self) -> List<Amount> {
 
 // Each combination gives a measure for every name that's tried, in the order of the options. The
 // last option changes fastest. `written` is what the file's `let` lines say.
-pub fn combinations(options: [Text], written: Names) -> List<Names> {
+pub fn combinations(options: [Text], written: Lets) -> List<Names> {
   var trials = List<Trial>()
   for option in options {
     trial = parse(option, written)
@@ -55,11 +56,15 @@ fn Trial.added_to(self, take names: Names, value: Amount) -> Names {
   names
 }
 
-fn parse(option: Str, written: Names) -> Trial {
+fn parse(option: Str, written: Lets) -> Trial {
   // A name may have an = in it, but a measure can't.
   (name, some(items)) = option.cut_last('=')
     else fail BadTrial { message: "expected NAME=VALUES, but found `{option}`" }
-  measure = written.get(name) else fail BadTrial { message: "no `let` defines `{name}`" }
+  measure = written.measures.get(name) else fail BadTrial { message: "no `let` defines `{name}`" }
+  if not written.used.has(name) {
+    fail BadTrial { message: "a `let` defines `{name}`, but no gesture uses it" }
+  }
+
   unit = steps.unit_of(measure) else panic("a `let` names a measure")
   Trial { name, unit, ranges: items.split(',').map(item => parse_range(item, unit)) }
 }

@@ -1,5 +1,7 @@
-const written: Names =
+const measures: Names =
   Map.of_pairs([("far", "9px"), ("slow", "5ms"), ("askew", "0deg"), ("a=b", "1px")])
+
+const written = Lets { measures, used: Set.of(measures.keys()) }
 
 // The options are separated by spaces.
 fn tried_by(options: Str) -> List<Text> {
@@ -22,7 +24,7 @@ test "the last option changes fastest" {
     == ["slow=1ms far=3px", "slow=1ms far=4px", "slow=2ms far=3px", "slow=2ms far=4px"]
 }
 
-test "any name that a `let` defines may be tried, once" {
+test "any name that a `let` defines and a gesture uses may be tried, once" {
   expect tried_by("a=b=2px") == ["a=b=2px"]
   expect refusal_of("near=2px") == "no `let` defines `near`"
   expect refusal_of("far=2px slow=1ms far=2px") == "`far` is tried twice"
