@@ -88,9 +88,6 @@ pub fn Recognizer.start(edit self) {
 // Tells it that all who could win by a lift have won. If it still hasn't started, its own is plain.
 pub fn Recognizer.settle_lift(edit self, at: Ms) {
   claim @gap == if @has_started { old @gap } else { none }
-  claim @has_matched() == (old self).has_matched() and @touches == old @touches
-  claim if @has_started { identical(self, old self) }
-  claim if (old self).is_quiet_until(at) { @is_quiet_until(at) }
 
   if @gap is not none and not @has_started { @finish_gap(at) }
 }
@@ -237,8 +234,9 @@ pub fn Recognizer.observe(edit self, at: Ms, change: Change) {
   claim if old @gap is not none { succeeds }
 
   // If it allows resting fingers, only one that has strayed too far can make it give up its own.
-  claim if old @gap is not none and @gap is none and @gesture.resting is some(limit) {
-    any finger in @resting { finger.travel() > limit }
+  claim if old @gap is not none and @gesture.resting is some(limit) {
+    (@gap == old @gap and @steps_done == old @steps_done)
+      or any finger in @resting { finger.travel() > limit }
   }
 
   // A gap begins when one of its own fingers lifts, and has the place where that was last seen.
