@@ -481,12 +481,15 @@ fn Outcome.win_lines(self, defined: [Gesture], win: News, touch: Int) -> List<Te
     if news.what != "matched" { continue }
 
     // Rivals are named by the first touch that they share with the winner, and then by number.
+    // Those that it carried on with came too late to count.
+    gesture = defined[fate.gesture]
+    pressed = fate.touches(fate.steps_ended[gesture.start else gesture.steps.size])
     rivals = @story[..@story.find(win) else panic("it won")]
       .filter(other => other.what == "out" and other.time > news.time)
-      .filter(other => defined[fate.gesture].yields_to.has(@fates[other.attempt].gesture))
+      .filter(other => gesture.yields_to.has(@fates[other.attempt].gesture))
       .filter_map(other => {
         held = @fates[other.attempt].touches(ever)
-        (try fate.touches(ever).find_where(each => held.has(each)), other.attempt, other.time)
+        (try pressed.find_where(each => held.has(each)), other.attempt, other.time)
       })
 
     for (_, rival, until) in rivals.sorted() {

@@ -369,6 +369,24 @@ test "a win that a skip brings about has the skip's time in the model too" {
   ])
 }
 
+test "a touch that a winner carries on with makes it no earlier rivals in the model either" {
+  ending = Step { kind: :lift, goal: 0, grace: Grace { time: 6, near: 5 } }
+  defined = [
+    Gesture { steps: [Step { kind: :press, goal: 0 }], start: none, yields_to: [], resting: 9 },
+    Gesture { steps: [ending], start: 0, yields_to: [0, 2], resting: 9 },
+    Gesture { steps: [Step { kind: :wait, goal: 6 }], start: none, yields_to: [], resting: 9 },
+  ]
+
+  expect_agreement(defined, [
+    Tick { time: 0, cause: :down(0), glass: Map.of_pairs([(0, (0, 0))]) },
+    Tick { time: 1, cause: :up(0), glass: Map() },
+    Tick { time: 2, cause: :down(1), glass: Map.of_pairs([(1, (6, 0))]) },
+    Tick { time: 3, cause: :down(2), glass: Map.of_pairs([(1, (6, 0)), (2, (2, 0))]) },
+    Tick { time: 4, cause: :up(1), glass: Map.of_pairs([(2, (2, 0))]) },
+    Tick { time: 5, cause: :down(3), glass: Map.of_pairs([(2, (2, 0)), (3, (5, 0))]) },
+  ])
+}
+
 // Chance may miss a boundary, so this falls short of each one, meets it and passes it.
 test "every goal and limit has its boundary where the model's is" {
   step = each(
