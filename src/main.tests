@@ -10,6 +10,12 @@ fn with_tool(scene: fn()) {
   })
 }
 
+// Runs the command on the gestures in `definitions`, as the file g, with `input` as standard input.
+fn run_with(definitions: Str, input: Str, options: Str = "", files: Str = "-") -> CommandResult {
+  write_file("g", definitions)
+  run_command("{options} g {files}", input)
+}
+
 fn winners(arguments: Str) -> List<Text> {
   result = run_command(arguments)
   expect result.exit_code == 0
@@ -127,11 +133,11 @@ test "twenty fingers may be down at once, and a trace with one more is refused" 
   }
 
   refusal = "more than 20 fingers are down at once, and `ghost` has been down longest"
+  defined = "gesture touch\n  press\n  allow resting 10px\n"
   with_tool(() => {
-    write_file("g", "gesture touch\n  press\n  allow resting 10px\n")
-    expect run_command("g -", input: "{crowd(19)}200 up f1\n200 down f1 30 0\n")
+    expect run_with(defined, "{crowd(19)}200 up f1\n200 down f1 30 0\n")
       == CommandResult { stdout: expected }
-    expect run_command("g -", input: crowd(20))
+    expect run_with(defined, crowd(20))
       == CommandResult { exit_code: 1, stderr: "gestures: standard input:22: {refusal}\n" }
   })
 }
@@ -150,12 +156,6 @@ const tap_and_drag = """
     lift
 
   """
-
-// Runs the command with `tap_and_drag` in the file g.
-fn run_on(arguments: Str, input: Str) -> CommandResult {
-  write_file("g", tap_and_drag)
-  run_command(arguments, input)
-}
 
 test "a labelled trace's report ends with how it was read" with scenarios {
   input = """
@@ -218,7 +218,7 @@ test "a labelled trace's report ends with how it was read" with scenarios {
 
     """
   with_tool(() => {
-    expect run_on("g -", input) == CommandResult { stdout: expected }
+    expect run_with(tap_and_drag, input) == CommandResult { stdout: expected }
   })
 }
 
@@ -298,15 +298,15 @@ test "--score prints one tally for all the files" with scenarios {
 
     """
   with_tool(() => {
-    write_file("g", tap_and_drag + two_fingers)
     write_file("a.trace", recorded)
-    expect run_command("--score g a.trace -", input) == CommandResult { stdout: expected }
+    expect run_with(tap_and_drag + two_fingers, input, "--score", files: "a.trace -")
+      == CommandResult { stdout: expected }
   })
 }
 
 test "with no labels, the tally is one line" with scenarios {
   with_tool(() => {
-    expect run_on("--score g -", "0 down a 0 0\ntrace b\ntrace c")
+    expect run_with(tap_and_drag, "0 down a 0 0\ntrace b\ntrace c", "--score")
       == CommandResult { stdout: "0 of 0 right, 3 unlabelled\n" }
   })
 }
@@ -333,7 +333,7 @@ test "a wrong label is a mistake at its line, with or without options" with scen
   options = each("", "--score", "--try tremor=5px")
   with_tool(() => {
     write_file("t.trace", recorded)
-    expect run_on("{options} g t.trace", "")
+    expect run_with(tap_and_drag, "", options, files: "t.trace")
       == CommandResult { exit_code: 1, stderr: "gestures: t.trace:6: no gesture is named `tpa`\n" }
   })
 }
@@ -364,7 +364,7 @@ test "the file as written is best unless something gets more right" with scenari
 
     """
   with_tool(() => {
-    expect run_on("--try tremor=5px,25px,5px {each("", "--score")} g -", input)
+    expect run_with(tap_and_drag, input, "--try tremor=5px,25px,5px {each("", "--score")}")
       == CommandResult { stdout: expected }
     expect scenarios.read_file("g") == tap_and_drag
   })
@@ -373,21 +373,18 @@ test "the file as written is best unless something gets more right" with scenari
 test "a value in another unit is a wrong argument" with scenarios {
   wanted =
     "a distance, such as 10px, above 0 and at most 1000000px, with at most two decimal places"
+  input = "trace fine\nmeant tap\n0 down i 100 100\n100 up i\n"
   with_tool(() => {
-    expect run_on(
-      "--try tremor=16px,400ms g -",
-      "trace fine\nmeant tap\n0 down i 100 100\n100 up i\n",
-    )
-      == CommandResult {
-        exit_code: 2,
-        stderr: "gestures: --try: expected {wanted}, but found `400ms`\n",
-      }
+    expect run_with(tap_and_drag, input, "--try tremor=16px,400ms") == CommandResult {
+      exit_code: 2,
+      stderr: "gestures: --try: expected {wanted}, but found `400ms`\n",
+    }
   })
 }
 
 test "the best of the tried values has the most right, then the fewest broken, and is first"
     with scenarios {
-  arguments = "--try tremor=25px,10px..21px/5px,12.50px g -"
+  options = "--try tremor=25px,10px..21px/5px,12.50px"
   input = """
     trace shaky 12
     meant tap
@@ -428,12 +425,12 @@ test "the best of the tried values has the most right, then the fewest broken, a
 
     """
   with_tool(() => {
-    expect run_on(arguments, input) == CommandResult { stdout: expected }
+    expect run_with(tap_and_drag, input, options) == CommandResult { stdout: expected }
   })
 }
 
 test "several tries make every combination" with scenarios {
-  arguments = "--try tremor=8px,16px --try linger=400ms..1000ms/200ms --score g -"
+  options = "--try tremor=8px,16px --try linger=400ms..1000ms/200ms --score"
   input = """
     trace shaky
     meant tap
@@ -477,7 +474,7 @@ test "several tries make every combination" with scenarios {
 
     """
   with_tool(() => {
-    expect run_on(arguments, input) == CommandResult { stdout: expected }
+    expect run_with(tap_and_drag, input, options) == CommandResult { stdout: expected }
   })
 }
 
@@ -486,7 +483,7 @@ test "too many combinations are refused at once, before any trace is read" with 
   input = each("trace fine\nmeant tap\n0 down i 100 100\n100 up i\n", "not a trace")
   refusal = "gestures: --try: there are more than 1,000 combinations\n"
   with_tool(() => {
-    expect run_on("{options} g -", input) == CommandResult { exit_code: 2, stderr: refusal }
+    expect run_with(tap_and_drag, input, options) == CommandResult { exit_code: 2, stderr: refusal }
   })
 }
 
@@ -513,12 +510,6 @@ test "the run in README.md finds a better limit for the example recordings" with
   with_tool(() => {
     expect run_command("--try tremor=20px..40px/5px {files}") == CommandResult { stdout: expected }
   })
-}
-
-// Runs the command with these definitions in the file g.
-fn run_with(definitions: Str, input: Str, options: Str = "") -> CommandResult {
-  write_file("g", definitions)
-  run_command("{options} g -", input)
 }
 
 const tap_and_skipping_drag = """
@@ -776,7 +767,7 @@ test "a lift has its grace if it brings the start about, or comes after it" with
       lift
     """
   input = """
-    trace a lift before the start
+    trace a lift that brings the start about
     meant drag
     0 down a 0 0
     100 move a 50 0
@@ -792,7 +783,7 @@ test "a lift has its grace if it brings the start about, or comes after it" with
     400 up a -50 0
     """
   expected = """
-    == a lift before the start ==
+    == a lift that brings the start about ==
     touch 1: finger a, down at 0ms
       winner: drag, certain at 200ms
         matched at 100ms: moved 50px, needs 10px (line 3)
@@ -1110,9 +1101,8 @@ test "a label above the first `trace` line is a mistake at its own line" with sc
   recorded = "# recorded on Monday\nmeant tap\n\ntrace one\n0 down a 0 0\n50 up a\n"
   refusal = "gestures: t.trace:2: this label belongs under its `trace` line\n"
   with_tool(() => {
-    write_file("g", tap_and_spare)
     write_file("t.trace", recorded)
-    expect run_command("{each("", "--score", "--try tremor=5px")} g t.trace")
+    expect run_with(tap_and_spare, "", each("", "--score", "--try tremor=5px"), files: "t.trace")
       == CommandResult { exit_code: 1, stderr: refusal }
   })
 }
@@ -1130,9 +1120,9 @@ test "a lone label, a named trace with no points and a spare `let` are all accep
 
     """
   with_tool(() => {
-    write_file("g", tap_and_spare)
     write_file("n.trace", "meant (nothing)\n")
-    expect run_command("--try tremor=20px g n.trace -", input) == CommandResult { stdout: expected }
+    expect run_with(tap_and_spare, input, "--try tremor=20px", files: "n.trace -")
+      == CommandResult { stdout: expected }
   })
 }
 
