@@ -42,3 +42,16 @@ pub const drag_and_zoom = """
     lift
     allow resting 24px
   """
+
+pub const tap_and_skipping_drag = """
+  gesture tap
+    press
+    lift within 300ms drift 10px
+
+  gesture drag
+    press
+    move 10px
+    start
+    lift for 50ms near 30px
+
+  """

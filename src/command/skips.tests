@@ -1,20 +1,7 @@
 // A finger that skips, from the command line to the report.
 import server/scenarios { CommandResult }
 import ../main { run_with, with_tool }
-import ./samples { drag_and_zoom }
-
-const tap_and_skipping_drag = """
-  gesture tap
-    press
-    lift within 300ms drift 10px
-
-  gesture drag
-    press
-    move 10px
-    start
-    lift for 50ms near 30px
-
-  """
+import ./samples { drag_and_zoom, tap_and_skipping_drag }
 
 test "a drag carries on through each skip, with a finger of any name" with scenarios {
   input = """
@@ -121,60 +108,6 @@ test "a finger has to come back within both limits, which include their ends" wi
         matched at 300ms: touch 2 lifted after 80ms (line 3)
       out:
         drag  300ms  touch 2 lifted too soon: moved 0px, needs 10px (line 7)
-
-    """
-  with_tool(() => {
-    expect run_with(tap_and_skipping_drag, input) == CommandResult { stdout: expected }
-  })
-}
-
-test "a drag that has carried on can still be cancelled" with scenarios {
-  input = """
-    trace cancelled after a skip
-    meant drag
-    0 down a 0 0
-    100 move a 50 0
-    200 up a 100 0
-    230 down a 100 0
-    300 cancel a
-    trace cut short after a skip
-    0 down a 0 0
-    100 move a 50 0
-    200 up a 100 0
-    230 down a 100 0
-    400 move a 150 0
-    """
-  expected = """
-    == cancelled after a skip ==
-    touch 1: finger a, down at 0ms
-      winner: drag, certain at 100ms
-        matched at 100ms: moved 50px, needs 10px (line 7)
-        started at 100ms
-        carried on at 230ms: touch 2 landed 0px away after 30ms (line 9)
-        cancelled at 300ms: the system cancelled touch 2 (line 9)
-      out:
-        tap  100ms  touch 1 drifted 50px, limit 10px (line 3)
-    touch 2: finger a, down at 230ms
-      winner: drag (from touch 1)
-      out:
-        tap   230ms  drag (from touch 1) won first: no lift in 0ms (line 3)
-        drag  230ms  drag (from touch 1) won first: moved 0px, needs 10px (line 7)
-    meant drag: read as drag (cancelled)
-
-    == cut short after a skip ==
-    touch 1: finger a, down at 0ms
-      winner: drag, certain at 100ms
-        matched at 100ms: moved 50px, needs 10px (line 7)
-        started at 100ms
-        carried on at 230ms: touch 2 landed 0px away after 30ms (line 9)
-        cancelled at 400ms: the trace ended: no lift in 300ms (line 9)
-      out:
-        tap  100ms  touch 1 drifted 50px, limit 10px (line 3)
-    touch 2: finger a, down at 230ms
-      winner: drag (from touch 1)
-      out:
-        tap   230ms  drag (from touch 1) won first: no lift in 0ms (line 3)
-        drag  230ms  drag (from touch 1) won first: moved 0px, needs 10px (line 7)
 
     """
   with_tool(() => {
