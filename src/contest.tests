@@ -1,11 +1,9 @@
-import ./language
-import ./traces
+import ./shorthand { gestures_in, trace_in }
 
-// Returns each notice as its time, gesture, first touch and news. A semicolon stands for a line
-// break.
+// Returns each notice as its time, gesture, first touch and news.
 fn story(definitions: Str, points: Str) -> List<Text> {
-  defined = language.parse(definitions.replace(";", "\n"))
-  book = run(defined, traces.parse(points.replace(";", "\n"), "test", defined)[0].events)
+  defined = gestures_in(definitions)
+  book = run(defined, trace_in(points, defined).events)
   book.log.filter(notice => notice.news is not :matched(_)).map(notice => {
     news = match notice.news {
       :cancelled(:fault(fault), _) => "cancelled {fault}"

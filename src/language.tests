@@ -1,5 +1,4 @@
-// To keep the cases short, a semicolon stands for a line break.
-fn gestures_in(text: Str) -> List<Gesture> { parse(text.replace(";", "\n")) }
+import ./shorthand { gestures_in }
 
 fn mistake_in(text: Str) -> Text {
   _ = gestures_in(text) catch e { return "{e.line else 0}: {e.message}" }

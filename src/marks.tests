@@ -1,12 +1,10 @@
 import ./contest
-import ./language
 import ./report
-import ./traces
+import ./shorthand { gestures_in, trace_in }
 
-// A semicolon stands for a line break.
 fn last_line(definitions: Str, lines: Str) -> Text {
-  defined = language.parse(definitions.replace(";", "\n"))
-  recording = traces.parse(lines.replace(";", "\n"), "test", defined)[0]
+  defined = gestures_in(definitions)
+  recording = trace_in(lines, defined)
   marked = mark(recording, contest.run(defined, recording.events)) else return "no label"
   report.mark_line(marked).trim_end()
 }

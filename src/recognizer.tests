@@ -1,11 +1,10 @@
-import ./language
-import ./traces
+import ./shorthand { gestures_in, trace_in }
 
 // Follows the steps that come after a press, with finger a down at 0, 0, and returns where the
-// last point leaves it. A semicolon stands for a line break.
+// last point leaves it.
 fn progress_after(steps: Str, points: Str) -> Progress {
-  defined = language.parse("gesture g; press; {steps}".replace(";", "\n"))
-  events = traces.parse("0 down a 0 0; {points}".replace(";", "\n"), "test", defined)[0].events
+  defined = gestures_in("gesture g; press; {steps}")
+  events = trace_in("0 down a 0 0; {points}", defined).events
   var recognizer = Recognizer(defined[0], 0, Contact { touch: 0, point: Point { x: 0, y: 0 } })
   for event in events[1..] {
     arrival = Instant { at: event.at, phase: :points_arrive }

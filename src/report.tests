@@ -1,11 +1,9 @@
 import ./contest
-import ./language
-import ./traces
+import ./shorthand { gestures_in, trace_in }
 
-// A semicolon stands for a line break.
 fn report_on(definitions: Str, points: Str) -> Text {
-  defined = language.parse(definitions.replace(";", "\n"))
-  recording = traces.parse(points.replace(";", "\n"), "test", defined)[0]
+  defined = gestures_in(definitions)
+  recording = trace_in(points, defined)
   verdicts(contest.run(defined, recording.events), recording.landings).trim_end()
 }
 
