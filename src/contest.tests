@@ -24,6 +24,8 @@ const tap = "gesture tap; press; lift drift 10px;"
 const double = "gesture double; press; lift; press within 100ms; lift drift 10px;"
 const drag = "gesture drag; press; move 10px; start; lift;"
 
+// ---- Winning and yielding
+
 test "a shaky tap becomes a drag" {
   expect story(tap + drag, "0 down a 0 0; 5 move a 12 0; 9 up a 0 0")
     == ["5 tap/0 drifted(0, 12, 10)", "5 drag/0 won", "5 drag/0 started", "9 drag/0 finished"]
@@ -66,6 +68,8 @@ test "a tie goes to the gesture that's defined first" {
     == ["0 b/0 won", "0 a/0 beaten by b"]
 }
 
+// ---- Starts and finishes
+
 test "a gesture that waits announces nothing until it wins" {
   waiting = "gesture flick; press; lift; press within 20ms; {drag} yield to flick"
   expect story(waiting, "0 down a 0 0; 5 move a 20 0; 9 up a")[1..]
@@ -82,6 +86,57 @@ test "a started gesture is cancelled once, whatever stops it" {
     == ["7 drag/0 cancelled extra_finger(1)", "7 drag/1 extra_finger(0)"]
 }
 
+test "a gesture whose last line is start finishes at once" {
+  expect story("gesture hold; press; wait 5ms; start", "0 down a 0 0; 9 cancel a")
+    == ["5 hold/0 won", "5 hold/0 started", "5 hold/0 finished"]
+}
+
+// ---- What one point completes
+
+test "a lift that has a place is a move and then a lift, so it can complete both" {
+  flick = "gesture flick; press; move 10px; lift"
+  expect story(flick, "0 down a 0 0; {each("9 up a 10 0", "9 move a 10 0; 9 up a")}")
+    == ["9 flick/0 won"]
+  expect story(flick, "0 down a 0 0; 9 up a 9.99 0") == ["9 flick/0 lifted_early(0)"]
+
+  (step, x) = each(("pinch", 40), ("spread", 60))
+  zoom = "gesture zoom; press; press; {step} 10px; lift"
+  expect story(zoom, "0 down a 0 0; 0 down b 50 0; 9 up b {x} 0")[1..] == ["9 zoom/0 won"]
+}
+
+test "one move completes only one step, however far it goes" {
+  expect story("gesture twice; press; move 10px; move 10px; lift", "0 down a 0 0; 9 up a 90 0")
+    == ["9 twice/0 lifted_early(0)"]
+}
+
+test "two fingers that slide side by side and lift at one instant don't pinch" {
+  defined = "gesture pinch; press; press; pinch 30px; gesture pan; press; press; move 30px"
+  points =
+    "0 down a 0 0; 0 down b 100 0;" + "16 move a 40 0; 16 up a 40 0; 16 move b 140 0; 16 up b 140 0"
+  expect story(defined, points).filter(line => line.ends_with("won")) == ["16 pan/0 won"]
+}
+
+// ---- Other fingers
+
+test "a lone press is out if another finger is down" {
+  expect story("gesture poke; press", "0 down a 0 0; 5 down b 9 9")
+    == ["0 poke/0 won", "5 poke/1 extra_finger(0)"]
+}
+
+test "a thumb that rests throughout holds up no tap, and can still win by itself" {
+  forgiving = "{tap} allow resting 5px; yield to drag; {drag} allow resting 5px"
+  points = "0 down t 0 0; 10 down a 90 0; 20 up a; 30 down a 90 0; 40 up a; 50 up t 10 0"
+  expect story(forgiving, points).filter(line => line.ends_with("won"))
+    == ["20 tap/1 won", "40 tap/2 won", "50 drag/0 won"]
+}
+
+test "a finger rests from where it was when the attempt began" {
+  points = "0 down t 0 0; 5 move t 50 0; 10 down a 90 0; 15 move t 56 0"
+  expect story("{tap} allow resting 5px", points)[1..] == ["15 tap/1 restless(0, 6, 5)"]
+}
+
+// ---- Touches that the system cancels
+
 test "a cancelled touch puts out a gesture that's part of the way through" {
   expect story(tap, "0 down a 0 0; 1 cancel a") == ["1 tap/0 interrupted(0)"]
 }
@@ -97,6 +152,8 @@ test "a win stands if its touch is cancelled afterward, even at the same instant
   expect story("gesture hold; press; wait 5ms", "0 down a 0 0; {each(5, 6)} cancel a")
     == ["5 hold/0 won"]
 }
+
+// ---- The end of a trace
 
 test "a finger that's down when the trace ends isn't assumed to stay" {
   expect story("gesture hold; press; wait 50ms", "0 down a 0 0; 9 move a 1 0")
@@ -128,50 +185,7 @@ test "the end of a trace doesn't stop a gesture that yields to none of those tha
     == ["9 slow/0 trace_ended", "109 double/0 timed_out(100)", "109 tap/0 won"]
 }
 
-test "a thumb that rests throughout holds up no tap, and can still win by itself" {
-  forgiving = "{tap} allow resting 5px; yield to drag; {drag} allow resting 5px"
-  points = "0 down t 0 0; 10 down a 90 0; 20 up a; 30 down a 90 0; 40 up a; 50 up t 10 0"
-  expect story(forgiving, points).filter(line => line.ends_with("won"))
-    == ["20 tap/1 won", "40 tap/2 won", "50 drag/0 won"]
-}
-
-test "a finger rests from where it was when the attempt began" {
-  points = "0 down t 0 0; 5 move t 50 0; 10 down a 90 0; 15 move t 56 0"
-  expect story("{tap} allow resting 5px", points)[1..] == ["15 tap/1 restless(0, 6, 5)"]
-}
-
-test "a gesture whose last line is start finishes at once" {
-  expect story("gesture hold; press; wait 5ms; start", "0 down a 0 0; 9 cancel a")
-    == ["5 hold/0 won", "5 hold/0 started", "5 hold/0 finished"]
-}
-
-test "a lift that has a place is a move and then a lift, so it can complete both" {
-  flick = "gesture flick; press; move 10px; lift"
-  expect story(flick, "0 down a 0 0; {each("9 up a 10 0", "9 move a 10 0; 9 up a")}")
-    == ["9 flick/0 won"]
-  expect story(flick, "0 down a 0 0; 9 up a 9.99 0") == ["9 flick/0 lifted_early(0)"]
-
-  (step, x) = each(("pinch", 40), ("spread", 60))
-  zoom = "gesture zoom; press; press; {step} 10px; lift"
-  expect story(zoom, "0 down a 0 0; 0 down b 50 0; 9 up b {x} 0")[1..] == ["9 zoom/0 won"]
-}
-
-test "one move completes only one step, however far it goes" {
-  expect story("gesture twice; press; move 10px; move 10px; lift", "0 down a 0 0; 9 up a 90 0")
-    == ["9 twice/0 lifted_early(0)"]
-}
-
-test "a lone press is out if another finger is down" {
-  expect story("gesture poke; press", "0 down a 0 0; 5 down b 9 9")
-    == ["0 poke/0 won", "5 poke/1 extra_finger(0)"]
-}
-
-test "two fingers that slide side by side and lift at one instant don't pinch" {
-  defined = "gesture pinch; press; press; pinch 30px; gesture pan; press; press; move 30px"
-  points =
-    "0 down a 0 0; 0 down b 100 0;" + "16 move a 40 0; 16 up a 40 0; 16 move b 140 0; 16 up b 140 0"
-  expect story(defined, points).filter(line => line.ends_with("won")) == ["16 pan/0 won"]
-}
+// ---- Skips
 
 const skipping = "gesture drag; press; move 10px; start; lift for 50ms near 30px;"
 const skipped = "0 down a 0 0; 5 move a 20 0; 100 up a 90 0"
@@ -187,14 +201,6 @@ test "a finger that lands too far from the lift finishes it, unless fingers may 
   expect story(skipping, points)[2..] == ["120 drag/0 finished", "120 drag/1 trace_ended"]
   expect story("{skipping} allow resting 5px", points)[2..]
     == ["120 drag/1 trace_ended", "150 drag/0 finished"]
-}
-
-test "a drag that allows no resting finger finishes when an earlier one takes the landing" {
-  defined = "gesture wide; press; move 10px right; start; lift for 50ms near 30px;"
-    + "allow resting 100px; {skipping}"
-  points = "{skipped}; 105 down b 90 40; 110 move b 90 20; 115 up b; 120 down a 90 10; 200 up a"
-  expect story(defined, points).filter(line => line.ends_with("finished"))
-    == ["120 drag/1 finished", "250 wide/0 finished"]
 }
 
 test "a resting finger can finish a drag whose finger is off, but can't cancel it" {
@@ -216,17 +222,17 @@ test "a lift before the start has its grace only if it brings the start about" {
     == ["{start} drag/0 won", "{start} drag/0 started", "{finish} drag/0 finished"]
 }
 
+test "a lift whose own move brings the start about has its grace" {
+  expect story(skipping, "0 down a 0 0; 9 up a 10 0")
+    == ["9 drag/0 won", "9 drag/0 started", "59 drag/0 finished"]
+}
+
 test "a lift is plain if something later in its instant brings the start about" {
   defined = "{skipping} allow resting 5px; yield to two; gesture two; press; press; lift; wait 9ms"
   ending = each("100 up b", "100 cancel b", "100 down c 20 0")
   points = "0 down a 0 0; 1 down b 90 0; 5 move a 20 0; 100 up a; {ending}"
   expect story(defined, points).filter(line => line.contains(" drag/0 "))
     == ["100 drag/0 won", "100 drag/0 started", "100 drag/0 finished"]
-}
-
-test "a lift whose own move brings the start about has its grace" {
-  expect story(skipping, "0 down a 0 0; 9 up a 10 0")
-    == ["9 drag/0 won", "9 drag/0 started", "59 drag/0 finished"]
 }
 
 test "a touch that a winner carries on with is won by nothing else, not even a lone press" {
@@ -257,6 +263,14 @@ test "of two drags that could carry on with a finger, the earlier does and the o
     == ["110 drag/2 beaten by drag", "140 drag/1 finished", "250 drag/0 finished"]
   expect story(defined, "{both_off}; 110 down c 20 20; 120 down d 20 20; 200 up c; 300 up d")[6..]
     == ["250 drag/0 finished", "350 drag/1 finished"]
+}
+
+test "a drag that allows no resting finger finishes when an earlier one takes the landing" {
+  defined = "gesture wide; press; move 10px right; start; lift for 50ms near 30px;"
+    + "allow resting 100px; {skipping}"
+  points = "{skipped}; 105 down b 90 40; 110 move b 90 20; 115 up b; 120 down a 90 10; 200 up a"
+  expect story(defined, points).filter(line => line.ends_with("finished"))
+    == ["120 drag/1 finished", "250 wide/0 finished"]
 }
 
 test "once its finger is back, a drag can be cancelled as before" {

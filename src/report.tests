@@ -11,6 +11,18 @@ const taps = "gesture tap; press; lift drift 10px; yield to double;"
   + "gesture double; press; lift; press within 100ms near 20px; lift drift 10px;"
   + "gesture drag; press; move 10px; start; lift"
 
+const timed_taps = "gesture tap; press; lift within 400ms; yield to double_tap;"
+  + "gesture double_tap; press; lift within 400ms; press within 300ms; lift within 400ms"
+
+// Returns why a lone gesture went out, given what follows its press and its trace's first point.
+fn knockout(steps: Str, points: Str) -> Text {
+  lines = report_on("gesture g; press; {steps}", "0 down a 0 0; {points}").lines()
+  expect lines[1] == "  no winner"
+  lines[3].trim_prefix("    g  ")
+}
+
+// ---- Winners and losers
+
 test "a winner says whom it waited for, and a cancellation says why" {
   expect report_on(taps, "0 down a 0 0; 9 up a; 50 down a 0 0; 160 move a 12 0; 170 cancel a")
     == """
@@ -43,11 +55,19 @@ test "a winner's later touch points back to its first" {
     """)
 }
 
-// Returns why a lone gesture went out, given what follows its press and its trace's first point.
-fn knockout(steps: Str, points: Str) -> Text {
-  lines = report_on("gesture g; press; {steps}", "0 down a 0 0; {points}").lines()
-  expect lines[1] == "  no winner"
-  lines[3].trim_prefix("    g  ")
+test "a rival that held a winner up is named once, however many touches they share" {
+  defined = "gesture two; press; press; yield to slow; yield to quick; yield to gone;"
+    + "gesture slow; press; press; lift within 50ms;"
+    + "gesture quick; press; press; lift within 20ms;"
+    + "gesture gone; press; lift"
+  lines = report_on(defined, "0 down a 0 0; 5 down b 9 0; 90 up a").lines()
+  expect lines[1..6] == [
+    "  winner: two, certain at 55ms",
+    "    matched at 5ms: touch 2 landed (line 3)",
+    "    waited until 55ms for slow",
+    "    waited until 25ms for quick",
+    "  out:",
+  ]
 }
 
 test "each way of going out gives its measurement" {
@@ -65,22 +85,9 @@ test "each way of going out gives its measurement" {
     == "9ms  the trace ended: spread -2px, needs 5px (line 4)"
 }
 
-test "a rival that held a winner up is named once, however many touches they share" {
-  defined = "gesture two; press; press; yield to slow; yield to quick; yield to gone;"
-    + "gesture slow; press; press; lift within 50ms;"
-    + "gesture quick; press; press; lift within 20ms;"
-    + "gesture gone; press; lift"
-  lines = report_on(defined, "0 down a 0 0; 5 down b 9 0; 90 up a").lines()
-  expect lines[1..6] == [
-    "  winner: two, certain at 55ms",
-    "    matched at 5ms: touch 2 landed (line 3)",
-    "    waited until 55ms for slow",
-    "    waited until 25ms for quick",
-    "  out:",
-  ]
-}
-
 test "a trace with no points has nothing to report" { expect report_on(taps, "trace empty") == "" }
+
+// ---- Touches that the system cancels
 
 test "a hold that's waiting doesn't win a palm that the system takes away" {
   defined = "gesture hold; press; wait 500ms drift 10px; yield to drag;"
@@ -102,9 +109,6 @@ test "a hold that's waiting doesn't win a palm that the system takes away" {
     """
 }
 
-const timed_taps = "gesture tap; press; lift within 400ms; yield to double_tap;"
-  + "gesture double_tap; press; lift within 400ms; press within 300ms; lift within 400ms"
-
 test "a tap still wins when only its rival's second touch is cancelled" {
   points = "0 down index 100 100; 80 up index; 200 down index 102 100; 250 cancel index"
   expect report_on(timed_taps, points) == """
@@ -121,6 +125,8 @@ test "a tap still wins when only its rival's second touch is cancelled" {
         double_tap  250ms  the system cancelled touch 2 (line 7)
     """
 }
+
+// ---- The end of a trace
 
 test "half a double tap isn't a certain tap" {
   points = "0 down index 100 100; 80 up index; 200 down index 102 100"
