@@ -70,6 +70,22 @@ test "a rival that held a winner up is named once, however many touches they sha
   ]
 }
 
+// Touch 2 lands too far away for the `early` from touch 1, so that shares only touch 3 with the
+// winner.
+test "the waits go by the earliest touch that a rival shares, and then by its own first touch" {
+  defined = "gesture two; press; press; allow resting 9px; yield to early; yield to hold;"
+    + "gesture hold; press; wait 40ms; move 9px within 10ms; allow resting 9px;"
+    + "gesture early; press; lift within 5ms; press near 9px; lift within 20ms; allow resting 9px"
+  points = "0 down a 0 0; 1 up a; 2 down b 90 0; 3 down c 0 0; 90 up c"
+  expect report_on(defined, points).lines().filter(line => line.contains("waited until")) == [
+    "    waited until 52ms for hold",
+    "    waited until 7ms for early",
+    "    waited until 23ms for early (from touch 1)",
+    "    waited until 53ms for hold (from touch 3)",
+    "    waited until 8ms for early (from touch 3)",
+  ]
+}
+
 test "each way of going out gives its measurement" {
   expect knockout("lift within 5ms", "9 up a") == "5ms  time ran out: no lift in 5ms (line 3)"
   expect knockout("lift", "9 down b 0 0") == "9ms  touch 2 was also on the glass (line 3)"

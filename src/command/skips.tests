@@ -513,6 +513,111 @@ test "a lift is plain if the drag is still waiting after it, or a rival wins by 
   })
 }
 
+test "of two drags that could carry on, the earlier does, even with the other's finger"
+    with scenarios {
+  defined = """
+    gesture drag
+      press
+      move 10px
+      start
+      lift for 50ms near 30px
+      allow resting 100px
+    """
+  input = """
+    trace two drags reach for one landing
+    meant drag drag
+    0 down a 0 0
+    10 down b 0 25
+    50 move a 20 0
+    50 move b 20 25
+    100 up b
+    100 up a
+    130 down b 20 25
+    200 up b
+    """
+  expected = """
+    == two drags reach for one landing ==
+    touch 1: finger a, down at 0ms
+      winner: drag, certain at 50ms
+        matched at 50ms: moved 20px, needs 10px (line 3)
+        started at 50ms
+        carried on at 130ms: touch 3 landed 25px away after 30ms (line 5)
+        finished at 250ms
+    touch 2: finger b, down at 10ms
+      winner: drag, certain at 50ms
+        matched at 50ms: moved 20px, needs 10px (line 3)
+        started at 50ms
+        finished at 150ms
+    touch 3: finger b, down at 130ms
+      winner: drag (from touch 1)
+      out:
+        drag  130ms  drag (from touch 1) won first: moved 0px, needs 10px (line 3)
+    meant drag drag: right
+
+    """
+  with_tool(() => {
+    expect run_with(defined, input) == CommandResult { stdout: expected }
+  })
+}
+
+test "an attempt that presses with the finger that comes back is beaten by the drag"
+    with scenarios {
+  defined = """
+    gesture tap
+      press
+      lift
+    gesture drag
+      press
+      move 10px
+      start
+      lift for 50ms near 30px
+      allow resting 10px
+    gesture two_fingers
+      press
+      press
+      lift
+      allow resting 10px
+    """
+  input = """
+    trace a thumb lands, and then the finger comes back
+    0 down a 0 0
+    50 move a 20 0
+    100 up a
+    110 down t 500 500
+    130 down a 20 0
+    200 up a
+    300 up t
+    """
+  expected = """
+    == a thumb lands, and then the finger comes back ==
+    touch 1: finger a, down at 0ms
+      winner: drag, certain at 50ms
+        matched at 50ms: moved 20px, needs 10px (line 6)
+        started at 50ms
+        carried on at 130ms: touch 3 landed 0px away after 30ms (line 8)
+        finished at 250ms
+      out:
+        tap          50ms  drag won first: no lift in 50ms (line 3)
+        two_fingers  50ms  drag won first: no press in 50ms (line 12)
+    touch 2: finger t, down at 110ms
+      no winner
+      out:
+        two_fingers  130ms  drag (from touch 1) won first: no lift in 0ms (line 13)
+        tap          130ms  touch 3 was also on the glass (line 3)
+        drag         300ms  touch 2 lifted too soon: moved 0px, needs 10px (line 6)
+    touch 3: finger a, down at 130ms
+      winner: drag (from touch 1)
+      out:
+        tap          130ms  drag (from touch 1) won first: no lift in 0ms (line 3)
+        drag         130ms  drag (from touch 1) won first: moved 0px, needs 10px (line 6)
+        two_fingers  130ms  drag (from touch 1) won first: no press in 0ms (line 12)
+
+    """
+  with_tool(() => {
+    expect run_with(defined, input) == CommandResult { stdout: expected }
+  })
+}
+
 test "a grace with no start, or with two fingers down, is a mistake at its line" with scenarios {
   (opening, mistake) = each(
     ("gesture tap\n  press", "3: `lift for` has to come after `start`"),
