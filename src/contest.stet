@@ -211,12 +211,12 @@ fn Contest.settle_lift(edit self) {
   claim @is_settled()
 
   // Only a gesture that has started is left waiting for its finger to come back.
-  claim every _, each in @running { each.gap is none or each.has_started }
+  claim every _, each in @running { each.pending_skip is none or each.has_started }
 
   for _, edit each in @running {
     invariant @has_noted_matches() and @has_noted_finishes()
     invariant every other, state in @running {
-      state.gap is none or state.has_started or _rest.has(other)
+      state.pending_skip is none or state.has_started or _rest.has(other)
     }
 
     each.settle_lift(@book.now)

@@ -190,7 +190,7 @@ test "the end of a trace doesn't stop a gesture that yields to none of those tha
 const skipping = "gesture drag; press; move 10px; start; lift for 50ms near 30px;"
 const skipped = "0 down a 0 0; 5 move a 20 0; 100 up a 90 0"
 
-test "a drag with a grace finishes when that's up, even if the trace has ended" {
+test "a drag whose finger stays off finishes when its time is up, even if the trace has ended" {
   expect story(skipping, skipped)[2..] == ["150 drag/0 finished"]
   expect story(skipping, "{skipped}; 150.01 down a 90 0")[2..]
     == ["150 drag/0 finished", "150.01 drag/1 trace_ended"]
@@ -216,13 +216,13 @@ test "a resting finger can finish a drag whose finger is off, but can't cancel i
     == ["100 drag/1 restless(0, 70, 5)", "{finish} drag/0 finished"]
 }
 
-test "a lift before the start has its grace only if it brings the start about" {
+test "a lift before the start may be a skip only if it brings the start about" {
   (steps, start, finish) = each(("move 200px", 100, 150), ("lift; press within 20ms", 120, 120))
   expect story("{skipping} yield to other; gesture other; press; {steps}", skipped)[1..]
     == ["{start} drag/0 won", "{start} drag/0 started", "{finish} drag/0 finished"]
 }
 
-test "a lift whose own move brings the start about has its grace" {
+test "a lift whose own move brings the start about may be a skip" {
   expect story(skipping, "0 down a 0 0; 9 up a 10 0")
     == ["9 drag/0 won", "9 drag/0 started", "59 drag/0 finished"]
 }

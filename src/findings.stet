@@ -1,5 +1,5 @@
 // What a recognizer measured. These are the reasons that a report gives.
-import ./gestures { Gesture, Heading }
+import ./gestures { Heading }
 import ./traces { Touch }
 import ./units { Degrees, Ms, Px }
 
@@ -21,19 +21,6 @@ pub spec fn Progress.has_arrived(self) -> Bool {
 
 // `line` is the step's line in the file of gestures.
 pub data Reading { line: Int, progress: Progress }
-
-// A finger came back as this touch, so far from where it lifted and so long after.
-pub data Skip { line: Int, touch: Touch, away: Px, elapsed: Ms }
-
-// The gesture has a lift with a grace at that line, and the skip is within both of its limits.
-pub spec fn Skip.is_allowed_by(self, gesture: Gesture) -> Bool {
-  any step in gesture.steps {
-    step.line == @line
-      and step.action is :lift(some(grace))
-      and @away <= grace.near
-      and @elapsed <= grace.time
-  }
-}
 
 // How the fingers broke a gesture's definition.
 pub type Fault =

@@ -1,14 +1,12 @@
 // What a designer defines.
+import ./skips { SkipLimits }
 import ./units { Degrees, Direction, Ms, Px }
 
 pub data Heading { direction: Direction, veer: Degrees }
 
-// How soon and how near a finger has to land, after a lift, for a gesture to carry on with it.
-pub data Grace { time: Ms, near: Px }
-
 pub type Action =
   | press(near: Px?)  // `near` is measured from where the gesture's first touch landed
-  | lift(Grace?)
+  | lift(SkipLimits?)
   | wait(Ms)
   | move(Px, Heading?)
   | pinch(Px)
@@ -30,10 +28,10 @@ pub fn Gesture.announces_start(self) -> Bool { @start_after is not none }
 // How many of its steps a gesture has to match before it can win.
 pub fn Gesture.steps_to_win(self) -> Size { @start_after else @steps.size }
 
-// Its timers end after it begins, and a lift with a grace has no other.
+// Its timers end after it begins, and a `lift for` has no other.
 pub spec fn Step.is_sound(self) -> Bool {
   (if @action is :wait(goal) { goal > 0 })
-    and (if @action is :lift(some(grace)) { grace.time > 0 and @within is none })
+    and (if @action is :lift(some(limits)) { limits.time > 0 and @within is none })
     and (if @within is some(limit) { limit > 0 })
 }
 

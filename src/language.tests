@@ -57,7 +57,7 @@ test "a gesture starts once, with all of its touches" {
     == "4: a gesture takes no more fingers after `start`"
 }
 
-test "a lift with a grace is the last step, after the start, with one finger down" {
+test "a `lift for` is the last step, after the start, with one finger down" {
   ending = "lift for 50ms near 30px"
   expect mistake_in("gesture a; press; start; {ending}; yield to b; gesture b; press")
     == "no mistake"

@@ -1,7 +1,8 @@
 // The record of a contest: who tried, with which touches, and what became of them. Reports are
 // written from it, and its claims are the spec's rules, so no contest can record a breach of them.
-import ./findings { Cause, Reading, Skip }
+import ./findings { Cause, Reading }
 import ./gestures { Gesture, has_no_circle, is_circle, presses_in }
+import ./skips { Skip }
 import ./traces { Touch }
 import ./units { Ms }
 
@@ -54,8 +55,9 @@ pub spec fn News.is_cut_off(self) -> Bool { self is :missed(:trace_ended, _) | :
 
 pub data Notice { at: Ms, attempt: Id, news: News }
 
-// A winner that had started carried on with another touch. That's no change in its standing.
-pub data Carry { at: Ms, attempt: Id, skip: Skip }
+// A winner that had started carried on through a skip. That's no change in its standing, so it's
+// kept apart from the log.
+pub data SkipNotice { at: Ms, attempt: Id, skip: Skip }
 
 // The system took a touch away, when the log had this many notices.
 pub data Withdrawal { touch: Touch, at: Ms, log_size: Size }
@@ -93,7 +95,7 @@ pub spec fn has_all_touches(defined: [Gesture], attempt: Attempt) -> Bool {
 
 pub spec fn beats(
   attempts: [Attempt],
-  carries: Map<Touch, Carry>,
+  skips: Map<Touch, SkipNotice>,
   winner: Int,
   loser: Int,
 ) -> Bool {
@@ -101,7 +103,7 @@ pub spec fn beats(
     and attempts.get(loser) is some(other)
     and one.standing.has_won
     and any touch in other.touches {
-      one.touches.has(touch) or carries.get(touch)?.attempt == winner
+      one.touches.has(touch) or skips.get(touch)?.attempt == winner
     }
 }
 
@@ -119,7 +121,7 @@ pub type Ledger {
   pub readonly attempts: List<Attempt> = [],
   pub readonly holders: List<List<Id>> = [],  // for each touch, the attempts that took it
   pub readonly log: List<Notice> = [],
-  pub readonly carries: Map<Touch, Carry> = Map(),  // in order of landing
+  pub readonly skips: Map<Touch, SkipNotice> = Map(),  // in order of landing
   pub readonly withdrawals: ProofOnly<List<Withdrawal>> = proof_only([]),
 }
   claim every attempt in @attempts { attempt.gesture < @defined.size }
@@ -170,27 +172,27 @@ pub type Ledger {
   }
 
   // That goes for a touch that a winner carried on with, too: nothing that pressed with it wins.
-  claim every touch, _ in @carries {
+  claim every touch, _ in @skips {
     every attempt in @attempts {
       if attempt.standing.has_won { not attempt.touches.has(touch) }
     }
   }
 
-  // Only a gesture that has started carries on, and only within both limits of its grace.
-  claim every touch, carry in @carries {
+  // Only a gesture that has started carries on, and only within both limits of its `lift for`.
+  claim every touch, skipped in @skips {
     touch < @touch_count
-      and carry.skip.touch == touch
-      and carry.attempt < @attempts.size
-      and @attempts[carry.attempt].standing is :started | :ended
-      and carry.skip.is_allowed_by(@defined[@attempts[carry.attempt].gesture])
+      and skipped.skip.touch == touch
+      and skipped.attempt < @attempts.size
+      and @attempts[skipped.attempt].standing is :started | :ended
+      and skipped.skip.is_allowed_by(@defined[@attempts[skipped.attempt].gesture])
   }
 
   // It does so between its start and its finish or cancellation.
-  claim every _, carry in @carries {
-    carry.at <= @now and every notice in @log {
-      if notice.attempt == carry.attempt {
-        (if notice.news is :started { notice.at <= carry.at })
-          and (if notice.news.standing() is :ended { carry.at <= notice.at })
+  claim every _, skipped in @skips {
+    skipped.at <= @now and every notice in @log {
+      if notice.attempt == skipped.attempt {
+        (if notice.news is :started { notice.at <= skipped.at })
+          and (if notice.news.standing() is :ended { skipped.at <= notice.at })
       }
     }
   }
@@ -220,7 +222,7 @@ pub type Ledger {
 
   // An attempt is only said to be beaten by a winner that has one of its touches.
   claim every notice in @log {
-    if notice.news is :beaten(winner, _) { beats(@attempts, @carries, winner, notice.attempt) }
+    if notice.news is :beaten(winner, _) { beats(@attempts, @skips, winner, notice.attempt) }
   }
 
   // An attempt is only said to be still waiting for a rival that it was told to wait for.
@@ -307,7 +309,7 @@ pub fn Ledger.gesture(self, id: Id) -> read Gesture { @defined[@attempts[id].ges
 pub fn Ledger.first_touch(self, id: Id) -> Touch { @attempts[id].touches[0] }
 
 // The winner that carried on with this touch, if any did.
-pub fn Ledger.carrier(self, touch: Touch) -> Id? { @carries.get(touch)?.attempt }
+pub fn Ledger.carrier(self, touch: Touch) -> Id? { @skips.get(touch)?.attempt }
 
 // Gives the next touch to the attempts that were expecting one, and begins an attempt at each
 // gesture with it.
@@ -361,14 +363,14 @@ pub spec fn is_extended(before: Attempt, after: Attempt, touch: Touch, takes: Bo
 
 // The touch has landed, and belongs to no winner.
 pub spec fn Ledger.is_free(self, touch: Touch) -> Bool {
-  touch < @touch_count and not @carries.has(touch) and every attempt in @attempts {
+  touch < @touch_count and not @skips.has(touch) and every attempt in @attempts {
     if attempt.standing.has_won { not attempt.touches.has(touch) }
   }
 }
 
 // A winner has carried on with one of its touches.
 pub spec fn Ledger.is_overtaken(self, attempt: Attempt) -> Bool {
-  any touch in attempt.touches { @carries.has(touch) }
+  any touch in attempt.touches { @skips.has(touch) }
 }
 
 // Gives a touch that has just landed to a winner whose finger had skipped.
@@ -379,7 +381,7 @@ pub fn Ledger.carry_on(edit self, id: Id, skip: Skip) {
     @carrier(touch) == if touch == skip.touch { id } else { (old self).carrier(touch) }
   }
 
-  @carries[skip.touch] = Carry { at: @now, attempt: id, skip }
+  @skips[skip.touch] = SkipNotice { at: @now, attempt: id, skip }
 }
 
 // Notes that the system has cancelled a touch.
@@ -560,7 +562,7 @@ pub fn Ledger.record(edit self, id: Id, news: News) {
   proved require id < @attempts.size and may_follow(@standing(id), news.standing())
   proved require if news is :matched(_) { has_all_touches(@defined, @attempts[id]) }
   proved require if news is :won { @may_win(id) }
-  proved require if news is :beaten(winner, _) { beats(@attempts, @carries, winner, id) }
+  proved require if news is :beaten(winner, _) { beats(@attempts, @skips, winner, id) }
   proved require if news is :stranded(rival, _) { @depends_on(id, rival) }
   claim @attempts.size == old @attempts.size
   claim every each, attempt in @attempts {

@@ -20,10 +20,10 @@ pub data Step {
   near: Int? = none,
   within: Int? = none,
   drift: Int? = none,
-  grace: Grace? = none,
+  skip_limits: SkipLimits? = none,
 }
 
-pub data Grace { time: Int, near: Int }
+pub data SkipLimits { time: Int, near: Int }
 
 // `steps` are those after the first press, and `start` counts the ones that come before it.
 pub data Gesture { steps: List<Step>, start: Int?, yields_to: List<Int>, resting: Int? }
@@ -55,7 +55,7 @@ fn hundredths(number: F64) -> Int { (number * 100.0).round().to_int() else panic
 fn number_text(length: Int) -> Text { "{F64(length) / 100.0}" }
 fn apart(a: Place, b: Place) -> Int { hundredths(F64(a.0 - b.0).hypot(F64(a.1 - b.1))) }
 
-// At a lift with a grace, an attempt has the finger that it came with, or none, or a later one.
+// At a `lift for`, an attempt has the finger that it came with, or none, or a later one.
 type Finger = first | off(since: Int, Place) | back(touch: Int)
 
 // What would become of an attempt with no rivals. Its numbers are positions among the ticks.
@@ -186,10 +186,10 @@ fn fate_of(defined: [Gesture], gesture: Int, ticks: [Tick], began: Int, touch: I
   fate
 }
 
-// Follows an attempt that has started through one tick, if it ends with a grace. Returns how it
+// Follows an attempt that has started through one tick, if it ends with `lift for`. Returns how it
 // carried on, if it did. `is_free` says that no other has carried on at this tick.
 fn Fate.skip(edit self, gesture: Gesture, ticks: [Tick], now: Int, is_free: Bool) -> Text? {
-  grace = try gesture.steps.last()?.grace
+  limits = try gesture.steps.last()?.skip_limits
   tick = ticks[now]
   began = @taken[0].0
   match (@finger, tick.cause) {
@@ -202,7 +202,7 @@ fn Fate.skip(edit self, gesture: Gesture, ticks: [Tick], now: Int, is_free: Bool
     (:back(own), :down(_) | :moves) => {
       check_other_fingers(gesture, [own], ticks, began, now) catch out { @failure = (now, out.why) }
     }
-    (:off(since, _), :limits) if tick.time == ticks[since].time + grace.time => {
+    (:off(since, _), :limits) if tick.time == ticks[since].time + limits.time => {
       @steps_ended.push(now)
     }
     (:off(_, _), :moves) => {
@@ -210,7 +210,7 @@ fn Fate.skip(edit self, gesture: Gesture, ticks: [Tick], now: Int, is_free: Bool
     }
     (:off(since, place), :down(touch)) => {
       away = apart(place, tick.glass[touch])
-      if away <= grace.near * 100 and is_free {
+      if away <= limits.near * 100 and is_free {
         @finger = :back(touch)
         @taken.push((now, touch))
         elapsed = tick.time - ticks[since].time

@@ -1,6 +1,6 @@
 // Picks out of a finished contest what the report says about each touch. The claims here carry the
 // ledger's rules over to what's shown, which leaves the report only the wording.
-import ./ledger { Carry, Id, Ledger, Notice, Standing, is_told_to_wait, times, waits_for }
+import ./ledger { Id, Ledger, Notice, SkipNotice, Standing, is_told_to_wait, times, waits_for }
 import ./traces { Touch }
 
 pub data Outcome { winner: Winner, losses: List<Notice> }
@@ -15,25 +15,25 @@ pub data Win {
   announced: Announced?,
 }
 
-pub data Announced { start: Notice, carries: List<Carry>, end: Notice }
+pub data Announced { start: Notice, skips: List<SkipNotice>, end: Notice }
 
 pub type Index {
   pub readonly book: read Ledger,
-  histories: List<List<Size>>,    // for each attempt, where its notices are in the log
-  losses: List<List<Size>>,       // for each touch, where the attempts that it began went out
-  carries: Map<Id, List<Carry>>,  // for each winner that carried on, the times that it did
+  histories: List<List<Size>>,       // for each attempt, where its notices are in the log
+  losses: List<List<Size>>,          // for each touch, where the attempts that it began went out
+  skips: Map<Id, List<SkipNotice>>,  // for each winner that carried on, its skips
 }
   claim @book.is_decided()
   claim are_histories(@book, @histories)
   claim are_losses(@book, @losses)
-  claim every id in 0..@book.attempts.size { (@carries.get(id) else []) == carries_of(@book, id) }
+  claim every id in 0..@book.attempts.size { (@skips.get(id) else []) == skips_of(@book, id) }
 
 pub fn Index.new(book: Ledger) -> Index {
   proved require book.is_decided()
   claim result.book == book
 
-  carries = book.carries.values().group_by(carry => carry.attempt)
-  Index { book, histories: histories_in(book), losses: losses_in(book), carries }
+  skips = book.skips.values().group_by(skipped => skipped.attempt)
+  Index { book, histories: histories_in(book), losses: losses_in(book), skips }
 }
 
 pub fn Index.outcome(self, touch: Touch) -> Outcome {
@@ -99,16 +99,16 @@ spec fn is_awaited(book: Ledger, winner: Int, loss: Notice) -> Bool {
 // cancellation.
 spec fn Win.announced_rightly(self, book: Ledger) -> Bool {
   id = @won.attempt
-  Announced { start, carries, end } = @announced else return times(book.log, id, :started) == 0
+  Announced { start, skips, end } = @announced else return times(book.log, id, :started) == 0
   is_logged(book, start, id, :started)
     and is_logged(book, end, id, :ended)
     and @won.at <= start.at <= end.at
-    and carries == carries_of(book, id)
-    and every carry in carries { start.at <= carry.at <= end.at }
+    and skips == skips_of(book, id)
+    and every skipped in skips { start.at <= skipped.at <= end.at }
 }
 
-spec fn carries_of(book: Ledger, id: Int) -> [Carry] {
-  book.carries.values().filter(carry => carry.attempt == id)
+spec fn skips_of(book: Ledger, id: Int) -> [SkipNotice] {
+  book.skips.values().filter(skipped => skipped.attempt == id)
 }
 
 spec fn is_logged(book: Ledger, notice: Notice, id: Int, standing: Standing) -> Bool {
@@ -142,11 +142,11 @@ fn Index.win(self, id: Id) -> Win {
 fn Index.announced(self, id: Id) -> Announced {
   proved require id < @book.attempts.size and @book.attempts[id].standing is :ended
   claim is_logged(@book, result.start, id, :started) and is_logged(@book, result.end, id, :ended)
-  claim result.carries == carries_of(@book, id)
-  claim every carry in result.carries { result.start.at <= carry.at <= result.end.at }
+  claim result.skips == skips_of(@book, id)
+  claim every skipped in result.skips { result.start.at <= skipped.at <= result.end.at }
 
-  carries = @carries.get(id) else []
-  Announced { start: @notice(id, :started), carries, end: @notice(id, :ended) }
+  skips = @skips.get(id) else []
+  Announced { start: @notice(id, :started), skips, end: @notice(id, :ended) }
 }
 
 fn Index.waits(self, matched: Notice) -> List<Notice> {

@@ -2,9 +2,9 @@
 import random { Rng }
 import ./contest
 import ./language
-import ./ledger { Carry, Ledger, Notice }
+import ./ledger { Ledger, Notice, SkipNotice }
 import ./marks
-import ./model { Cause, Gesture, Grace, Kind, News, Place, Step, Tick, Way }
+import ./model { Cause, Gesture, Kind, News, Place, SkipLimits, Step, Tick, Way }
 import ./report
 import ./sweep
 import ./traces
@@ -38,8 +38,12 @@ fn random_step(edit rng: Rng, fingers: Int, has_started: Bool) -> Step {
   step
 }
 
-fn random_grace(edit rng: Rng) -> Step {
-  Step { kind: :lift, goal: 0, grace: Grace { time: small(edit rng), near: small(edit rng) } }
+fn random_lift_for(edit rng: Rng) -> Step {
+  Step {
+    kind: :lift,
+    goal: 0,
+    skip_limits: SkipLimits { time: small(edit rng), near: small(edit rng) },
+  }
 }
 
 fn random_gestures(edit rng: Rng) -> List<Gesture> {
@@ -61,7 +65,7 @@ fn random_gestures(edit rng: Rng) -> List<Gesture> {
 
     if gesture.start is none and rng.below(8) == 0 { gesture.start = gesture.steps.size }
     if gesture.start is not none and fingers == 1 and rng.below(2) == 0 {
-      gesture.steps.push(random_grace(edit rng))
+      gesture.steps.push(random_lift_for(edit rng))
     }
 
     gesture
@@ -114,7 +118,7 @@ fn step_text(step: Step) -> Text {
   if step.near is some(limit) { text.add(" near {limit}px") }
   if step.within is some(limit) { text.add(" within {limit}ms") }
   if step.drift is some(limit) { text.add(" drift {limit}px") }
-  if step.grace is some(grace) { text.add(" for {grace.time}ms near {grace.near}px") }
+  if step.skip_limits is some(limits) { text.add(" for {limits.time}ms near {limits.near}px") }
   text
 }
 
@@ -182,7 +186,7 @@ fn play(defined: [Gesture], points: [Tick], label: Str = "") -> Played {
   mark_line = marks.mark(recording, book).map(mark => report.mark_line(mark))
   Played {
     mark_line,
-    story: book.log.map(notice => news_of(book, notice)) + book.carries.values().map(carry_news),
+    story: book.log.map(notice => news_of(book, notice)) + book.skips.values().map(skip_news),
     report: lines.map(line => Text(line)),
   }
 }
@@ -198,9 +202,9 @@ fn news_of(book: Ledger, notice: Notice) -> News {
   News { time: notice.at.to_int(:down), attempt: notice.attempt, what, reason }
 }
 
-fn carry_news(carry: Carry) -> News {
-  reason = wording.skip_text(carry.skip)
-  News { time: carry.at.to_int(:down), attempt: carry.attempt, what: "carried on", reason }
+fn skip_news(skipped: SkipNotice) -> News {
+  reason = wording.skip_text(skipped.skip)
+  News { time: skipped.at.to_int(:down), attempt: skipped.attempt, what: "carried on", reason }
 }
 
 fn expect_agreement(defined: [Gesture], points: [Tick]) {
@@ -260,8 +264,8 @@ test "clipped recordings of taps match the model's" (seed: u64) {
   }
 }
 
-// Few random gestures get as far as a skip. Here about half start early and end with a grace, and
-// most allow resting fingers, so that several are often alive at one landing.
+// Few random gestures get as far as a skip. Here about half start early and end with `lift for`,
+// and most allow resting fingers, so that several are often alive at one landing.
 fn skipping_gestures(edit rng: Rng) -> List<Gesture> {
   random_gestures(edit rng).map(gesture => {
     resting: Int? = if rng.below(4) == 0 { gesture.resting } else { 3 * small(edit rng) }
@@ -271,7 +275,12 @@ fn skipping_gestures(edit rng: Rng) -> List<Gesture> {
       goal: 1,
     })
 
-    Gesture { ..gesture, steps: opening + [random_grace(edit rng)], start: opening.size, resting }
+    Gesture {
+      ..gesture,
+      steps: opening + [random_lift_for(edit rng)],
+      start: opening.size,
+      resting,
+    }
   })
 }
 
@@ -315,8 +324,8 @@ test "contests with a cancel among an instant's moves match the model's" (seed: 
 }
 
 // A thumb rests and then slides, while a finger is off the glass and another lands.
-test "a grace's limits, and a resting finger's during it, have their boundaries where the model's are" {
-  ending = Step { kind: :lift, goal: 0, grace: Grace { time: 2, near: 2 } }
+test "a skip's limits, and a resting finger's during it, have their boundaries where the model's are" {
+  ending = Step { kind: :lift, goal: 0, skip_limits: SkipLimits { time: 2, near: 2 } }
   defined = [Gesture { steps: [ending], start: 0, yields_to: [], resting: 2 }]
   (slide, away, elapsed) = (each(1..=3), each(1..=3), each(1..=3))
   thumb = (1, (50 + slide, 0))
@@ -347,7 +356,7 @@ test "a cancellation that only a waiting gesture feels has its own time in the m
 
 test "a win that a skip brings about has the skip's time in the model too" {
   lift = Step { kind: :lift, goal: 0 }
-  ending = Step { ..lift, grace: Grace { time: 6, near: 1 } }
+  ending = Step { ..lift, skip_limits: SkipLimits { time: 6, near: 1 } }
   defined = [
     Gesture { steps: [Step { kind: :move, goal: 1 }, ending], start: 1, yields_to: [], resting: 9 },
     Gesture {
@@ -369,8 +378,8 @@ test "a win that a skip brings about has the skip's time in the model too" {
   ])
 }
 
-test "a touch that a winner carries on with makes it no earlier rivals in the model either" {
-  ending = Step { kind: :lift, goal: 0, grace: Grace { time: 6, near: 5 } }
+test "a touch that a winner skips on with makes it no earlier rivals in the model either" {
+  ending = Step { kind: :lift, goal: 0, skip_limits: SkipLimits { time: 6, near: 5 } }
   defined = [
     Gesture { steps: [Step { kind: :press, goal: 0 }], start: none, yields_to: [], resting: 9 },
     Gesture { steps: [ending], start: 0, yields_to: [0, 2], resting: 9 },
@@ -405,13 +414,13 @@ test "every goal and limit has its boundary where the model's is" {
     Gesture { steps: [Step { kind: :lift, goal: 0 }], start: none, yields_to: [0], resting: 2 },
   ]
 
-  (gap, time) = each((4, 1), (5, 2), (5, 3), (6, 1))
+  (apart, time) = each((4, 1), (5, 2), (5, 3), (6, 1))
   (x, y) = (each(-3..4), each(0, 2, 3))
   first = each((0, 0), (x, y))
-  second = (gap + x, y)
+  second = (apart + x, y)
   expect_agreement(defined, [
     Tick { time: 0, cause: :down(0), glass: Map.of_pairs([(0, (0, 0))]) },
-    Tick { time: 0, cause: :down(1), glass: Map.of_pairs([(0, (0, 0)), (1, (gap, 0))]) },
+    Tick { time: 0, cause: :down(1), glass: Map.of_pairs([(0, (0, 0)), (1, (apart, 0))]) },
     Tick { time, cause: :moves, glass: Map.of_pairs([(0, first), (1, second)]) },
     Tick { time, cause: :up(0), glass: Map.of_pairs([(1, second)]) },
   ])

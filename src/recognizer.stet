@@ -1,6 +1,7 @@
 // Follows one gesture's steps, from one first touch. It knows nothing of its rivals.
-import ./findings { Fault, Progress, Reading, Skip }
-import ./gestures { Gesture, Grace, Heading, Step, presses_in }
+import ./findings { Fault, Progress, Reading }
+import ./gestures { Gesture, Heading, Step, presses_in }
+import ./skips { PendingSkip, Skip }
 import ./traces { Change, Contact, Touch }
 import ./units { Ms, Point, Px, distance }
 
@@ -11,7 +12,8 @@ pub type Recognizer {
   resting: List<Finger> = [],      // the other touches that are on the glass
   near_miss: (Touch, Px)? = none,  // the nearest touch that landed too far away for this step
   pub readonly has_started: Bool = false,
-  pub readonly gap: Frozen<Gap>? = none,  // behind a pointer, so that other attempts stay small
+  // a pointer, so that other attempts stay small
+  pub readonly pending_skip: Frozen<PendingSkip>? = none,
   pub readonly steps_done: Size,
   step_began: Ms,
   pub readonly last_match: Reading,                               // what completed the latest step
@@ -26,18 +28,13 @@ pub type Recognizer {
   claim if @steps_done >= @gesture.steps_to_win() { @touches.size == presses_in(@gesture.steps) }
   claim every finger in @fingers { @touches.has(finger.touch) or @carried.has(finger.touch) }
 
-  // It waits for a finger to come back only once it has matched, and within its own step's grace.
+  // It waits for a finger to come back only once it has matched, and within its own step's limits.
   claim if @has_started { @steps_done >= @gesture.steps_to_win() }
-  claim if @gap is some(gap) {
+  claim if @pending_skip is some(pending) {
     @steps_done >= @gesture.steps_to_win()
       and @gesture.steps.get(@steps_done) is some(step)
-      and step.action == :lift(gap.grace)
+      and step.action == :lift(pending.limits)
   }
-
-// Its finger is off the glass, and may yet come back. This is when and where it lifted.
-pub data Gap { lifted: Contact, at: Ms, grace: Grace }
-
-fn Gap.reaches(self, point: Point) -> Bool { distance(@lifted.point, point) <= @grace.near }
 
 // `from` is where the finger was when the step began, or for a resting one, when it was first seen.
 data Finger { touch: Touch, from: Point, now: Point }
@@ -87,9 +84,9 @@ pub fn Recognizer.start(edit self) {
 
 // Tells it that all who could win by a lift have won. If it still hasn't started, its own is plain.
 pub fn Recognizer.settle_lift(edit self, at: Ms) {
-  claim @gap == if @has_started { old @gap } else { none }
+  claim @pending_skip == if @has_started { old @pending_skip } else { none }
 
-  if @gap is not none and not @has_started { @finish_gap(at) }
+  if @pending_skip is not none and not @has_started { @give_up_skip(at) }
 }
 
 fn Recognizer.step(self) -> Step { @gesture.steps[@steps_done] }
@@ -107,12 +104,13 @@ fn Recognizer.progress(self, now: Ms) -> Progress {
       :awaiting_nearer_press(touch, away, limit)
     }
     :press(_) => :awaiting_press(elapsed)
-    :lift(_) if @gap is some(gap) => :lifted(gap.lifted.touch, gap.at - @step_began)
+    :lift(_) if @pending_skip is some(pending) =>
+      :lifted(pending.lifted.touch, pending.at - @step_began)
     :lift(_) => :awaiting_lift(elapsed)
     :wait(goal) => :waited(elapsed, goal)
     :move(goal, _) => :moved(@least_travel(), goal)
-    :pinch(goal) => :pinched(-@gap_growth(), goal)
-    :spread(goal) => :spread(@gap_growth(), goal)
+    :pinch(goal) => :pinched(-@spread_so_far(), goal)
+    :spread(goal) => :spread(@spread_so_far(), goal)
   }
 }
 
@@ -121,7 +119,7 @@ fn Recognizer.least_travel(self) -> Px {
   slowest.travel()
 }
 
-fn Recognizer.gap_growth(self) -> Px {
+fn Recognizer.spread_so_far(self) -> Px {
   [one, other] = @fingers[..] else panic("a pinch or a spread has two fingers down")
   distance(one.now, other.now) - distance(one.from, other.from)
 }
@@ -136,7 +134,7 @@ fn Recognizer.finish_step(edit self, at: Ms, progress: Progress, pressed: Contac
   @steps_done += 1
   @step_began = at
   @near_miss = none
-  @gap = none
+  @pending_skip = none
   for edit finger in @fingers { finger.from = finger.now }
   if pressed is some(contact) {
     @fingers.push(Finger(contact))
@@ -152,14 +150,17 @@ pub fn Recognizer.alarm(self) -> Instant? {
     return Instant { at: @step_began + limit, phase: :limits_expire }
   }
 
-  gap = try @gap
-  Instant { at: gap.at + gap.grace.time, phase: :limits_expire }
+  pending = try @pending_skip
+  Instant { at: pending.at + pending.limits.time, phase: :limits_expire }
 }
 
 // Its alarm, if it has one, isn't before this time.
 pub spec fn Recognizer.is_quiet_until(self, time: Ms) -> Bool {
   step = @gesture.steps.get(@steps_done) else return true
-  if @gap is some(gap) { return time.units <= gap.at.units + gap.grace.time.units }
+  if @pending_skip is some(pending) {
+    return time.units <= pending.at.units + pending.limits.time.units
+  }
+
   if step.action is :wait(goal) { return time.units <= @step_began.units + goal.units }
   if step.within is some(limit) { time.units <= @step_began.units + limit.units }
 }
@@ -168,16 +169,18 @@ pub fn Recognizer.ring(edit self, now: Instant) {
   claim if (old self).is_quiet_until(now.at) { @is_quiet_until(now.at) }
   claim @touches == old @touches and @steps_done >= old @steps_done
 
-  // Time can't fault it while its finger is off, and finishes the step just when the grace is up.
-  claim if old @gap is some(gap) {
+  // Time can't fault it while its finger is off, and finishes the step just when its time is up.
+  claim if old @pending_skip is some(pending) {
     succeeds
       and @steps_done
-        == old @steps_done
-          + Int(now.phase is :limits_expire and now.at.units == gap.at.units + gap.grace.time.units)
+        == old @steps_done + Int(
+          now.phase is :limits_expire
+            and now.at.units == pending.at.units + pending.limits.time.units
+        )
   }
 
   if @alarm() != now { return }
-  if @gap is not none { return @finish_gap(now.at) }
+  if @pending_skip is not none { return @give_up_skip(now.at) }
   if @step().within is some(limit) { fail Fault.timed_out(limit) }
   @finish_step(now.at, @progress(now.at))
 }
@@ -201,9 +204,9 @@ pub fn Recognizer.try_press(edit self, at: Ms, contact: Contact) -> Bool {
 }
 
 // Whether a touch that's landing could be its finger coming back. If it were too late, the alarm
-// would have ended the gap.
+// would have given the skip up.
 pub fn Recognizer.can_carry_on(self, contact: Contact) -> Bool {
-  @gap is some(gap) and @has_started and gap.reaches(contact.point)
+  @pending_skip is some(pending) and @has_started and pending.reaches(contact.point)
 }
 
 // Follows this touch in place of the one that lifted. It comes before the landing is observed.
@@ -213,15 +216,15 @@ pub fn Recognizer.carry_on(edit self, at: Ms, contact: Contact) -> Skip {
 
   // The skip is measured from the lift to this landing, and is within both limits of its step.
   claim result.touch == contact.touch and result.is_allowed_by(@gesture)
-  claim old @gap is some(gap)
-    and result.away == distance(gap.lifted.point, contact.point)
-    and result.elapsed.units == at.units - gap.at.units
+  claim old @pending_skip is some(pending)
+    and result.away == distance(pending.lifted.point, contact.point)
+    and result.elapsed.units == at.units - pending.at.units
 
-  gap = @gap.take() else panic("its finger is off the glass")
+  pending = @pending_skip.take() else panic("its finger is off the glass")
   @fingers.push(Finger(contact))
   @carried = proof_only(@carried + [contact.touch])
-  away = distance(gap.lifted.point, contact.point)
-  Skip { line: @step().line, touch: contact.touch, away, elapsed: at - gap.at }
+  away = distance(pending.lifted.point, contact.point)
+  Skip { line: @step().line, touch: contact.touch, away, elapsed: at - pending.at }
 }
 
 // An event completes at most one step. Once they're all complete, no finger can undo that.
@@ -231,24 +234,25 @@ pub fn Recognizer.observe(edit self, at: Ms, change: Change) {
   claim @touches == old @touches and old @steps_done <= @steps_done <= old @steps_done + 1
 
   // No finger can fault it while its own is off the glass.
-  claim if old @gap is not none { succeeds }
+  claim if old @pending_skip is not none { succeeds }
 
   // If it allows resting fingers, only one that has strayed too far can make it give up its own.
-  claim if old @gap is not none and @gesture.resting is some(limit) {
-    (@gap == old @gap and @steps_done == old @steps_done)
+  claim if old @pending_skip is not none and @gesture.resting is some(limit) {
+    (@pending_skip == old @pending_skip and @steps_done == old @steps_done)
       or any finger in @resting { finger.travel() > limit }
   }
 
-  // A gap begins when one of its own fingers lifts, and has the place where that was last seen.
-  claim if @gap is some(gap) and @gap != old @gap {
-    gap.at == at and change == :lift(gap.lifted.touch) and any finger in old @fingers {
-      finger.touch == gap.lifted.touch and finger.now == gap.lifted.point
+  // A skip is pending from when one of its own fingers lifts, and has the place where that was last
+  // seen.
+  claim if @pending_skip is some(pending) and @pending_skip != old @pending_skip {
+    pending.at == at and change == :lift(pending.lifted.touch) and any finger in old @fingers {
+      finger.touch == pending.lifted.touch and finger.now == pending.lifted.point
     }
   }
 
   if @is_complete() { return }
   match change {
-    _ if @gap is not none => @watch_gap(at, change)
+    _ if @pending_skip is not none => @watch_during_skip(at, change)
     :land(contact) => @on_land(contact)
     :move(contacts) => @on_move(at, contacts)
     :lift(touch) => @on_lift(at, touch)
@@ -281,32 +285,34 @@ fn Recognizer.on_lift(edit self, at: Ms, touch: Touch) {
   point = @fingers.first_where(finger => finger.touch == touch)?.now else return
   :lift(allowed) = @step().action else fail Fault.lifted_early(touch)
   @fingers.retain(finger => finger.touch != touch)
-  if @has_matched() and allowed is some(grace) {
-    @gap = Frozen.of(Gap { lifted: Contact { touch, point }, at, grace })
+  if @has_matched() and allowed is some(limits) {
+    @pending_skip = Frozen.of(PendingSkip { lifted: Contact { touch, point }, at, limits })
   } else {
     @finish_step(at, :lifted(touch, at - @step_began))
   }
 }
 
 // While its finger is off the glass, other fingers can make it finish early, but never fault it.
-fn Recognizer.watch_gap(edit self, at: Ms, change: Change) {
-  proved require @gap is not none
+fn Recognizer.watch_during_skip(edit self, at: Ms, change: Change) {
+  proved require @pending_skip is not none
 
   match change {
     // It landed too far away, or another winner has carried on with it.
-    :land(_) if @gesture.resting is none => @finish_gap(at)
+    :land(_) if @gesture.resting is none => @give_up_skip(at)
     :land(contact) => @resting.push(Finger(contact))
     :move(contacts) => {
       follow(edit @resting, contacts)
-      if @gesture.resting is some(limit) and beyond(@resting, limit) is not none { @finish_gap(at) }
+      if @gesture.resting is some(limit) and beyond(@resting, limit) is not none {
+        @give_up_skip(at)
+      }
     }
     :lift(_) | :cancel(_) => {}
   }
 }
 
 // The finger hasn't come back, so its lift completes the step after all.
-fn Recognizer.finish_gap(edit self, at: Ms) {
-  proved require @gap is not none
+fn Recognizer.give_up_skip(edit self, at: Ms) {
+  proved require @pending_skip is not none
 
   @finish_step(at, @progress(at))
 }
@@ -340,8 +346,8 @@ inline fn Recognizer.on_move(edit self, at: Ms, contacts: [Contact]) {
 
   has_arrived = match @step().action {
     :move(goal, _) => @least_travel() >= goal
-    :pinch(goal) => -@gap_growth() >= goal
-    :spread(goal) => @gap_growth() >= goal
+    :pinch(goal) => -@spread_so_far() >= goal
+    :spread(goal) => @spread_so_far() >= goal
     :press(_) | :lift(_) | :wait(_) => false
   }
 

@@ -63,7 +63,7 @@ test "every finger has to make a move" {
   )
 }
 
-test "a pinch and a spread measure the gap between two fingers" {
+test "a pinch and a spread measure the distance between two fingers" {
   expect progress_after("press; pinch 9px; lift", "0 down b 50 0; 1 move b 41 0")
     == :awaiting_lift(0)
   expect progress_after("press; spread 9px; lift", "0 down b 50 0; 1 move a -9 0")

@@ -48,10 +48,10 @@ fn win_lines(book: Ledger, touch: Touch, win: Win) -> Text {
     text.add("    waited until {ms(loss.at)} for {rival}\n")
   }
 
-  Announced { start, carries, end } = win.announced else return text
+  Announced { start, skips, end } = win.announced else return text
   text.add("    started at {ms(start.at)}\n")
-  for carry in carries {
-    text.add("    carried on at {ms(carry.at)}: {wording.skip_text(carry.skip)}\n")
+  for skipped in skips {
+    text.add("    carried on at {ms(skipped.at)}: {wording.skip_text(skipped.skip)}\n")
   }
 
   if end.news is :finished { return text + "    finished at {ms(end.at)}\n" }

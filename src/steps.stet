@@ -1,5 +1,6 @@
 // Reads one step of a gesture, such as `lift within 300ms drift 10px`.
-import ./gestures { Action, Grace, Heading, Step }
+import ./gestures { Action, Heading, Step }
+import ./skips { SkipLimits }
 import ./source { Line }
 import ./units { Amount, Degrees, Direction, Ms, Px }
 
@@ -87,11 +88,11 @@ pub fn Words.step(edit self) -> Step? {
 
 fn Words.action(edit self) -> Action? {
   claim if succeeds and result is some(:wait(goal)) { goal > 0 }
-  claim if succeeds and result is some(:lift(some(grace))) { grace.time > 0 }
+  claim if succeeds and result is some(:lift(some(limits))) { limits.time > 0 }
 
   match @line.words[0] {
     "press" => :press(near: none)
-    "lift" => :lift(@grace())
+    "lift" => :lift(@skip_limits())
     "wait" => :wait(@measure<Ms>(:ms))
     "move" => :move(@measure<Px>(:px), @heading())
     "pinch" => :pinch(@measure<Px>(:px))
@@ -106,10 +107,10 @@ fn Words.heading(edit self) -> Heading? {
   Heading { direction, veer: default_veer }
 }
 
-const grace_form = "expected `lift for TIME near DISTANCE`, with both limits and no other"
+const lift_for_form = "expected `lift for TIME near DISTANCE`, with both limits and no other"
 
 // Reads the rest of `lift for TIME near DISTANCE`. Returns none for any other lift.
-fn Words.grace(edit self) -> Grace? {
+fn Words.skip_limits(edit self) -> SkipLimits? {
   if @line.words.get(@used) is not some("for" | "near") { return none }
 
   var time: Ms? = none, near: Px? = none
@@ -117,13 +118,13 @@ fn Words.grace(edit self) -> Grace? {
     match limit {
       "for" if time is none => time = @measure<Ms>(:ms)
       "near" if near is none => near = @measure<Px>(:px)
-      else => fail @line.mistake(grace_form)
+      else => fail @line.mistake(lift_for_form)
     }
   }
 
-  Grace {
-    time: time else fail @line.mistake(grace_form),
-    near: near else fail @line.mistake(grace_form),
+  SkipLimits {
+    time: time else fail @line.mistake(lift_for_form),
+    near: near else fail @line.mistake(lift_for_form),
   }
 }
 
@@ -136,7 +137,7 @@ fn Words.add_limit(edit self, edit step: Step, limit: Str) {
     }
     ("drift", :press(_) | :lift(none) | :wait(_)) => step.drift = @measure<Px>(:px)
     ("near", :press(_)) => step.action = :press(near: @measure<Px>(:px))
-    ("for" | "near", :lift(_)) => fail @line.mistake(grace_form)
+    ("for" | "near", :lift(_)) => fail @line.mistake(lift_for_form)
     ("veer", :move(goal, some(heading))) => {
       step.action = :move(goal, Heading { ..heading, veer: @measure<Degrees>(:deg) })
     }

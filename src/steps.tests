@@ -49,12 +49,12 @@ test "a limit that would have no effect is refused" {
 
 test "a lift may have both `for` and `near`, in either order, and then no other limit" {
   expect step_in(each("lift for 50ms near 30px", "lift near 30px for 50ms"))
-    == Step { line: 7, action: :lift(Grace { time: 50, near: 30 }) }
+    == Step { line: 7, action: :lift(SkipLimits { time: 50, near: 30 }) }
   expect mistake_in("lift for 0ms near 9px") == "`0ms` must be above 0 and at most 86400000ms"
   expect mistake_in("lift for 5ms near 9ms") == "expected a distance, such as 10px, but found `9ms`"
 }
 
-test "a lift with half a grace, or with more than one, is refused" {
+test "a `lift for` that lacks a limit, repeats one or has another is refused" {
   limits = each(
     "near 9px",
     "for 5ms",

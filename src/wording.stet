@@ -1,6 +1,7 @@
 // Puts measurements into words.
-import ./findings { Cause, Fault, Progress, Reading, Skip }
+import ./findings { Cause, Fault, Progress, Reading }
 import ./ledger { Id, Ledger, News }
+import ./skips { Skip }
 import ./traces { Touch }
 import ./units { Px, deg, ms, px }
 

@@ -259,7 +259,7 @@ test "a thumb that lands during a skip counts as resting" with scenarios {
   })
 }
 
-test "a lift has its grace if it brings the start about, or comes after it" with scenarios {
+test "a lift may be a skip if it brings the start about, or comes after it" with scenarios {
   defined = """
     gesture drag
       press
@@ -618,7 +618,8 @@ test "an attempt that presses with the finger that comes back is beaten by the d
   })
 }
 
-test "a grace with no start, or with two fingers down, is a mistake at its line" with scenarios {
+test "a `lift for` with no start, or with two fingers down, is a mistake at its line"
+    with scenarios {
   (opening, mistake) = each(
     ("gesture tap\n  press", "3: `lift for` has to come after `start`"),
     (

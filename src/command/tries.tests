@@ -131,7 +131,7 @@ test "several tries make every combination" with scenarios {
   })
 }
 
-test "a grace can be tried" with scenarios {
+test "a skip's limits can be tried" with scenarios {
   defined = """
     let skip = 20ms
     let reach = 30px
