@@ -69,6 +69,8 @@ pub fn Recognizer.new(gesture: Gesture, at: Ms, first: Contact) -> Recognizer {
   }
 }
 
+// ---- Where it has got to
+
 pub fn Recognizer.has_matched(self) -> Bool { @steps_done >= @gesture.steps_to_win() }
 pub fn Recognizer.is_complete(self) -> Bool { @steps_done == @gesture.steps.size }
 pub fn Recognizer.is_touching(self) -> Bool { not @fingers.is_empty() }
@@ -80,13 +82,6 @@ pub fn Recognizer.start(edit self) {
   claim @has_started
 
   @has_started = true
-}
-
-// Tells it that all who could win by a lift have won. If it still hasn't started, its own is plain.
-pub fn Recognizer.settle_lift(edit self, at: Ms) {
-  claim @pending_skip == if @has_started { old @pending_skip } else { none }
-
-  if @pending_skip is not none and not @has_started { @give_up_skip(at) }
 }
 
 fn Recognizer.step(self) -> Step { @gesture.steps[@steps_done] }
@@ -142,6 +137,8 @@ fn Recognizer.finish_step(edit self, at: Ms, progress: Progress, pressed: Contac
   }
 }
 
+// ---- The clock
+
 // Returns when the step will end by itself, if no finger does anything.
 pub fn Recognizer.alarm(self) -> Instant? {
   if @is_complete() { return none }
@@ -185,6 +182,8 @@ pub fn Recognizer.ring(edit self, now: Instant) {
   @finish_step(now.at, @progress(now.at))
 }
 
+// ---- The fingers
+
 // Takes a touch that has just landed, if it's the press that the step is waiting for. This is the
 // only way that it gains a finger before its start. It comes before the landing is observed.
 pub fn Recognizer.try_press(edit self, at: Ms, contact: Contact) -> Bool {
@@ -201,30 +200,6 @@ pub fn Recognizer.try_press(edit self, at: Ms, contact: Contact) -> Bool {
   if near is some(limit) and distance(@first_point, contact.point) > limit { return false }
   @finish_step(at, :pressed(contact.touch), pressed: contact)
   true
-}
-
-// Whether a touch that's landing could be its finger coming back. If it were too late, the alarm
-// would have given the skip up.
-pub fn Recognizer.can_carry_on(self, contact: Contact) -> Bool {
-  @pending_skip is some(pending) and @has_started and pending.reaches(contact.point)
-}
-
-// Follows this touch in place of the one that lifted. It comes before the landing is observed.
-pub fn Recognizer.carry_on(edit self, at: Ms, contact: Contact) -> Skip {
-  proved require @can_carry_on(contact) and @is_quiet_until(at)
-  claim @is_quiet_until(at) and @carried == old @carried + [contact.touch]
-
-  // The skip is measured from the lift to this landing, and is within both limits of its step.
-  claim result.touch == contact.touch and result.is_allowed_by(@gesture)
-  claim old @pending_skip is some(pending)
-    and result.away == distance(pending.lifted.point, contact.point)
-    and result.elapsed.units == at.units - pending.at.units
-
-  pending = @pending_skip.take() else panic("its finger is off the glass")
-  @fingers.push(Finger(contact))
-  @carried = proof_only(@carried + [contact.touch])
-  away = distance(pending.lifted.point, contact.point)
-  Skip { line: @step().line, touch: contact.touch, away, elapsed: at - pending.at }
 }
 
 // An event completes at most one step. Once they're all complete, no finger can undo that.
@@ -285,36 +260,14 @@ fn Recognizer.on_lift(edit self, at: Ms, touch: Touch) {
   point = @fingers.first_where(finger => finger.touch == touch)?.now else return
   :lift(allowed) = @step().action else fail Fault.lifted_early(touch)
   @fingers.retain(finger => finger.touch != touch)
+
+  // It may not have started yet, but this very lift may let it win. If it doesn't, `settle_lift`
+  // takes the skip back.
   if @has_matched() and allowed is some(limits) {
     @pending_skip = Frozen.of(PendingSkip { lifted: Contact { touch, point }, at, limits })
   } else {
     @finish_step(at, :lifted(touch, at - @step_began))
   }
-}
-
-// While its finger is off the glass, other fingers can make it finish early, but never fault it.
-fn Recognizer.watch_during_skip(edit self, at: Ms, change: Change) {
-  proved require @pending_skip is not none
-
-  match change {
-    // It landed too far away, or another winner has carried on with it.
-    :land(_) if @gesture.resting is none => @give_up_skip(at)
-    :land(contact) => @resting.push(Finger(contact))
-    :move(contacts) => {
-      follow(edit @resting, contacts)
-      if @gesture.resting is some(limit) and beyond(@resting, limit) is not none {
-        @give_up_skip(at)
-      }
-    }
-    :lift(_) | :cancel(_) => {}
-  }
-}
-
-// The finger hasn't come back, so its lift completes the step after all.
-fn Recognizer.give_up_skip(edit self, at: Ms) {
-  proved require @pending_skip is not none
-
-  @finish_step(at, @progress(at))
 }
 
 // Every open attempt comes here at every move, so the call itself is worth saving.
@@ -377,4 +330,64 @@ fn Recognizer.check_heading(self, heading: Heading) {
     angle = heading.direction.angle_to(finger.from, finger.now)
     if angle > heading.veer { fail Fault.veered(finger.touch, angle, heading) }
   }
+}
+
+// ---- A pending skip, which `on_lift` begins. It ends in `carry_on` if the finger comes back, and
+// otherwise in `give_up_skip`. src/skips.stet says how a skip's types relate.
+
+// Tells it that all who could win by a lift have won. If it still hasn't started, it takes back the
+// skip that `on_lift` began, and the lift is plain.
+pub fn Recognizer.settle_lift(edit self, at: Ms) {
+  claim @pending_skip == if @has_started { old @pending_skip } else { none }
+
+  if @pending_skip is not none and not @has_started { @give_up_skip(at) }
+}
+
+// While its finger is off the glass, other fingers can make it finish early, but never fault it.
+fn Recognizer.watch_during_skip(edit self, at: Ms, change: Change) {
+  proved require @pending_skip is not none
+
+  match change {
+    // It landed too far away, or another winner has carried on with it.
+    :land(_) if @gesture.resting is none => @give_up_skip(at)
+    :land(contact) => @resting.push(Finger(contact))
+    :move(contacts) => {
+      follow(edit @resting, contacts)
+      if @gesture.resting is some(limit) and beyond(@resting, limit) is not none {
+        @give_up_skip(at)
+      }
+    }
+    :lift(_) | :cancel(_) => {}
+  }
+}
+
+// Whether a touch that's landing could be its finger coming back. If it were too late, the alarm
+// would have given the skip up.
+pub fn Recognizer.can_carry_on(self, contact: Contact) -> Bool {
+  @pending_skip is some(pending) and @has_started and pending.reaches(contact.point)
+}
+
+// Follows this touch in place of the one that lifted. It comes before the landing is observed.
+pub fn Recognizer.carry_on(edit self, at: Ms, contact: Contact) -> Skip {
+  proved require @can_carry_on(contact) and @is_quiet_until(at)
+  claim @is_quiet_until(at) and @carried == old @carried + [contact.touch]
+
+  // The skip is measured from the lift to this landing, and is within both limits of its step.
+  claim result.touch == contact.touch and result.is_allowed_by(@gesture)
+  claim old @pending_skip is some(pending)
+    and result.away == distance(pending.lifted.point, contact.point)
+    and result.elapsed.units == at.units - pending.at.units
+
+  pending = @pending_skip.take() else panic("its finger is off the glass")
+  @fingers.push(Finger(contact))
+  @carried = proof_only(@carried + [contact.touch])
+  away = distance(pending.lifted.point, contact.point)
+  Skip { line: @step().line, touch: contact.touch, away, elapsed: at - pending.at }
+}
+
+// The finger hasn't come back, so its lift completes the step after all.
+fn Recognizer.give_up_skip(edit self, at: Ms) {
+  proved require @pending_skip is not none
+
+  @finish_step(at, @progress(at))
 }
