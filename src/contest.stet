@@ -4,8 +4,8 @@
 import ./findings { Cause, Fault, Reading }
 import ./gestures { Gesture, has_no_circle }
 import ./ledger {
-  Attempt, Id, Ledger, Standing, Withdrawal, are_rivals, is_told_to_wait, nobody_waits_needlessly,
-  times, waits_in_vain, was_cut_off,
+  Attempt, CancelledTouch, Id, Ledger, Standing, are_rivals, is_told_to_wait,
+  nobody_waits_needlessly, times, waits_in_vain, was_cut_off,
 }
 import ./recognizer { Instant, Recognizer }
 import ./traces { Contact, Event, Touch, is_in_order, is_numbered, touches_in }
@@ -20,7 +20,7 @@ pub fn run(defined: [Gesture], events: [Event]) -> Ledger {
   claim result.touch_count == touches_in(events)
 
   // The ledger knows of every touch that the system cancelled, and when.
-  claim has_withdrawals(result, events)
+  claim has_cancelled_touches(result, events)
 
   // Every attempt gets a verdict.
   claim result.is_decided()
@@ -55,10 +55,10 @@ pub fn run(defined: [Gesture], events: [Event]) -> Ledger {
   contest.book
 }
 
-spec fn has_withdrawals(book: Ledger, events: [Event]) -> Bool {
+spec fn has_cancelled_touches(book: Ledger, events: [Event]) -> Bool {
   every event in events {
     if event.change is :cancel(touch) {
-      any withdrawal in book.withdrawals { withdrawal.touch == touch and withdrawal.at == event.at }
+      any cancel in book.cancelled_touches { cancel.touch == touch and cancel.at == event.at }
     }
   }
 }
@@ -98,7 +98,7 @@ type Contest {
 
   // Whatever held a cancelled touch, or yields to a rival that was cut off, is out of the running.
   claim every attempt in @book.attempts {
-    if attempt.standing.is_possible { not @book.has_lost_a_touch(attempt) }
+    if attempt.standing.is_possible { not @book.holds_cancelled_touch(attempt) }
   }
 
   claim every attempt in @book.attempts {
@@ -177,16 +177,17 @@ fn Contest.observe(edit self, event: Event) {
   claim @book.touch_count == old @book.touch_count + Int(event.change is :land(_))
   claim @is_settled() and @book.now == event.at
 
-  // A cancellation counts from before anything that it brings about.
-  claim @book.withdrawals
+  // A cancelled touch counts from before anything that it brings about.
+  claim @book.cancelled_touches
     == if event.change is :cancel(touch) {
-      old @book.withdrawals + [Withdrawal { touch, at: event.at, log_size: old @book.log.size }]
+      old @book.cancelled_touches
+        + [CancelledTouch { touch, at: event.at, log_size: old @book.log.size }]
     } else {
-      old @book.withdrawals
+      old @book.cancelled_touches
     }
 
   @book.move_clock(event.at)
-  if event.change is :cancel(touch) { @withdraw(touch) }
+  if event.change is :cancel(touch) { @cancel_touch(touch) }
   first_new = @book.attempts.size
   if event.change is :land(contact) {
     @enter(contact)
@@ -225,11 +226,12 @@ fn Contest.settle_lift(edit self) {
 
 // Stops every attempt that holds a touch that the system has cancelled, even one that has done all
 // its steps and is only waiting.
-fn Contest.withdraw(edit self, touch: Touch) {
-  claim @book.withdrawals
-    == old @book.withdrawals + [Withdrawal { touch, at: @book.now, log_size: old @book.log.size }]
+fn Contest.cancel_touch(edit self, touch: Touch) {
+  claim @book.cancelled_touches
+    == old @book.cancelled_touches
+      + [CancelledTouch { touch, at: @book.now, log_size: old @book.log.size }]
 
-  @book.withdraw(touch)
+  @book.cancel_touch(touch)
   carrier = @book.carrier(touch)
   for id, each in @running {
     invariant only_changes(
@@ -242,7 +244,7 @@ fn Contest.withdraw(edit self, touch: Touch) {
     }
 
     if carrier != id and not @book.attempts[id].touches.has(touch) { continue }
-    stop(edit @book, id, :interrupted(touch), each.reading(@book.now))
+    stop(edit @book, id, :touch_cancelled(touch), each.reading(@book.now))
   }
 
   @running.retain((id, _) => is_open(@book, id))

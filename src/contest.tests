@@ -75,13 +75,13 @@ test "a gesture that waits announces nothing until it wins" {
   expect story(waiting, "0 down a 0 0; 5 move a 20 0; 9 up a")[1..]
     == ["29 drag/0 won", "29 drag/0 started", "29 drag/0 finished"]
   expect story(waiting, "0 down a 0 0; 5 move a 20 0; 9 cancel a")
-    == ["9 flick/0 interrupted(0)", "9 drag/0 interrupted(0)"]
+    == ["9 flick/0 touch_cancelled(0)", "9 drag/0 touch_cancelled(0)"]
 }
 
 test "a started gesture is cancelled once, whatever stops it" {
   started = "0 down a 0 0; 5 move a 20 0"
   expect story(drag, started)[2..] == ["5 drag/0 cancelled trace_ended"]
-  expect story(drag, "{started}; 7 cancel a")[2..] == ["7 drag/0 cancelled interrupted(0)"]
+  expect story(drag, "{started}; 7 cancel a")[2..] == ["7 drag/0 cancelled touch_cancelled(0)"]
   expect story(drag, "{started}; 7 down b 9 9; 8 up a; 9 up b")[2..]
     == ["7 drag/0 cancelled extra_finger(1)", "7 drag/1 extra_finger(0)"]
 }
@@ -138,14 +138,14 @@ test "a finger rests from where it was when the attempt began" {
 // ---- Touches that the system cancels
 
 test "a cancelled touch puts out a gesture that's part of the way through" {
-  expect story(tap, "0 down a 0 0; 1 cancel a") == ["1 tap/0 interrupted(0)"]
+  expect story(tap, "0 down a 0 0; 1 cancel a") == ["1 tap/0 touch_cancelled(0)"]
 }
 
 test "a gesture that's waiting is out when its touch is cancelled, though its rival goes on" {
   defined = "gesture two; press; press; yield to hold; gesture hold; press; wait 50ms;"
     + "allow resting 5px"
   expect story(defined, "0 down a 0 0; 5 down b 9 0; 9 cancel b; 60 up a")[1..]
-    == ["9 two/0 interrupted(1)", "9 hold/1 interrupted(1)", "50 hold/0 won"]
+    == ["9 two/0 touch_cancelled(1)", "9 hold/1 touch_cancelled(1)", "50 hold/0 won"]
 }
 
 test "a win stands if its touch is cancelled afterward, even at the same instant" {

@@ -33,7 +33,7 @@ pub type Fault =
   | restless(Touch, Px, limit: Px)
 
 // Why an attempt was stopped. A recognizer can only find a fault, and the contest finds the rest.
-pub type Cause = fault(Fault) | interrupted(Touch) | trace_ended
+pub type Cause = fault(Fault) | touch_cancelled(Touch) | trace_ended
 
 // If it sets a measurement beside a limit, then the measurement is over that limit.
 pub spec fn Fault.is_fair(self) -> Bool {

@@ -59,8 +59,8 @@ pub data Notice { at: Ms, attempt: Id, news: News }
 // kept apart from the log.
 pub data SkipNotice { at: Ms, attempt: Id, skip: Skip }
 
-// The system took a touch away, when the log had this many notices.
-pub data Withdrawal { touch: Touch, at: Ms, log_size: Size }
+// The system cancelled a touch, when the log had this many notices.
+pub data CancelledTouch { touch: Touch, at: Ms, log_size: Size }
 
 // How many notices in this log bring an attempt to a standing.
 pub spec fn times(log: [Notice], id: Int, standing: Standing) -> Int {
@@ -122,14 +122,14 @@ pub type Ledger {
   pub readonly holders: List<List<Id>> = [],  // for each touch, the attempts that took it
   pub readonly log: List<Notice> = [],
   pub readonly skips: Map<Touch, SkipNotice> = Map(),  // in order of landing
-  pub readonly withdrawals: ProofOnly<List<Withdrawal>> = proof_only([]),
+  pub readonly cancelled_touches: ProofOnly<List<CancelledTouch>> = proof_only([]),
 }
   claim every attempt in @attempts { attempt.gesture < @defined.size }
   claim every attempt in @attempts {
     every touch in attempt.touches { touch < @touch_count }
   }
   claim every notice in @log { notice.attempt < @attempts.size }
-  claim every withdrawal in @withdrawals { withdrawal.touch < @touch_count }
+  claim every cancel in @cancelled_touches { cancel.touch < @touch_count }
   claim @holders.size == @touch_count and are_holders(@attempts, @holders)
 
   // The log is in order of time.
@@ -207,10 +207,10 @@ pub type Ledger {
   }
 
   // No gesture wins with a touch that the system has already cancelled, even at the same instant.
-  claim every withdrawal in @withdrawals {
+  claim every cancel in @cancelled_touches {
     every index, notice in @log {
-      if notice.news is :won and @attempts[notice.attempt].touches.has(withdrawal.touch) {
-        index < withdrawal.log_size and notice.at <= withdrawal.at
+      if notice.news is :won and @attempts[notice.attempt].touches.has(cancel.touch) {
+        index < cancel.log_size and notice.at <= cancel.at
       }
     }
   }
@@ -385,19 +385,21 @@ pub fn Ledger.carry_on(edit self, id: Id, skip: Skip) {
 }
 
 // Notes that the system has cancelled a touch.
-pub fn Ledger.withdraw(edit self, touch: Touch) {
+pub fn Ledger.cancel_touch(edit self, touch: Touch) {
   require touch < @touch_count
-  claim @withdrawals == old @withdrawals + [Withdrawal { touch, at: @now, log_size: @log.size }]
+  claim @cancelled_touches
+    == old @cancelled_touches + [CancelledTouch { touch, at: @now, log_size: @log.size }]
 
-  @withdrawals = proof_only(@withdrawals + [Withdrawal { touch, at: @now, log_size: @log.size }])
+  @cancelled_touches =
+    proof_only(@cancelled_touches + [CancelledTouch { touch, at: @now, log_size: @log.size }])
 }
 
-pub spec fn Ledger.has_lost_a_touch(self, attempt: Attempt) -> Bool {
-  any withdrawal in @withdrawals { attempt.touches.has(withdrawal.touch) }
+pub spec fn Ledger.holds_cancelled_touch(self, attempt: Attempt) -> Bool {
+  any cancel in @cancelled_touches { attempt.touches.has(cancel.touch) }
 }
 
 pub spec fn Ledger.may_win(self, id: Id) -> Bool {
-  not @has_lost_a_touch(@attempts[id])
+  not @holds_cancelled_touch(@attempts[id])
     and not @is_overtaken(@attempts[id])
     and not waits_in_vain(@defined, @attempts, @log, @attempts[id])
     and every other in @attempts {

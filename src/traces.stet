@@ -12,7 +12,7 @@ pub type Change =
   | land(Contact)
   | move(List<Contact>)  // fingers that moved at the same instant
   | lift(Touch)
-  | cancel(Touch)  // the system took the touch away
+  | cancel(Touch)  // the system cancelled the touch
 
 pub data Event { at: Ms, change: Change }
 

@@ -56,7 +56,7 @@ fn progress_text(progress: Progress) -> Text {
 fn cause_text(cause: Cause, progress: Progress) -> Text {
   match cause {
     :fault(fault) => fault_text(fault, progress)
-    :interrupted(touch) => "the system cancelled {touch_name(touch)}"
+    :touch_cancelled(touch) => "the system cancelled {touch_name(touch)}"
     :trace_ended => "the trace ended: {progress_text(progress)}"
   }
 }
