@@ -2,7 +2,7 @@
 // attempts that share a touch are rivals. So when a double tap fails, nothing has to be replayed:
 // its second touch has had attempts of its own all along.
 import ./findings { Cause, Fault, Reading }
-import ./gestures { Gesture, has_no_circle }
+import ./gestures { Gesture, are_playable }
 import ./ledger {
   Attempt, CancelledTouch, Id, Ledger, Standing, are_rivals, is_told_to_wait,
   nobody_waits_needlessly, times, waits_in_vain, was_cut_off,
@@ -12,7 +12,7 @@ import ./traces { Contact, Event, Touch, is_in_order, is_numbered, touches_in }
 import ./units { Ms, Point }
 
 pub fn run(defined: [Gesture], events: [Event]) -> Ledger {
-  proved require has_no_circle(defined) and every gesture in defined { gesture.is_playable() }
+  proved require are_playable(defined)
   proved require is_in_order(events) and is_numbered(events)
 
   // The ledger is about these very gestures, and every touch of this trace.

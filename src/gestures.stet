@@ -59,3 +59,8 @@ pub spec fn has_no_circle(defined: [Gesture]) -> Bool {
   opaque
   every group: List<Size> { not is_circle(defined, group) }
 }
+
+// What a contest needs of its gestures, and what reading a file of them makes sure of.
+pub spec fn are_playable(defined: [Gesture]) -> Bool {
+  has_no_circle(defined) and every gesture in defined { gesture.is_playable() }
+}

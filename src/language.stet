@@ -1,14 +1,12 @@
 // Reads a file of gestures, and refuses those that no hand could make or no contest could settle.
 import graph
-import ./gestures { Gesture, Step, has_no_circle, is_circle }
+import ./gestures { Gesture, Step, are_playable, has_no_circle, is_circle }
 import ./source { Line, Mistake }
 import ./steps { Names, Words }
 
 // A `let` whose name is in `tried` is read as if it had the measure that's there.
 pub fn parse(contents: [u8], tried: Names = Map()) -> List<Gesture> {
-  claim if succeeds {
-    has_no_circle(result) and every gesture in result { gesture.is_playable() }
-  }
+  claim if succeeds { are_playable(result) }
 
   var parser = Parser {}
   source.each_line(contents, line => parser.add(line, tried))
@@ -118,9 +116,7 @@ fn Draft.objection_to(self, step: Step) -> Str? {
 }
 
 fn Parser.finish(self) -> List<Gesture> {
-  claim if succeeds {
-    has_no_circle(result) and every gesture in result { gesture.is_playable() }
-  }
+  claim if succeeds { are_playable(result) }
 
   if @drafts.is_empty() {
     fail Mistake { line: none, message: "there are no gestures" }

@@ -6,7 +6,7 @@ import io
 import printf
 import system
 import ./contest
-import ./gestures { Gesture, has_no_circle }
+import ./gestures { Gesture, are_playable }
 import ./language
 import ./marks
 import ./report
@@ -74,7 +74,7 @@ fn run(options: Options) {
 }
 
 fn print_reports(defined: [Gesture], recordings: [Trace]) {
-  proved require has_no_circle(defined) and every gesture in defined { gesture.is_playable() }
+  proved require are_playable(defined)
   proved require every recording in recordings { recording.is_sound() }
 
   for index, recording in recordings {

@@ -1,12 +1,12 @@
 // Counts how many traces were read as they were meant, and what the others were read as.
 import ./contest
-import ./gestures { Gesture, has_no_circle }
+import ./gestures { Gesture, are_playable }
 import ./marks { Mark }
 import ./traces { Trace }
 
 // Marks each trace that has a label. The others can't change a score, so they aren't played.
 pub fn mark_all(defined: [Gesture], recordings: [Trace]) -> List<Mark> {
-  proved require has_no_circle(defined) and every gesture in defined { gesture.is_playable() }
+  proved require are_playable(defined)
   proved require every recording in recordings { recording.is_sound() }
 
   // Each labelled trace has one mark, in order.
