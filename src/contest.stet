@@ -8,7 +8,7 @@ import ./ledger {
   nobody_waits_needlessly, times, waits_in_vain, was_cut_off,
 }
 import ./recognizer { Instant, Recognizer }
-import ./traces { Contact, Event, Touch, is_in_order, is_numbered, touches_in }
+import ./traces { Change, Contact, Event, Touch, is_in_order, is_numbered, touches_in }
 import ./units { Ms, Point }
 
 pub fn run(defined: [Gesture], events: [Event]) -> Ledger {
@@ -187,22 +187,58 @@ fn Contest.observe(edit self, event: Event) {
     }
 
   @book.move_clock(event.at)
-  if event.change is :cancel(touch) { @cancel_touch(touch) }
-  first_new = @book.attempts.size
-  if event.change is :land(contact) {
-    @enter(contact)
-    if @next_carrier(contact) is some(id) { @carry_on(id, contact) }
-  }
-
-  @advance((each, now) => each.observe(now, event.change))
   match event.change {
-    :land(contact) => @join_glass(contact, first_new)
-    :move(contacts) => for contact in contacts { @glass[contact.touch] = contact.point }
-    :lift(touch) | :cancel(touch) => @glass.retain((other, _) => other != touch)
+    :land(contact) => @land(contact)
+    :move(contacts) => {
+      for contact in contacts { @glass[contact.touch] = contact.point }
+      @show(event.change)
+    }
+    :lift(touch) => {
+      @leave_glass(touch)
+      @show(event.change)
+      @settle_lift()
+    }
+    :cancel(touch) => {
+      @leave_glass(touch)
+      @cancel_touch(touch)
+      @show(event.change)
+    }
   }
+}
 
+fn Contest.leave_glass(edit self, touch: Touch) { @glass.retain((other, _) => other != touch) }
+
+// Shows a change to every recognizer, and declares what comes of it.
+fn Contest.show(edit self, change: Change) {
+  claim @is_settled()
+
+  @advance((each, now) => each.observe(now, change))
   @settle()
-  if event.change is :lift(_) { @settle_lift() }
+}
+
+// The order of these steps matters:
+// 1. The attempts that press with the touch take it, and it begins its own.
+// 2. A winner may carry on with it. That puts all of those out, so they have to have it by then.
+// 3. Only then are fingers counted. To those that took the touch it's no extra finger, and those
+//    that a winner has put out lose to that, and not to a finger that was already down.
+fn Contest.land(edit self, contact: Contact) {
+  proved require contact.touch == @book.touch_count
+  claim @book.touch_count == old @book.touch_count + 1 and @is_settled()
+
+  @enter(contact)
+  if @next_carrier(contact) is some(id) { @carry_on(id, contact) }
+
+  already_down = @glass
+  @advance((each, now) => {
+    if each.began_with(contact.touch) {
+      for touch, point in already_down { each.meet_other(Contact { touch, point }) }
+    } else {
+      each.observe(now, :land(contact))
+    }
+  })
+
+  @glass[contact.touch] = contact.point
+  @settle()
 }
 
 // A lift may bring its own gesture's start about, so it's only once the winners are known that it
@@ -252,7 +288,7 @@ fn Contest.cancel_touch(edit self, touch: Touch) {
 
 // Every recognizer has its turn before anyone wins, so that a loser is put out by its own
 // measurement wherever it has one.
-fn Contest.advance(edit self, turn: fn(edit Recognizer, Ms) fails Fault, from: Id = 0) {
+fn Contest.advance(edit self, turn: fn(edit Recognizer, Ms) fails Fault) {
   for id, edit each in @running {
     invariant only_changes(
       old @book,
@@ -275,7 +311,6 @@ fn Contest.advance(edit self, turn: fn(edit Recognizer, Ms) fails Fault, from: I
       was_cut_off(@book.log, other) == was_cut_off(old @book.log, other)
     }
 
-    if id < from { continue }
     turn(edit each, @book.now) catch fault {
       stop(edit @book, id, :fault(fault), each.reading(@book.now))
     }
@@ -295,15 +330,7 @@ spec fn is_stop(was: Standing, now: Standing) -> Bool {
   (was, now) is (:started, :ended) | (:matching | :matched, :out)
 }
 
-// The attempts that a touch began have yet to hear of the fingers that were down before it.
-fn Contest.join_glass(edit self, contact: Contact, first_new: Id) {
-  for touch, point in copy @glass {
-    @advance((each, _) => each.meet_other(Contact { touch, point }), from: first_new)
-  }
-
-  @glass[contact.touch] = contact.point
-}
-
+// Offers a touch to the attempts that await a press, and begins an attempt at each gesture with it.
 fn Contest.enter(edit self, contact: Contact) {
   proved require contact.touch == @book.touch_count
   claim @book.touch_count == old @book.touch_count + 1 and @book.is_free(contact.touch)

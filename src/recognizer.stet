@@ -7,7 +7,7 @@ import ./units { Ms, Point, Px, distance }
 
 pub type Recognizer {
   pub readonly gesture: read Gesture,
-  first_point: Point,
+  first: Contact,                  // its first touch, where that landed
   fingers: List<Finger>,           // its own touches that are still on the glass
   resting: List<Finger> = [],      // the other touches that are on the glass
   near_miss: (Touch, Px)? = none,  // the nearest touch that landed too far away for this step
@@ -60,7 +60,7 @@ pub fn Recognizer.new(gesture: Gesture, at: Ms, first: Contact) -> Recognizer {
 
   Recognizer {
     gesture,
-    first_point: first.point,
+    first,
     fingers: [Finger(first)],
     steps_done: 1,
     step_began: at,
@@ -74,6 +74,7 @@ pub fn Recognizer.new(gesture: Gesture, at: Ms, first: Contact) -> Recognizer {
 pub fn Recognizer.has_matched(self) -> Bool { @steps_done >= @gesture.steps_to_win() }
 pub fn Recognizer.is_complete(self) -> Bool { @steps_done == @gesture.steps.size }
 pub fn Recognizer.is_touching(self) -> Bool { not @fingers.is_empty() }
+pub fn Recognizer.began_with(self, touch: Touch) -> Bool { @first.touch == touch }
 pub fn Recognizer.holds(self, touch: Touch) -> Bool { @fingers.any(each => each.touch == touch) }
 
 // Tells it that it has won, and that its start has been announced.
@@ -197,7 +198,7 @@ pub fn Recognizer.try_press(edit self, at: Ms, contact: Contact) -> Bool {
 
   if @is_complete() { return false }
   :press(near) = @step().action else return false
-  if near is some(limit) and distance(@first_point, contact.point) > limit { return false }
+  if near is some(limit) and distance(@first.point, contact.point) > limit { return false }
   @finish_step(at, :pressed(contact.touch), pressed: contact)
   true
 }
@@ -246,7 +247,7 @@ pub fn Recognizer.meet_other(edit self, contact: Contact) {
 fn Recognizer.on_land(edit self, contact: Contact) {
   if @holds(contact.touch) { return }
 
-  away = distance(@first_point, contact.point)
+  away = distance(@first.point, contact.point)
   if @step().action is :press(some(limit)) and away > limit {
     if @gesture.resting is none { fail Fault.too_far(contact.touch, away, limit) }
     is_nearest = if @near_miss is some((_, nearest)) { away < nearest } else { true }
