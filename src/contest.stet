@@ -65,7 +65,9 @@ spec fn has_cancelled_touches(book: Ledger, events: [Event]) -> Bool {
 
 type Contest {
   book: Ledger,
-  running: Map<Id, Recognizer> = Map(),  // in order of id, which is how ties are broken
+  // In order of id, which is how ties are broken. An attempt that closes stays here until the event
+  // or the alarm that closed it is settled.
+  running: Map<Id, Recognizer> = Map(),
   glass: Map<Touch, Point> = Map(),
 }
   claim every gesture in @book.defined { gesture.is_playable() }
@@ -73,16 +75,21 @@ type Contest {
   // No alarm is overdue.
   claim every _, each in @running { each.is_quiet_until(@book.now) }
 
-  // The attempts that are running are exactly those that still have news to come.
-  claim every id, _ in @running { id < @book.attempts.size and is_open(@book, id) }
+  // Every attempt that still has news to come is running. Once it's settled, no other is.
+  claim every id, _ in @running { id < @book.attempts.size }
   claim every id in 0..@book.attempts.size {
     if is_open(@book, id) { @running.has(id) }
   }
 
   claim every attempt in @book.attempts { has_announced_rightly(@book.defined, attempt) }
 
-  claim every id, each in @running { is_recorded_as(each, @book.defined, @book.attempts[id]) }
-  claim every id, each in @running { carries_as_recorded(each, @book, id) }
+  claim every id, each in @running {
+    if is_open(@book, id) { is_recorded_as(each, @book.defined, @book.attempts[id]) }
+  }
+
+  claim every id, each in @running {
+    if is_open(@book, id) { carries_as_recorded(each, @book, id) }
+  }
 
   // A winner has no rivals left.
   claim every winner in @book.attempts {
@@ -223,6 +230,7 @@ fn Contest.show(edit self, change: Change) {
 //    that a winner has put out lose to that, and not to a finger that was already down.
 fn Contest.land(edit self, contact: Contact) {
   proved require contact.touch == @book.touch_count
+  proved require @runs_only_open()
   claim @book.touch_count == old @book.touch_count + 1 and @is_settled()
 
   @enter(contact)
@@ -263,6 +271,7 @@ fn Contest.settle_lift(edit self) {
 // Stops every attempt that holds a touch that the system has cancelled, even one that has done all
 // its steps and is only waiting.
 fn Contest.cancel_touch(edit self, touch: Touch) {
+  proved require @runs_only_open()
   claim @book.cancelled_touches
     == old @book.cancelled_touches
       + [CancelledTouch { touch, at: @book.now, log_size: old @book.log.size }]
@@ -282,8 +291,6 @@ fn Contest.cancel_touch(edit self, touch: Touch) {
     if carrier != id and not @book.attempts[id].touches.has(touch) { continue }
     stop(edit @book, id, :touch_cancelled(touch), each.reading(@book.now))
   }
-
-  @running.retain((id, _) => is_open(@book, id))
 }
 
 // Every recognizer has its turn before anyone wins, so that a loser is put out by its own
@@ -296,7 +303,9 @@ fn Contest.advance(edit self, turn: fn(edit Recognizer, Ms) fails Fault) {
       (id, was, now) => is_stop(was, now) and not _rest.has(id),
     )
     invariant every other, state in @running {
-      is_recorded_as(state, @book.defined, (old @book).attempts[other])
+      if is_open(old @book, other) {
+        is_recorded_as(state, @book.defined, (old @book).attempts[other])
+      }
     }
 
     invariant every other, state in @running {
@@ -311,12 +320,11 @@ fn Contest.advance(edit self, turn: fn(edit Recognizer, Ms) fails Fault) {
       was_cut_off(@book.log, other) == was_cut_off(old @book.log, other)
     }
 
+    if not is_open(@book, id) { continue }
     turn(edit each, @book.now) catch fault {
       stop(edit @book, id, :fault(fault), each.reading(@book.now))
     }
   }
-
-  @running.retain((id, _) => is_open(@book, id))
 }
 
 fn stop(edit book: Ledger, id: Id, cause: Cause, reading: Reading) {
@@ -333,7 +341,9 @@ spec fn is_stop(was: Standing, now: Standing) -> Bool {
 // Offers a touch to the attempts that await a press, and begins an attempt at each gesture with it.
 fn Contest.enter(edit self, contact: Contact) {
   proved require contact.touch == @book.touch_count
+  proved require @runs_only_open()
   claim @book.touch_count == old @book.touch_count + 1 and @book.is_free(contact.touch)
+  claim @runs_only_open()
 
   var takers = List<Id>()
   for id, edit each in @running {
@@ -377,7 +387,7 @@ fn Contest.next_carrier(self, contact: Contact) -> Id? {
 // Gives a touch that has just landed to a winner, which puts out each attempt that pressed with it.
 fn Contest.carry_on(edit self, winner: Id, contact: Contact) {
   proved require @running.has(winner) and @running[winner].can_carry_on(contact)
-  proved require @book.is_free(contact.touch)
+  proved require @book.is_free(contact.touch) and @runs_only_open()
 
   @book.carry_on(winner, @running[winner].carry_on(@book.now, contact))
   for id, each in @running {
@@ -394,13 +404,19 @@ fn Contest.carry_on(edit self, winner: Id, contact: Contact) {
       @book.record(id, :beaten(winner, each.reading(@book.now)))
     }
   }
-
-  @running.retain((id, _) => is_open(@book, id))
 }
 
-// Each match, win and finish that has become certain is in the log.
+// Each match, win and finish that has become certain is in the log, and only open attempts are
+// running.
 spec fn Contest.is_settled(self) -> Bool {
-  nobody_waits_needlessly(@book) and @has_noted_matches() and @has_noted_finishes()
+  nobody_waits_needlessly(@book)
+    and @has_noted_matches()
+    and @has_noted_finishes()
+    and @runs_only_open()
+}
+
+spec fn Contest.runs_only_open(self) -> Bool {
+  every id, _ in @running { is_open(@book, id) }
 }
 
 spec fn Contest.has_noted_matches(self) -> Bool {
@@ -427,7 +443,10 @@ fn Contest.settle(edit self) {
   }
 
   @note_finishes()
+  @drop_closed()
 }
+
+fn Contest.drop_closed(edit self) { @running.retain((id, _) => is_open(@book, id)) }
 
 fn Contest.note_matches(edit self) {
   claim @has_noted_matches()
@@ -493,8 +512,6 @@ fn Contest.award(edit self, winner: Id) {
       each.has_started == (@book.attempts[id].standing is :started)
     }
   }
-
-  @running.retain((id, _) => is_open(@book, id))
 }
 
 fn Contest.note_finishes(edit self) {
@@ -511,8 +528,6 @@ fn Contest.note_finishes(edit self) {
 
     if @book.standing(id) is :started and each.is_complete() { @book.record(id, :finished) }
   }
-
-  @running.retain((id, _) => is_open(@book, id))
 }
 
 // Stops the attempts that need more of a trace that has ended, and all that wait for them. Nobody
@@ -561,7 +576,7 @@ fn Contest.cut_off(edit self, spares_timers: Bool) {
     }
   }
 
-  @running.retain((id, _) => is_open(@book, id))
+  @drop_closed()
 }
 
 // With `spares_timers`, one that has no finger down and is counting time can do without more
