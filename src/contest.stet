@@ -390,20 +390,7 @@ fn Contest.carry_on(edit self, winner: Id, contact: Contact) {
   proved require @book.is_free(contact.touch) and @runs_only_open()
 
   @book.carry_on(winner, @running[winner].carry_on(@book.now, contact))
-  for id, each in @running {
-    invariant only_changes(
-      old @book,
-      @book,
-      (id, was, now) => was.is_possible and now is :out and not _rest.has(id),
-    )
-    invariant every other, attempt in @book.attempts {
-      if attempt.standing.is_possible and attempt.touches.has(contact.touch) { _rest.has(other) }
-    }
-
-    if @book.attempts[id].touches.has(contact.touch) {
-      @book.record(id, :beaten(winner, each.reading(@book.now)))
-    }
-  }
+  put_out_beaten(edit @book, @running, winner, [contact.touch])
 }
 
 // Each match, win and finish that has become certain is in the log, and only open attempts are
@@ -482,20 +469,7 @@ fn Contest.award(edit self, winner: Id) {
   claim if (old self).has_noted_matches() { @has_noted_matches() }
 
   @book.record(winner, :won)
-  spec at_win = @book
-  for id, each in @running {
-    invariant only_changes(at_win, @book, (_, was, now) => was.is_possible and now is :out)
-    invariant every other, attempt in @book.attempts {
-      if attempt.standing.is_possible
-          and are_rivals(at_win.attempts[winner], at_win.attempts[other]) {
-        _rest.has(other)
-      }
-    }
-
-    if @book.standing(id).is_possible and are_rivals(@book.attempts[winner], @book.attempts[id]) {
-      @book.record(id, :beaten(winner, each.reading(@book.now)))
-    }
-  }
+  put_out_beaten(edit @book, @running, winner, @book.attempts[winner].touches)
 
   prove every id, each in @running {
     if is_open(@book, id) or id == winner { carries_as_recorded(each, @book, id) }
@@ -510,6 +484,43 @@ fn Contest.award(edit self, winner: Id) {
   prove every id, each in @running {
     if is_open(@book, id) {
       each.has_started == (@book.attempts[id].standing is :started)
+    }
+  }
+}
+
+// Puts out each attempt that pressed with one of these touches, which are now the winner's.
+fn put_out_beaten(edit book: Ledger, running: Map<Id, Recognizer>, winner: Id, touches: [Touch]) {
+  proved require winner < book.attempts.size and book.standing(winner).has_won
+  proved require every touch in touches {
+    book.attempts[winner].touches.has(touch) or book.carrier(touch) == winner
+  }
+
+  proved require every id, _ in running { id < book.attempts.size }
+  proved require every id, attempt in book.attempts {
+    if attempt.standing.is_possible { running.has(id) }
+  }
+
+  claim only_changes(old book, book, (_, was, now) => was.is_possible and now is :out)
+  claim every attempt in book.attempts {
+    if attempt.standing.is_possible { not attempt.holds_any(touches) }
+  }
+
+  claim every id in 0..book.attempts.size {
+    was_cut_off(book.log, id) == was_cut_off(old book.log, id)
+  }
+
+  for id, each in running {
+    invariant only_changes(old book, book, (_, was, now) => was.is_possible and now is :out)
+    invariant every other, attempt in book.attempts {
+      if attempt.standing.is_possible and attempt.holds_any(touches) { _rest.has(other) }
+    }
+
+    invariant every other in 0..book.attempts.size {
+      was_cut_off(book.log, other) == was_cut_off(old book.log, other)
+    }
+
+    if book.standing(id).is_possible and book.attempts[id].holds_any(touches) {
+      book.record(id, :beaten(winner, each.reading(book.now)))
     }
   }
 }

@@ -13,6 +13,10 @@ pub type Id = Size
 // the first.
 pub data Attempt { gesture: Size, touches: List<Touch>, standing: Standing = :matching }
 
+pub fn Attempt.holds_any(self, touches: [Touch]) -> Bool {
+  touches.any(touch => @touches.has(touch))
+}
+
 pub table Standing | is_possible: Bool | has_won: Bool {
   matching         | true              | false
   matched          | true              | false
