@@ -1,11 +1,12 @@
 // Reads a file of gestures, and refuses those that no hand could make or no contest could settle.
 import graph
 import ./gestures { Gesture, Step, are_playable, has_no_circle, is_circle }
+import ./measures { Measures, is_measure }
 import ./source { Line, Mistake }
-import ./steps { Names, Words }
+import ./steps { Words }
 
 // A `let` whose name is in `tried` is read as if it had the measure that's there.
-pub fn parse(contents: [u8], tried: Names = Map()) -> List<Gesture> {
+pub fn parse(contents: [u8], tried: Measures = Map()) -> List<Gesture> {
   claim if succeeds { are_playable(result) }
 
   var parser = Parser {}
@@ -14,7 +15,7 @@ pub fn parse(contents: [u8], tried: Names = Map()) -> List<Gesture> {
 }
 
 // What a file's `let` lines say, and which of their names its gestures use.
-pub data Lets { measures: Names, used: Set<Text> }
+pub data Lets { measures: Measures, used: Set<Text> }
 
 pub fn lets_in(contents: [u8]) -> Lets {
   var parser = Parser {}
@@ -22,7 +23,11 @@ pub fn lets_in(contents: [u8]) -> Lets {
   Lets { measures: parser.names, used: Set.of(parser.drafts.flat_map(draft => draft.named)) }
 }
 
-type Parser { drafts: List<Draft> = [], positions: Map<Text, Size> = Map(), names: Names = Map() }
+type Parser {
+  drafts: List<Draft> = [],
+  positions: Map<Text, Size> = Map(),
+  names: Measures = Map(),
+}
 
 // A gesture that's being read. It may yield to gestures that haven't been defined yet.
 type Draft {
@@ -36,14 +41,14 @@ type Draft {
 
 data Yield { line: Int, name: Text }
 
-fn Parser.add(edit self, line: Line, tried: Names) {
+fn Parser.add(edit self, line: Line, tried: Measures) {
   match line.words[..] {
     ["gesture", name] => {
       if @positions.has(name) { fail line.mistake("`{name}` is already defined") }
       @positions[name] = @drafts.size
       @drafts.push(Draft { gesture: Gesture { name }, line: line.number })
     }
-    ["let", name, "=", value] if steps.is_measure(value) and not steps.is_measure(name) => {
+    ["let", name, "=", value] if is_measure(value) and not is_measure(name) => {
       if @names.has(name) { fail line.mistake("`{name}` is already defined") }
       @names[name] = tried.get(name) else value
     }
@@ -55,7 +60,7 @@ fn Parser.add(edit self, line: Line, tried: Names) {
   }
 }
 
-fn Draft.add(edit self, line: Line, names: Names) {
+fn Draft.add(edit self, line: Line, names: Measures) {
   var words = Words(line, names)
   match line.words[..] {
     ["start"] => @add_start(line)

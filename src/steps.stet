@@ -1,39 +1,23 @@
 // Reads one step of a gesture, such as `lift within 300ms drift 10px`.
 import ./gestures { Action, Heading, Step }
+import ./measures { Measures, Unit }
 import ./skips { SkipLimits }
 import ./source { Line }
-import ./units { Amount, Degrees, Direction, Ms, Px }
+import ./units { Degrees, Direction, Ms, Px }
 
 // With this much, the four directions cover every heading.
 const default_veer: Degrees = 45
 
-// The largest time is a day, which keeps sums of times far from overflowing.
-pub table Unit | largest: Int | example: Str {
-  ms           | 86_400_000   | "a time, such as 300ms"
-  px           | 1_000_000    | "a distance, such as 10px"
-  deg          | 180          | "an angle, such as 30deg"
-}
-
-// Whether a gesture may have this much of the unit as a measure.
-pub fn Unit.allows<D: Decimal>(self, amount: D) -> Bool {
-  amount.units > 0 and amount.to_int(:up) <= @largest
-}
-
-pub fn Unit.range(self) -> Text { "above 0 and at most {@largest}{@name}" }
-
-// The measures that `let` has named, as they were written.
-pub type Names = Map<Text, Text>
-
 // A line, and how many of its words have been read.
 pub type Words {
   line: Line,
-  names: read Names,
+  names: read Measures,
   used: Size,
   pub readonly named: List<Text> = [],  // the names that have been read as measures
 }
 
 // Starts after the line's first word, which says what kind of line it is.
-pub fn Words.new(line: Line, names: Names) -> Words { Words { line, names, used: 1 } }
+pub fn Words.new(line: Line, names: Measures) -> Words { Words { line, names, used: 1 } }
 
 fn Words.next(edit self) -> Text? {
   word = try @line.words.get(@used)
@@ -45,11 +29,9 @@ fn Words.measure<D: Decimal>(edit self, unit: Unit) -> D {
   claim if succeeds { result.units > 0 }
 
   word = @next() else fail @line.mistake("expected {unit.example}, but the line ends")
-  amount = amount_in<D>(@names.get(word) else word, unit)
-    else fail @line.mistake("expected {unit.example}, but found `{word}`")
-  if not unit.allows(amount) { fail @line.mistake("`{word}` must be {unit.range()}") }
   if @names.has(word) { @named.push(word) }
-  amount
+  amount = unit.parse<D>(@names.get(word) else word, word) catch e { fail @line.mistake(e.message) }
+  amount else fail @line.mistake("expected {unit.example}, but found `{word}`")
 }
 
 // Reads the rest of `allow resting DISTANCE`.
@@ -59,17 +41,6 @@ pub fn Words.resting_limit(edit self) -> Px {
   }
 
   @measure<Px>(:px)
-}
-
-// Whether a word is a number with a unit. Its range is checked where it's used.
-pub fn is_measure(word: Str) -> Bool { unit_of(word) is not none }
-
-pub fn unit_of(word: Str) -> Unit? {
-  Unit.all.first_where(unit => amount_in<Amount>(word, unit) is not none)
-}
-
-pub fn amount_in<D: Decimal>(word: Str, unit: Unit) -> D? {
-  D.read(try word.strip_suffix(unit.name))
 }
 
 // Returns none if the line's first word isn't the name of a step.

@@ -1,5 +1,5 @@
 fn step_in(text: Str) -> Step? {
-  names: Names = Map()
+  names: Measures = Map()
   var words = Words(Line { number: 7, words: text.words().list() }, names)
   words.step()
 }

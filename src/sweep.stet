@@ -1,8 +1,8 @@
 // Scores the same traces with other values for the `let` lines, and picks the best.
 import ./language
 import ./marks { Mark }
+import ./measures { Measures }
 import ./score { right_in }
-import ./steps { Names }
 import ./traces { Trace }
 
 // How one combination did, beside the file as it's written.
@@ -36,7 +36,7 @@ data Best { title: Text, comparison: Comparison, marked: List<Mark> }
 
 // The file is read again with the tried values in its `let` lines, so a score can't differ from the
 // one that comes of writing them there.
-fn marks_with(definitions: [u8], tried: Names, recordings: [Trace]) -> List<Mark> {
+fn marks_with(definitions: [u8], tried: Measures, recordings: [Trace]) -> List<Mark> {
   proved require every recording in recordings { recording.is_sound() }
 
   defined = language.parse(definitions, tried) catch _ {
@@ -47,7 +47,7 @@ fn marks_with(definitions: [u8], tried: Names, recordings: [Trace]) -> List<Mark
 }
 
 // `definitions` is a file of gestures that has no mistakes.
-pub fn run(definitions: [u8], combinations: [Names], recordings: [Trace]) -> Text {
+pub fn run(definitions: [u8], combinations: [Measures], recordings: [Trace]) -> Text {
   proved require every recording in recordings { recording.is_sound() }
 
   written = marks_with(definitions, Map(), recordings)

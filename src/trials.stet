@@ -1,6 +1,6 @@
 // Reads the `--try` options, and lists the combinations of values that they ask for.
 import ./language { Lets }
-import ./steps { Names, Unit }
+import ./measures { Measures, Unit, unit_of }
 import ./units { Amount }
 
 pub data BadTrial { message: Text }
@@ -26,7 +26,7 @@ fn Range.values(self) -> List<Amount> {
 
 // Each combination gives a measure for every name that's tried, in the order of the options. The
 // last option changes fastest. `written` is what the file's `let` lines say.
-pub fn combinations(options: [Text], written: Lets) -> List<Names> {
+pub fn combinations(options: [Text], written: Lets) -> List<Measures> {
   var trials = List<Trial>()
   for option in options {
     trial = parse(option, written)
@@ -37,7 +37,7 @@ pub fn combinations(options: [Text], written: Lets) -> List<Names> {
     trials.push(trial)
   }
 
-  var combined: List<Names> = [Map()]
+  var combined: List<Measures> = [Map()]
   for trial in trials {
     // The values are counted before they're listed, since a range may have billions.
     if trial.ranges.sum(range => range.size()) > max_combinations / combined.size {
@@ -51,9 +51,9 @@ pub fn combinations(options: [Text], written: Lets) -> List<Names> {
   combined
 }
 
-fn Trial.added_to(self, take names: Names, value: Amount) -> Names {
-  names[@name] = "{value.text().without_trailing_zeros()}{@unit.name}"
-  names
+fn Trial.added_to(self, take tried: Measures, value: Amount) -> Measures {
+  tried[@name] = "{value.text().without_trailing_zeros()}{@unit.name}"
+  tried
 }
 
 fn parse(option: Str, written: Lets) -> Trial {
@@ -65,7 +65,7 @@ fn parse(option: Str, written: Lets) -> Trial {
     fail BadTrial { message: "a `let` defines `{name}`, but no gesture uses it" }
   }
 
-  unit = steps.unit_of(measure) else panic("a `let` names a measure")
+  unit = unit_of(measure) else panic("a `let` names a measure")
   Trial { name, unit, ranges: items.split(',').map(item => parse_range(item, unit)) }
 }
 
@@ -87,11 +87,9 @@ fn parse_range(item: Str, unit: Unit) -> Range {
 }
 
 fn parse_amount(word: Str, unit: Unit) -> Amount {
-  amount = steps.amount_in<Amount>(word, unit) else {
+  amount = unit.parse<Amount>(word, word) catch e { fail BadTrial { message: e.message } }
+  amount else {
     wanted = "{unit.example}, {unit.range()}, with at most two decimal places"
     fail BadTrial { message: "expected {wanted}, but found `{word}`" }
   }
-
-  if not unit.allows(amount) { fail BadTrial { message: "`{word}` must be {unit.range()}" } }
-  amount
 }

@@ -1,12 +1,12 @@
-const measures: Names =
+const named: Measures =
   Map.of_pairs([("far", "9px"), ("slow", "5ms"), ("askew", "0deg"), ("a=b", "1px")])
 
-const written = Lets { measures, used: Set.of(measures.keys()) }
+const written = Lets { measures: named, used: Set.of(named.keys()) }
 
 // The options are separated by spaces.
 fn tried_by(options: Str) -> List<Text> {
   combinations(options.words().map(option => Text(option)), written)
-    .map(names => names.map((name, measure) => "{name}={measure}").join(" "))
+    .map(tried => tried.map((name, measure) => "{name}={measure}").join(" "))
 }
 
 fn refusal_of(options: Str) -> Text {
