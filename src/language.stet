@@ -5,38 +5,25 @@ import ./measures { Measures, is_measure }
 import ./source { Line, Mistake }
 import ./steps { Words }
 
+// All that a file of gestures says.
+pub data Definitions { gestures: List<Gesture>, lets: Lets }
+
+// What the `let` lines say, and which of their names the gestures use.
+pub data Lets { measures: Measures = Map(), used_names: Set<Text> = Set() }
+
 // A `let` whose name is in `tried` is read as if it had the measure that's there.
-pub fn parse(contents: [u8], tried: Measures = Map()) -> List<Gesture> {
-  claim if succeeds { are_playable(result) }
+pub fn parse(contents: [u8], tried: Measures = Map()) -> Definitions {
+  claim if succeeds { are_playable(result.gestures) }
 
   var parser = Parser {}
   source.each_line(contents, line => parser.add(line, tried))
-  parser.finish()
+  Definitions { gestures: parser.finish(), lets: parser.lets }
 }
 
-// What a file's `let` lines say, and which of their names its gestures use.
-pub data Lets { measures: Measures, used: Set<Text> }
-
-pub fn lets_in(contents: [u8]) -> Lets {
-  var parser = Parser {}
-  source.each_line(contents, line => parser.add(line, tried: Map()))
-  Lets { measures: parser.names, used: Set.of(parser.drafts.flat_map(draft => draft.named)) }
-}
-
-type Parser {
-  drafts: List<Draft> = [],
-  positions: Map<Text, Size> = Map(),
-  names: Measures = Map(),
-}
+type Parser { drafts: List<Draft> = [], positions: Map<Text, Size> = Map(), lets: Lets = Lets {} }
 
 // A gesture that's being read. It may yield to gestures that haven't been defined yet.
-type Draft {
-  gesture: Gesture,
-  line: Int,
-  fingers_down: Size = 0,
-  yields: List<Yield> = [],
-  named: List<Text> = [],  // the `let` names that it uses
-}
+type Draft { gesture: Gesture, line: Int, fingers_down: Size = 0, yields: List<Yield> = [] }
   claim @gesture.is_sound() and (@gesture.steps.is_empty() or @gesture.is_playable())
 
 data Yield { line: Int, name: Text }
@@ -49,19 +36,19 @@ fn Parser.add(edit self, line: Line, tried: Measures) {
       @drafts.push(Draft { gesture: Gesture { name }, line: line.number })
     }
     ["let", name, "=", value] if is_measure(value) and not is_measure(name) => {
-      if @names.has(name) { fail line.mistake("`{name}` is already defined") }
-      @names[name] = tried.get(name) else value
+      if @lets.measures.has(name) { fail line.mistake("`{name}` is already defined") }
+      @lets.measures[name] = tried.get(name) else value
     }
     ["let", ..] => fail line.mistake("expected a name and a measure, as in `let tremor = 20px`")
     [first, ..] if first != "gesture" and not @drafts.is_empty() => {
-      @drafts[@drafts.size - 1].add(line, @names)
+      @drafts[@drafts.size - 1].add(line, edit @lets)
     }
     else => fail line.mistake("expected `gesture NAME`")
   }
 }
 
-fn Draft.add(edit self, line: Line, names: Measures) {
-  var words = Words(line, names)
+fn Draft.add(edit self, line: Line, edit lets: Lets) {
+  var words = Words(line, lets.measures)
   match line.words[..] {
     ["start"] => @add_start(line)
     ["start", ..] => fail line.mistake("expected nothing after `start`")
@@ -79,7 +66,7 @@ fn Draft.add(edit self, line: Line, names: Measures) {
     }
   }
 
-  @named.extend(words.named)
+  lets.used_names.extend(words.used_names)
 }
 
 const line_kinds = "press, lift, wait, move, pinch, spread, start, yield or allow"

@@ -111,5 +111,5 @@ test "a tried value stands in for a `let`'s, and for no measure that's written o
   text = "let far = 9px\nlet near = 9px\ngesture a\npress\nmove far\nmove near\nmove 9px"
   expect parse(text, Map.of_pairs([("far", "5px")]))
     == parse(text.replace("far = 9px", "far = 5px"))
-  expect lets_in(text).measures == Map.of_pairs([("far", "9px"), ("near", "9px")])
+  expect parse(text).lets.measures == Map.of_pairs([("far", "9px"), ("near", "9px")])
 }

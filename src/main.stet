@@ -58,9 +58,9 @@ fn read_traces(file: cli.FileOrDash, defined: [Gesture]) -> List<Trace> {
 // Reads every file before it prints, so that a mistake never leaves half a report.
 fn run(options: Options) {
   contents = io.read(options.definitions.path())
-  defined = in_file(options.definitions.text(), () => language.parse(contents))
-  written = in_file(options.definitions.text(), () => language.lets_in(contents))
-  combinations = trials.combinations(options.tries, written)
+  written = in_file(options.definitions.text(), () => language.parse(contents))
+  defined = written.gestures
+  combinations = trials.combinations(options.tries, written.lets)
   var recordings = List<Trace>()
   for file in options.trace_files { recordings.append(read_traces(file, defined)) }
 

@@ -174,7 +174,7 @@ data Played { story: List<News>, report: List<Text>, mark_line: Text? }
 
 // Runs the program from text to report.
 fn play(defined: [Gesture], points: [Tick], label: Str = "") -> Played {
-  parsed = language.parse(gestures_text(defined))
+  parsed = language.parse(gestures_text(defined)).gestures
   recording = traces.parse("{label}\n{trace_text(points)}", "random", parsed)[0]
   book = contest.run(parsed, recording.events)
 
@@ -464,7 +464,7 @@ test "a label changes no verdict, and is marked as the model reads the trace" (s
 
 // Returns how its own report reads a trace.
 fn reported_reading(definitions: Str, recording: Str) -> Text {
-  defined = language.parse(definitions)
+  defined = language.parse(definitions).gestures
   parsed = traces.parse("meant (nothing)\n{recording}", "random", defined)[0]
   mark = marks.mark(parsed, contest.run(defined, parsed.events)) else panic("it has a label")
   report.mark_line(mark).trim_end().cut_text("read as ").1 else "(nothing)"
@@ -509,10 +509,10 @@ test "a `let` can be tried just when its value makes a difference to the gesture
     named = "# {name}\n{plain.replace(" {value}{unit}", " {name}")}"
     (written, other) = ("let {name} = 7{unit}\n{named}", "let {name} = 8{unit}\n{named}")
     options: List<Text> = ["{name}=8{unit}"]
-    if language.parse(written) == language.parse(other) {
-      expect trials.combinations(options, language.lets_in(written)) fails trials.BadTrial { .. }
+    if language.parse(written).gestures == language.parse(other).gestures {
+      expect trials.combinations(options, language.parse(written).lets) fails trials.BadTrial { .. }
     } else {
-      expect trials.combinations(options, language.lets_in(written)).size == 1
+      expect trials.combinations(options, language.parse(written).lets).size == 1
     }
   }
 }
@@ -569,8 +569,8 @@ test "tried values score as they would if they were written into the file" (seed
   })
 
   options: List<Text> = ["slow=5ms,2ms", "far=1px..6px/2px", "askew=30deg,120deg"]
-  combinations = trials.combinations(options, language.lets_in(written))
-  recordings = traces.parse(recorded, "random", language.parse(written))
+  combinations = trials.combinations(options, language.parse(written).lets)
+  recordings = traces.parse(recorded, "random", language.parse(written).gestures)
   expect sweep.run(written, combinations, recordings) == model.sweep(runs)
 }
 

@@ -5,7 +5,7 @@ import ./traces { Trace }
 
 fn unfold_lines(text: Str) -> Text { text.replace(";", "\n") }
 
-pub fn gestures_in(text: Str) -> List<Gesture> { language.parse(unfold_lines(text)) }
+pub fn gestures_in(text: Str) -> List<Gesture> { language.parse(unfold_lines(text)).gestures }
 
 pub fn trace_in(text: Str, defined: [Gesture]) -> Trace {
   traces.parse(unfold_lines(text), "test", defined)[0]

@@ -8,20 +8,20 @@ import ./units { Degrees, Direction, Ms, Px }
 // With this much, the four directions cover every heading.
 const default_veer: Degrees = 45
 
-// A line, and how many of its words have been read.
+// A line that's being read, and the measures that `let` lines above it have named.
 pub type Words {
   line: Line,
-  names: read Measures,
-  used: Size,
-  pub readonly named: List<Text> = [],  // the names that have been read as measures
+  lets: read Measures,
+  position: Size,                            // of the next word
+  pub readonly used_names: List<Text> = [],  // the `let` names that it has read as measures
 }
 
 // Starts after the line's first word, which says what kind of line it is.
-pub fn Words.new(line: Line, names: Measures) -> Words { Words { line, names, used: 1 } }
+pub fn Words.new(line: Line, lets: Measures) -> Words { Words { line, lets, position: 1 } }
 
 fn Words.next(edit self) -> Text? {
-  word = try @line.words.get(@used)
-  @used += 1
+  word = try @line.words.get(@position)
+  @position += 1
   word
 }
 
@@ -29,8 +29,8 @@ fn Words.measure<D: Decimal>(edit self, unit: Unit) -> D {
   claim if succeeds { result.units > 0 }
 
   word = @next() else fail @line.mistake("expected {unit.example}, but the line ends")
-  if @names.has(word) { @named.push(word) }
-  amount = unit.parse<D>(@names.get(word) else word, word) catch e { fail @line.mistake(e.message) }
+  if @lets.has(word) { @used_names.push(word) }
+  amount = unit.parse<D>(@lets.get(word) else word, word) catch e { fail @line.mistake(e.message) }
   amount else fail @line.mistake("expected {unit.example}, but found `{word}`")
 }
 
@@ -73,8 +73,8 @@ fn Words.action(edit self) -> Action? {
 }
 
 fn Words.heading(edit self) -> Heading? {
-  direction = try Direction.from_name(try @line.words.get(@used))
-  @used += 1
+  direction = try Direction.from_name(try @line.words.get(@position))
+  @position += 1
   Heading { direction, veer: default_veer }
 }
 
@@ -82,7 +82,7 @@ const lift_for_form = "expected `lift for TIME near DISTANCE`, with both limits 
 
 // Reads the rest of `lift for TIME near DISTANCE`. Returns none for any other lift.
 fn Words.skip_limits(edit self) -> SkipLimits? {
-  if @line.words.get(@used) is not some("for" | "near") { return none }
+  if @line.words.get(@position) is not some("for" | "near") { return none }
 
   var time: Ms? = none, near: Px? = none
   while @next() is some(limit) {

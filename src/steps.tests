@@ -1,6 +1,6 @@
 fn step_in(text: Str) -> Step? {
-  names: Measures = Map()
-  var words = Words(Line { number: 7, words: text.words().list() }, names)
+  lets: Measures = Map()
+  var words = Words(Line { number: 7, words: text.words().list() }, lets)
   words.step()
 }
 

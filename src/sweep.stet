@@ -39,11 +39,11 @@ data Best { title: Text, comparison: Comparison, marked: List<Mark> }
 fn marks_with(definitions: [u8], tried: Measures, recordings: [Trace]) -> List<Mark> {
   proved require every recording in recordings { recording.is_sound() }
 
-  defined = language.parse(definitions, tried) catch _ {
+  parsed = language.parse(definitions, tried) catch _ {
     panic("a tried value fits wherever the written one does")
   }
 
-  score.mark_all(defined, recordings)
+  score.mark_all(parsed.gestures, recordings)
 }
 
 // `definitions` is a file of gestures that has no mistakes.

@@ -61,7 +61,7 @@ fn parse(option: Str, written: Lets) -> Trial {
   (name, some(items)) = option.cut_last('=')
     else fail BadTrial { message: "expected NAME=VALUES, but found `{option}`" }
   measure = written.measures.get(name) else fail BadTrial { message: "no `let` defines `{name}`" }
-  if not written.used.has(name) {
+  if not written.used_names.has(name) {
     fail BadTrial { message: "a `let` defines `{name}`, but no gesture uses it" }
   }
 

@@ -1,7 +1,7 @@
 const named: Measures =
   Map.of_pairs([("far", "9px"), ("slow", "5ms"), ("askew", "0deg"), ("a=b", "1px")])
 
-const written = Lets { measures: named, used: Set.of(named.keys()) }
+const written = Lets { measures: named, used_names: Set.of(named.keys()) }
 
 // The options are separated by spaces.
 fn tried_by(options: Str) -> List<Text> {
