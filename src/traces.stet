@@ -16,7 +16,7 @@ pub type Change =
 
 pub data Event { at: Ms, change: Change }
 
-pub data Landing { finger: Text, at: Ms, point: Point }
+pub data Landing { finger: Text, at: Ms }
 
 pub data Trace {
   name: Text,
@@ -59,24 +59,22 @@ pub fn parse(contents: [u8], file_name: Str, defined: [Gesture]) -> List<Trace> 
     every trace in result { trace.is_sound() }
   }
 
-  var builders = List<Builder>()
-  var opening_label: Int? = none  // the line of a label that comes before everything else
+  // The first builder is the unnamed trace's, which is dropped if it gets no line.
+  var builders: List<Builder> = [Builder(file_name)]
   source.each_line(contents, line => {
-    if line.words[0] == "trace" {
-      if line.words.size == 1 { fail line.mistake("a trace needs a name") }
-      if opening_label is some(number) and builders[0].built.events.is_empty() {
-        fail Mistake { line: number, message: "this label belongs under its `trace` line" }
+    latest = builders.size - 1
+    match line.words[..] {
+      ["trace"] => fail line.mistake("a trace needs a name")
+      ["trace", ..] => {
+        builders[0].refuse_lone_label()
+        builders.push(Builder(line.words[1..].join(" ")))
       }
-
-      builders.push(Builder(line.words[1..].join(" ")))
-    } else {
-      if builders.is_empty() and line.words[0] == "meant" { opening_label = line.number }
-      if builders.is_empty() { builders.push(Builder(file_name)) }
-      edit builder = builders[builders.size - 1]
-      if line.words[0] == "meant" { builder.label(line, defined) } else { builder.add(line) }
+      ["meant", ..] => builders[latest].label(line, defined)
+      else => builders[latest].add(line)
     }
   })
 
+  if builders[0].is_empty() { _ = builders.remove(0) }
   if builders.is_empty() { fail Mistake { line: none, message: "there are no traces" } }
   var traces = List<Trace>()
   for builder in take builders { traces.push(take builder.built) }
@@ -87,12 +85,13 @@ pub fn parse(contents: [u8], file_name: Str, defined: [Gesture]) -> List<Trace> 
 type Builder {
   built: Trace,
   fingers: Map<Text, Finger> = Map(),
-  past_cancels: Size = 0,  // the position after its latest cancel
+  label_line: Int? = none,
+  after_last_cancel: Size = 0,  // a position in its events
 }
   claim @built.is_sound()
   claim @fingers.size <= max_fingers
   claim every index, event in @built.events {
-    if event.change is :cancel(_) { index < @past_cancels }
+    if event.change is :cancel(_) { index < @after_last_cancel }
   }
 
   // No later line adds to or changes what came before a cancel.
@@ -111,6 +110,8 @@ data Finger { touch: Touch, last_event: Size }
 
 fn Builder.new(name: Str) -> Builder { Builder { built: Trace { name } } }
 
+fn Builder.is_empty(self) -> Bool { @built.meant is none and @built.events.is_empty() }
+
 fn Builder.label(edit self, line: Line, defined: [Gesture]) {
   if @built.meant is not none { fail line.mistake("`meant` is given twice") }
   if not @built.events.is_empty() {
@@ -118,6 +119,15 @@ fn Builder.label(edit self, line: Line, defined: [Gesture]) {
   }
 
   @built.meant = parse_meaning(line, defined)
+  @label_line = line.number
+}
+
+// If the unnamed trace has only a label when a `trace` line comes, that label is on the wrong side
+// of it.
+fn Builder.refuse_lone_label(self) {
+  if @label_line is some(line) and @built.events.is_empty() {
+    fail Mistake { line, message: "this label belongs under its `trace` line" }
+  }
 }
 
 fn parse_meaning(line: Line, defined: [Gesture]) -> List<Text> {
@@ -166,7 +176,7 @@ fn Builder.land(edit self, line: Line, at: Ms, finger: Str, point: Point) {
   if @fingers.size == max_fingers { fail @too_many_fingers(line) }
   contact = Contact { touch: @built.landings.size, point }
   @fingers[finger] = Finger { touch: contact.touch, last_event: @built.events.size }
-  @built.landings.push(Landing { finger, at, point })
+  @built.landings.push(Landing { finger, at })
   @built.events.push(Event { at, change: :land(contact) })
 }
 
@@ -183,7 +193,7 @@ fn Builder.move(edit self, line: Line, at: Ms, finger: Str, point: Point) {
 
   edit held = @fingers.get(finger) else fail not_down(line, finger)
   contact = Contact { touch: held.touch, point }
-  from = max(held.last_event + 1, @past_cancels)
+  from = max(held.last_event + 1, @after_last_cancel)
   held.last_event = add_move(edit @built.events, at, contact, from)
 }
 
@@ -192,7 +202,7 @@ fn Builder.leave(edit self, line: Line, at: Ms, finger: Str, change: fn(Touch) -
 
   held = @fingers.swap_remove(finger) else fail not_down(line, finger)
   event = Event { at, change: change(held.touch) }
-  if event.change is :cancel(_) { @past_cancels = @built.events.size + 1 }
+  if event.change is :cancel(_) { @after_last_cancel = @built.events.size + 1 }
   @built.events.push(event)
 }
 

@@ -18,7 +18,8 @@ fn mistake_in(text: Str) -> Text {
 test "each trace has its own name, clock and fingers" {
   traces = traces_in("50 down a 1 2\ntrace shaky  tap\n0 down a 3 4\ntrace empty")
   expect traces.map(each => each.name) == ["file", "shaky tap", "empty"]
-  expect traces[1].landings == [Landing { finger: "a", at: 0, point: Point { x: 3, y: 4 } }]
+  expect traces[1].landings == [Landing { finger: "a", at: 0 }]
+  expect traces[1].events == [Event { at: 0, change: :land(contact(0, 3, 4)) }]
 }
 
 test "a finger that lands again makes a new touch" {
