@@ -1,218 +1,8 @@
-// Runs random gestures over random traces. Times and distances are small, so that ties are common.
+// Runs random gestures over random traces.
 import random { Rng }
-import ./contest
-import ./language
-import ./ledger { Ledger, Notice, SkipNotice }
-import ./marks
-import ./model { Cause, Gesture, Kind, News, Place, SkipLimits, Step, Tick, Way }
-import ./report
-import ./sweep
-import ./traces
-import ./trials
-import ./wording
-
-fn small(edit rng: Rng) -> Int { 1 + rng.below(6) }
-
-fn maybe_small(edit rng: Rng) -> Int? {
-  if rng.below(2) == 0 { small(edit rng) } else { none }
-}
-
-fn random_step(edit rng: Rng, fingers: Int, has_started: Bool) -> Step {
-  var kinds: List<Kind> = [:wait]
-  if not has_started { kinds.extend([:press, :press]) }
-  if fingers > 0 { kinds.extend([:lift, :lift, :lift, :move, :move]) }
-  if fingers == 2 {
-    kinds.extend([:pinch, :pinch, :pinch, :spread, :spread, :spread])
-  }
-
-  kind = kinds[rng.below(kinds.size)]
-  var step = Step { kind, goal: small(edit rng) }
-  if kind == :press and rng.below(4) > 0 { step.near = small(edit rng) }
-  if kind == :move and rng.below(2) == 0 {
-    step.way = Way.all[rng.below(4)]
-    step.veer = maybe_small(edit rng).map(sixths => sixths * 30)
-  }
-
-  if kind != :wait { step.within = maybe_small(edit rng) }
-  if fingers > 0 and kind is :press | :lift | :wait { step.drift = maybe_small(edit rng) }
-  step
-}
-
-fn random_lift_for(edit rng: Rng) -> Step {
-  Step {
-    kind: :lift,
-    goal: 0,
-    skip_limits: SkipLimits { time: small(edit rng), near: small(edit rng) },
-  }
-}
-
-fn random_gestures(edit rng: Rng) -> List<Gesture> {
-  // A gesture yields only to those of a lower rank, so there's no circle.
-  ranks = List.filled_by(1 + rng.below(4), _ => rng.below(4))
-  ranks.map(rank => {
-    var gesture = Gesture { steps: [], start: none, yields_to: [], resting: maybe_small(edit rng) }
-    for other, its_rank in ranks {
-      if its_rank < rank and rng.below(3) > 0 { gesture.yields_to.push(other) }
-    }
-
-    var fingers = 1
-    for position in 0..rng.below(5) {
-      if gesture.start is none and rng.below(5) == 0 { gesture.start = position }
-      step = random_step(edit rng, fingers, has_started: gesture.start is not none)
-      fingers += Int(step.kind == :press) - Int(step.kind == :lift)
-      gesture.steps.push(step)
-    }
-
-    if gesture.start is none and rng.below(8) == 0 { gesture.start = gesture.steps.size }
-    if gesture.start is not none and fingers == 1 and rng.below(2) == 0 {
-      gesture.steps.push(random_lift_for(edit rng))
-    }
-
-    gesture
-  })
-}
-
-fn random_points(edit rng: Rng) -> List<Tick> {
-  var points = List<Tick>(), glass = Map<Int, Place>(), time = 0, touches = 0
-
-  // Half the hands keep to one row, where every distance is whole and so can equal a limit.
-  leaves_row = rng.below(2)
-  for _ in 0..=rng.below(20) {
-    time += rng.below(3)
-    choice = rng.below(10)
-    if glass.is_empty() or choice < 2 {
-      glass[touches] = (rng.below(7), leaves_row * rng.below(5))
-      points.push(Tick { time, cause: :down(touches), glass })
-      touches += 1
-    } else if choice < 6 {
-      time += 1
-      for _, edit place in glass {
-        if rng.below(4) == 0 { continue }
-        place = (place.0 + rng.below(7) - 3, place.1 + leaves_row * (rng.below(7) - 3))
-      }
-
-      points.push(Tick { time, cause: :moves, glass })
-    } else {
-      touch = glass.keys()[rng.below(glass.size)]
-      glass.retain((other, _) => other != touch)
-      points.push(Tick {
-        time,
-        cause: if choice == 9 { :cancel(touch) } else { :up(touch) },
-        glass,
-      })
-    }
-  }
-
-  points
-}
-
-fn step_text(step: Step) -> Text {
-  var text = match step.kind {
-    :press | :lift => "{step.kind.name}"
-    :wait => "wait {step.goal}ms"
-    :move | :pinch | :spread => "{step.kind.name} {step.goal}px"
-  }
-
-  if step.way is some(way) { text.add(" {way.name}") }
-  if step.veer is some(limit) { text.add(" veer {limit}deg") }
-  if step.near is some(limit) { text.add(" near {limit}px") }
-  if step.within is some(limit) { text.add(" within {limit}ms") }
-  if step.drift is some(limit) { text.add(" drift {limit}px") }
-  if step.skip_limits is some(limits) { text.add(" for {limits.time}ms near {limits.near}px") }
-  text
-}
-
-fn gestures_text(defined: [Gesture]) -> Text {
-  var text = ""
-  for number, gesture in defined {
-    text.add("gesture g{number}\npress\n")
-    for position, step in gesture.steps {
-      if gesture.start == position { text.add("start\n") }
-      text.add("{step_text(step)}\n")
-    }
-
-    if gesture.start == gesture.steps.size { text.add("start\n") }
-    for other in gesture.yields_to { text.add("yield to g{other}\n") }
-    if gesture.resting is some(limit) { text.add("allow resting {limit}px\n") }
-    text.add("\n".repeat((number + 1) * model.lines_per_gesture - text.count("\n")))
-  }
-
-  text
-}
-
-// A finger that stays still while another moves has no line. One that lifts right after a move has
-// that move written on its `up` line.
-fn trace_text(points: [Tick]) -> Text {
-  var lines = List<Text>()
-  for index, point in points {
-    time = point.time
-    match point.cause {
-      :down(touch) => lines.push("{time} down {touch} {place_text(point.glass[touch])}")
-      :moves => for touch, place in point.glass {
-        before = points[index - 1].glass
-        if place == before[touch] and point.glass != before { continue }
-        lines.push("{time} move {touch} {place_text(place)}")
-      }
-      :up(touch) if points[index - 1].cause == :moves and points[index - 1].time == time => {
-        place = place_text(points[index - 1].glass[touch])
-        lines.retain(line => line != "{time} move {touch} {place}")
-        lines.push("{time} up {touch} {place}")
-      }
-      :up(touch) => lines.push("{time} up {touch}")
-      :cancel(touch) => lines.push("{time} cancel {touch}")
-      else => panic("the clock's ticks aren't in a trace")
-    }
-  }
-
-  lines.join("\n")
-}
-
-fn place_text(place: Place) -> Text { "{place.0} {place.1}" }
-
-// The story has the log, and then each time that a winner carried on.
-data Played { story: List<News>, report: List<Text>, mark_line: Text? }
-
-// Runs the program from text to report.
-fn play(defined: [Gesture], points: [Tick], label: Str = "") -> Played {
-  parsed = language.parse(gestures_text(defined)).gestures
-  recording = traces.parse("{label}\n{trace_text(points)}", "random", parsed)[0]
-  book = contest.run(parsed, recording.events)
-
-  // Each attempt is in the report once, as a winner or as a loser.
-  lines = report.verdicts(book, recording.landings).lines()
-  expect lines.count(line => line.contains("certain at") or line.starts_with("    g"))
-    == defined.size * recording.landings.size
-
-  mark_line = marks.mark(recording, book).map(mark => report.mark_line(mark))
-  Played {
-    mark_line,
-    story: book.log.map(notice => news_of(book, notice)) + book.skips.values().map(skip_news),
-    report: lines.map(line => Text(line)),
-  }
-}
-
-fn news_of(book: Ledger, notice: Notice) -> News {
-  what = match notice.news {
-    :finished => "finished"
-    :cancelled(_, _) => "cancelled"
-    else => notice.news.standing().name
-  }
-
-  reason = wording.reason(book, notice.attempt, notice.news)
-  News { time: notice.at.to_int(:down), attempt: notice.attempt, what, reason }
-}
-
-fn skip_news(skipped: SkipNotice) -> News {
-  reason = wording.skip_text(skipped.skip)
-  News { time: skipped.at.to_int(:down), attempt: skipped.attempt, what: "carried on", reason }
-}
-
-fn expect_agreement(defined: [Gesture], points: [Tick]) {
-  played = play(defined, points)
-  expected = model.play(defined, points, horizon: points[points.size - 1].time + 30)
-  expect played.story == expected.story.sorted_by(news => news.what == "carried on")
-  expect played.report == expected.report(defined, points)
-}
+import ./comparison { Played, expect_agreement, play, reported_reading }
+import ./model { Cause, Gesture, Kind, Place, SkipLimits, Step, Tick }
+import ./random_inputs { maybe_small, random_gestures, random_lift_for, random_points, small }
 
 test "the whole log and the whole report match the model's" (seed: u64) {
   var rng = random.new(seed)
@@ -462,14 +252,6 @@ test "a label changes no verdict, and is marked as the model reads the trace" (s
   }
 }
 
-// Returns how its own report reads a trace.
-fn reported_reading(definitions: Str, recording: Str) -> Text {
-  defined = language.parse(definitions).gestures
-  parsed = traces.parse("meant (nothing)\n{recording}", "random", defined)[0]
-  mark = marks.mark(parsed, contest.run(defined, parsed.events)) else panic("it has a label")
-  report.mark_line(mark).trim_end().cut_text("read as ").1 else "(nothing)"
-}
-
 const forgiving: [u8] = embed "../examples/forgiving.gestures"
 
 // This goes by what the hand meant, and not by the rules that the program and the model share.
@@ -497,83 +279,4 @@ test "a forgiving drag that's under way is never dropped by a skip, whenever tha
     recording = lines.sorted_by(line => line.0).map(((time, what)) => "{time} {what}").join("\n")
     expect reported_reading(forgiving.utf8_lossy(), recording) == "drag"
   }
-}
-
-// The names are also words that a file has in other roles, which are no use of a `let`.
-test "a `let` can be tried just when its value makes a difference to the gestures" (seed: u64) {
-  var rng = random.new(seed)
-  plain = gestures_text(random_gestures(edit rng))
-  for name in ["far", "g0", "press", "left", "near", "resting"] {
-    unit = ["px", "ms", "deg"][rng.below(3)]
-    value = small(edit rng) * if unit == "deg" { 30 } else { 1 }
-    named = "# {name}\n{plain.replace(" {value}{unit}", " {name}")}"
-    (written, other) = ("let {name} = 7{unit}\n{named}", "let {name} = 8{unit}\n{named}")
-    options: List<Text> = ["{name}=8{unit}"]
-    if language.parse(written).gestures == language.parse(other).gestures {
-      expect trials.combinations(options, language.parse(written).lets) fails trials.BadTrial { .. }
-    } else {
-      expect trials.combinations(options, language.parse(written).lets).size == 1
-    }
-  }
-}
-
-test "tried values score as they would if they were written into the file" (seed: u64) {
-  var rng = random.new(seed)
-  var named = gestures_text(random_gestures(edit rng))
-  for number in 1..=4 {
-    named = named
-      .replace(" {number}px", " far")
-      .replace(" {number}ms", " slow")
-      .replace(" {number * 30}deg", " askew")
-  }
-
-  // Only a `let` that's used can be tried. This gesture uses all three, and no trace is long enough
-  // for it to win.
-  named.add("gesture idle\npress\nwait 1000ms\nmove far left veer askew within slow\n")
-
-  // Each label is what some values would make of the trace, so that many are fixed or broken.
-  points = List.filled_by(8, _ => trace_text(random_points(edit rng)))
-  labels = points.map(each => {
-    reading = reported_reading(with_lets(named, small(edit rng), small(edit rng), 60), each)
-    if rng.below(8) == 0 { none } else { reading.replace(" (cancelled)", "") }
-  })
-
-  var recorded = ""
-  for number, label in labels {
-    recorded.add(
-      "trace t{number}\n{label.map(meant => "meant {meant}") else ""}\n{points[number]}\n"
-    )
-  }
-
-  written = with_lets(named, 3, 3, 60)
-  var files: List<(Text, Text)> = [("as written", written)]
-  for slow in [5, 2] {
-    for far in [1, 3, 5] {
-      for askew in [30, 120] {
-        files.push(
-          ("slow={slow}ms far={far}px askew={askew}deg", with_lets(named, far, slow, askew))
-        )
-      }
-    }
-  }
-
-  runs = files.map(((title, file)) => {
-    (
-      title,
-      List.filled_by(points.size, number => model.Result {
-        trace: "t{number}",
-        meant: labels[number],
-        read_as: reported_reading(file, points[number]),
-      }),
-    )
-  })
-
-  options: List<Text> = ["slow=5ms,2ms", "far=1px..6px/2px", "askew=30deg,120deg"]
-  combinations = trials.combinations(options, language.parse(written).lets)
-  recordings = traces.parse(recorded, "random", language.parse(written).gestures)
-  expect sweep.run(written, combinations, recordings) == model.sweep(runs)
-}
-
-fn with_lets(named: Str, far: Int, slow: Int, askew: Int) -> Text {
-  "let far = {far}px\nlet slow = {slow}ms\nlet askew = {askew}deg\n{named}"
 }
