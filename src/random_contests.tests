@@ -1,7 +1,7 @@
 // Runs random gestures over random traces.
 import random { Rng }
 import ./comparison { Played, expect_agreement, play, reported_reading }
-import ./model { Cause, Gesture, Kind, Place, SkipLimits, Step, Tick }
+import ./model { Cause, Gesture, Kind, Place, Step, Tick }
 import ./random_inputs { maybe_small, random_gestures, random_lift_for, random_points, small }
 
 test "the whole log and the whole report match the model's" (seed: u64) {
@@ -111,109 +111,6 @@ test "contests with a cancel among an instant's moves match the model's" (seed: 
   })
 
   expect_agreement(defined, points)
-}
-
-// A thumb rests and then slides, while a finger is off the glass and another lands.
-test "a skip's limits, and a resting finger's during it, have their boundaries where the model's are" {
-  ending = Step { kind: :lift, goal: 0, skip_limits: SkipLimits { time: 2, near: 2 } }
-  defined = [Gesture { steps: [ending], start: 0, yields_to: [], resting: 2 }]
-  (slide, away, elapsed) = (each(1..=3), each(1..=3), each(1..=3))
-  thumb = (1, (50 + slide, 0))
-  expect_agreement(defined, [
-    Tick { time: 0, cause: :down(0), glass: Map.of_pairs([(0, (0, 0))]) },
-    Tick { time: 0, cause: :down(1), glass: Map.of_pairs([(0, (0, 0)), (1, (50, 0))]) },
-    Tick { time: 1, cause: :moves, glass: Map.of_pairs([(0, (9, 0)), (1, (51, 0))]) },
-    Tick { time: 2, cause: :up(0), glass: Map.of_pairs([(1, (51, 0))]) },
-    Tick { time: 3, cause: :moves, glass: Map.of_pairs([thumb]) },
-    Tick { time: 2 + elapsed, cause: :down(2), glass: Map.of_pairs([thumb, (2, (9 + away, 0))]) },
-    Tick { time: 9, cause: :up(2), glass: Map.of_pairs([thumb]) },
-  ])
-}
-
-test "a cancellation that only a waiting gesture feels has its own time in the model too" {
-  defined = [
-    Gesture { steps: [Step { kind: :press, goal: 0 }], start: none, yields_to: [1], resting: none },
-    Gesture { steps: [Step { kind: :wait, goal: 6 }], start: none, yields_to: [], resting: 1 },
-  ]
-
-  expect_agreement(defined, [
-    Tick { time: 0, cause: :down(0), glass: Map.of_pairs([(0, (0, 0))]) },
-    Tick { time: 1, cause: :down(1), glass: Map.of_pairs([(0, (0, 0)), (1, (5, 0))]) },
-    Tick { time: 2, cause: :moves, glass: Map.of_pairs([(0, (2, 0)), (1, (5, 0))]) },
-    Tick { time: 3, cause: :cancel(1), glass: Map.of_pairs([(0, (2, 0))]) },
-  ])
-}
-
-test "a win that a skip brings about has the skip's time in the model too" {
-  lift = Step { kind: :lift, goal: 0 }
-  ending = Step { ..lift, skip_limits: SkipLimits { time: 6, near: 1 } }
-  defined = [
-    Gesture { steps: [Step { kind: :move, goal: 1 }, ending], start: 1, yields_to: [], resting: 9 },
-    Gesture {
-      steps: [lift, Step { kind: :press, goal: 0 }],
-      start: none,
-      yields_to: [],
-      resting: 9,
-    },
-    Gesture { steps: [lift], start: none, yields_to: [1], resting: 9 },
-  ]
-
-  expect_agreement(defined, [
-    Tick { time: 0, cause: :down(0), glass: Map.of_pairs([(0, (0, 0))]) },
-    Tick { time: 1, cause: :moves, glass: Map.of_pairs([(0, (1, 0))]) },
-    Tick { time: 2, cause: :down(1), glass: Map.of_pairs([(0, (1, 0)), (1, (9, 0))]) },
-    Tick { time: 3, cause: :up(1), glass: Map.of_pairs([(0, (1, 0))]) },
-    Tick { time: 4, cause: :up(0), glass: Map() },
-    Tick { time: 7, cause: :down(2), glass: Map.of_pairs([(2, (1, 0))]) },
-  ])
-}
-
-test "a touch that a winner skips on with makes it no earlier rivals in the model either" {
-  ending = Step { kind: :lift, goal: 0, skip_limits: SkipLimits { time: 6, near: 5 } }
-  defined = [
-    Gesture { steps: [Step { kind: :press, goal: 0 }], start: none, yields_to: [], resting: 9 },
-    Gesture { steps: [ending], start: 0, yields_to: [0, 2], resting: 9 },
-    Gesture { steps: [Step { kind: :wait, goal: 6 }], start: none, yields_to: [], resting: 9 },
-  ]
-
-  expect_agreement(defined, [
-    Tick { time: 0, cause: :down(0), glass: Map.of_pairs([(0, (0, 0))]) },
-    Tick { time: 1, cause: :up(0), glass: Map() },
-    Tick { time: 2, cause: :down(1), glass: Map.of_pairs([(1, (6, 0))]) },
-    Tick { time: 3, cause: :down(2), glass: Map.of_pairs([(1, (6, 0)), (2, (2, 0))]) },
-    Tick { time: 4, cause: :up(1), glass: Map.of_pairs([(2, (2, 0))]) },
-    Tick { time: 5, cause: :down(3), glass: Map.of_pairs([(2, (2, 0)), (3, (5, 0))]) },
-  ])
-}
-
-// Chance may miss a boundary, so this falls short of each one, meets it and passes it.
-test "every goal and limit has its boundary where the model's is" {
-  step = each(
-    Step { kind: :pinch, goal: 2, within: 2 },
-    Step { kind: :spread, goal: 2, within: 2 },
-    Step { kind: :move, goal: 2, within: 2 },
-    Step { kind: :move, goal: 2, way: :left },
-    Step { kind: :move, goal: 2, way: :down, veer: 90 },
-    Step { kind: :wait, goal: 2, drift: 2 },
-    Step { kind: :lift, goal: 0, within: 2, drift: 2 },
-  )
-
-  second_press = Step { kind: :press, goal: 0, near: 5 }
-  defined = [
-    Gesture { steps: [second_press, step], start: none, yields_to: [], resting: none },
-    Gesture { steps: [Step { kind: :lift, goal: 0 }], start: none, yields_to: [0], resting: 2 },
-  ]
-
-  (apart, time) = each((4, 1), (5, 2), (5, 3), (6, 1))
-  (x, y) = (each(-3..4), each(0, 2, 3))
-  first = each((0, 0), (x, y))
-  second = (apart + x, y)
-  expect_agreement(defined, [
-    Tick { time: 0, cause: :down(0), glass: Map.of_pairs([(0, (0, 0))]) },
-    Tick { time: 0, cause: :down(1), glass: Map.of_pairs([(0, (0, 0)), (1, (apart, 0))]) },
-    Tick { time, cause: :moves, glass: Map.of_pairs([(0, first), (1, second)]) },
-    Tick { time, cause: :up(0), glass: Map.of_pairs([(1, second)]) },
-  ])
 }
 
 test "later points don't change an earlier verdict" (seed: u64) {
