@@ -112,7 +112,7 @@ fn skip_news(skipped: SkipNotice) -> News {
 
 pub fn expect_agreement(defined: [Gesture], points: [Tick]) {
   played = play(defined, points)
-  expected = model.play(defined, points, horizon: points[points.size - 1].time + 30)
+  expected = model.play(defined, points)
   expect played.story == expected.story.sorted_by(news => news.what == "carried on")
   expect played.report == expected.report(defined, points)
 }

@@ -37,8 +37,17 @@ pub type Cause = waits | down(Int) | moves | up(Int) | cancel(Int) | trace_end |
 // One thing that happens, and where the touches are after it.
 pub data Tick { time: Int, cause: Cause, glass: Map<Int, Place> }
 
-// Puts the ticks of the clock among a trace's own, and runs it on until `horizon`.
-fn with_clock(points: [Tick], horizon: Int) -> List<Tick> {
+// The longest that the clock could keep an attempt going, if each of its timers ran in full.
+fn Gesture.longest_time(self) -> Int {
+  @steps.sum(step => {
+    if step.kind == :wait { step.goal } else { (step.within else step.skip_limits?.time) else 0 }
+  })
+}
+
+// Puts the ticks of the clock among a trace's own, and runs it on until every timer has ended.
+fn with_clock(defined: [Gesture], points: [Tick]) -> List<Tick> {
+  longest = defined.map(gesture => gesture.longest_time()).max() else panic("there's a gesture")
+  horizon = points[points.size - 1].time + longest
   var ticks = List<Tick>(), glass = Map<Int, Place>()
   for time in 0..=horizon {
     ticks.push(Tick { time, cause: :waits, glass })
@@ -378,8 +387,8 @@ fn beat_rivals(
 
 pub type Outcome { fates: List<Fate>, pub story: List<News> }
 
-pub fn play(defined: [Gesture], points: [Tick], horizon: Int) -> Outcome {
-  var ticks = with_clock(points, horizon)
+pub fn play(defined: [Gesture], points: [Tick]) -> Outcome {
+  var ticks = with_clock(defined, points)
   var fates = List<Fate>()
   for now, tick in ticks {
     :down(touch) = tick.cause else continue

@@ -125,10 +125,6 @@ test "later points don't change an earlier verdict" (seed: u64) {
   }
 }
 
-fn model_reading(defined: [Gesture], points: [Tick]) -> Text {
-  model.play(defined, points, horizon: points[points.size - 1].time + 30).read_as(points)
-}
-
 // Half the time, it names the very gestures that won.
 fn random_meaning(edit rng: Rng, defined: [Gesture], read_as: Str) -> Text {
   if rng.below(2) == 0 { return read_as.replace(" (cancelled)", "") }
@@ -141,7 +137,7 @@ test "a label changes no verdict, and is marked as the model reads the trace" (s
   for _ in 0..5 {
     defined = random_gestures(edit rng)
     points = random_points(edit rng)
-    read_as = model_reading(defined, points)
+    read_as = model.play(defined, points).read_as(points)
     meant = random_meaning(edit rng, defined, read_as)
     mark_line = "meant {meant}: {if read_as == meant { "right" } else { "read as {read_as}" }}\n"
     expect play(defined, points, label: "meant {meant}")
