@@ -318,13 +318,154 @@ fn share(one: Fate, other: Fate, now: Int) -> Bool {
   one.touches(now).any(touch => other.touches(now).has(touch))
 }
 
-fn next_winner(defined: [Gesture], fates: [Fate], states: [State], now: Int) -> Int? {
-  for id, fate in fates {
-    gesture = defined[fate.gesture]
+// One thing that was decided about an attempt.
+pub data News { time: Int, attempt: Int, what: Text, reason: Text? = none }
+
+pub type Outcome { fates: List<Fate>, pub story: List<News> }
+
+// Goes through the ticks, and decides among the attempts. Its `now` is a position among the ticks.
+type Referee {
+  defined: [Gesture],
+  ticks: List<Tick>,
+  fates: List<Fate>,
+  states: List<State>,
+  story: List<News> = [],
+  time: Int = 0,  // what the news is dated
+}
+
+pub fn play(defined: [Gesture], points: [Tick]) -> Outcome {
+  ticks = with_clock(defined, points)
+  var fates = List<Fate>()
+  for now, tick in ticks {
+    :down(touch) = tick.cause else continue
+    for gesture in 0..defined.size { fates.push(fate_of(defined, gesture, ticks, now, touch)) }
+  }
+
+  var referee = Referee { defined, ticks, fates, states: List.filled(fates.size, State.possible) }
+  for now in 0..ticks.size {
+    referee.follow_skips(now)
+    referee.move_clock(now)
+    referee.tell_losses(now)
+    referee.tell_matches(now)
+    referee.tell_wins(now)
+    referee.tell_finishes(now)
+  }
+
+  Outcome { fates: referee.fates, story: referee.story }
+}
+
+fn Referee.gesture(self, id: Int) -> read Gesture { @defined[@fates[id].gesture] }
+
+fn Referee.tell(edit self, id: Int, what: Str, take reason: Text? = none) {
+  @story.push(News { time: @time, attempt: id, what, reason })
+}
+
+// Explains something that happened to an attempt, at the step that it's on.
+fn Referee.reason(self, id: Int, now: Int, why: Str) -> Text {
+  explain(@defined, @fates[id], @ticks, @fates[id].step(@defined, now), now, why)
+}
+
+fn Referee.follow_skips(edit self, now: Int) {
+  var carrier: Int? = none
+  for id in 0..@fates.size {
+    if @states[id] != :started { continue }
+    how = @follow_skip(id, now, is_free: carrier is none) else continue
+    @time = @ticks[now].time
+    @tell(id, "carried on", @reason(id, now, how))
+    carrier = id
+  }
+
+  if carrier is some(winner) { @beat_rivals(winner, now) }
+}
+
+fn Referee.follow_skip(edit self, id: Int, now: Int, is_free: Bool) -> Text? {
+  gesture = @defined[@fates[id].gesture]
+  @fates[id].skip(gesture, @ticks, now, is_free)
+}
+
+// The clock stops at the last point or the last timer, whichever is later.
+fn Referee.move_clock(edit self, now: Int) {
+  tick = @ticks[now]
+  is_felt = any id, fate in @fates {
+    @states[id] != :over and (fate.steps_ended.has(now) or fate.why_out(tick, now) is not none)
+  }
+
+  if tick.cause == :clock_end {
+    @ticks[now].time = @time
+  } else if is_felt or tick.cause == :trace_end {
+    @time = tick.time
+  }
+}
+
+fn Referee.tell_losses(edit self, now: Int) {
+  ended = @ended_by(now)
+  for id in 0..@fates.size {
+    if @states[id] == :over { continue }
+    waiting = @first_awaited(id, ended, now).map(rival => {
+      "the trace ended: still waiting for {@fates[rival].name(seen_from: @fates[id].first_touch())}"
+    })
+
+    why = (@fates[id].why_out(@ticks[now], now) else waiting) else continue
+    @tell(id, if @states[id] == :started { "cancelled" } else { "out" }, @reason(id, now, why))
+    @states[id] = :over
+  }
+}
+
+// The attempts that the end of the trace puts out at this tick, by themselves or through a rival.
+fn Referee.ended_by(self, now: Int) -> List<Int> {
+  var ended = List<Int>()
+  if @ticks[now].cause is not :trace_end | :clock_end { return ended }
+
+  // No chain of yields is longer than the list of gestures.
+  for _ in @defined {
+    for id, fate in @fates {
+      if @states[id] != :possible { continue }
+      if fate.failure?.0 == now or @first_awaited(id, ended, now) is not none {
+        ended.push_unique(id)
+      }
+    }
+  }
+
+  ended
+}
+
+// The first of these attempts that this one yields to and shares a touch with.
+fn Referee.first_awaited(self, id: Int, among: [Int], now: Int) -> Int? {
+  among
+    .filter(other => @gesture(id).yields_to.has(@fates[other].gesture))
+    .filter(other => share(@fates[id], @fates[other], now))
+    .min()
+}
+
+fn Referee.tell_matches(edit self, now: Int) {
+  for id in 0..@fates.size {
+    step = @gesture(id).start else @gesture(id).steps.size
+    if @states[id] == :possible and @fates[id].steps_ended.get(step) == now {
+      @tell(id, "matched", explain(@defined, @fates[id], @ticks, step, now, "%"))
+    }
+  }
+}
+
+fn Referee.tell_wins(edit self, now: Int) {
+  while @next_winner(now) is some(winner) {
+    @tell(winner, "won")
+    @states[winner] = if @gesture(winner).start is none { :over } else { :started }
+    @beat_rivals(winner, now)
+    if @states[winner] != :started { continue }
+    @tell(winner, "started")
+
+    // If its own lift let it win, the start counts as coming before this tick.
+    _ = @follow_skip(winner, now, is_free: false)
+  }
+}
+
+fn Referee.next_winner(self, now: Int) -> Int? {
+  for id, fate in @fates {
+    gesture = @gesture(id)
     matched = fate.steps_ended.get(gesture.start else gesture.steps.size) else continue
-    if states[id] != :possible or matched > now { continue }
-    must_wait = any other, rival in fates {
-      states[other] == :possible
+    if @states[id] != :possible or matched > now { continue }
+    must_wait = any other, rival in @fates {
+      @states[other] == :possible
         and gesture.yields_to.has(rival.gesture)
         and share(fate, rival, now)
     }
@@ -335,131 +476,22 @@ fn next_winner(defined: [Gesture], fates: [Fate], states: [State], now: Int) -> 
   none
 }
 
-// The first of these attempts that this one yields to and shares a touch with.
-fn first_awaited(defined: [Gesture], fates: [Fate], id: Int, among: [Int], now: Int) -> Int? {
-  among
-    .filter(other => defined[fates[id].gesture].yields_to.has(fates[other].gesture))
-    .filter(other => share(fates[id], fates[other], now))
-    .min()
+fn Referee.beat_rivals(edit self, winner: Int, now: Int) {
+  for id in 0..@fates.size {
+    if @states[id] != :possible or not share(@fates[id], @fates[winner], now) { continue }
+    why = "{@fates[winner].name(seen_from: @fates[id].first_touch())} won first: %"
+    @tell(id, "out", @reason(id, now, why))
+    @states[id] = :over
+  }
 }
 
-// The attempts that the end of the trace puts out at this tick, by themselves or through a rival.
-fn ended_by(tick: Tick, defined: [Gesture], fates: [Fate], states: [State], now: Int) -> List<Int> {
-  var ended = List<Int>()
-  if tick.cause is not :trace_end | :clock_end { return ended }
-
-  // No chain of yields is longer than the list of gestures.
-  for _ in defined {
-    for id, fate in fates {
-      if states[id] != :possible { continue }
-      if fate.failure?.0 == now or first_awaited(defined, fates, id, ended, now) is not none {
-        ended.push_unique(id)
-      }
-    }
+fn Referee.tell_finishes(edit self, now: Int) {
+  for id in 0..@fates.size {
+    completed = @fates[id].steps_ended.get(@gesture(id).steps.size) else continue
+    if @states[id] != :started or completed > now { continue }
+    @tell(id, "finished")
+    @states[id] = :over
   }
-
-  ended
-}
-
-// One thing that was decided about an attempt.
-pub data News { time: Int, attempt: Int, what: Text, reason: Text? = none }
-
-fn beat_rivals(
-  defined: [Gesture],
-  fates: [Fate],
-  edit states: [State],
-  winner: Int,
-  ticks: [Tick],
-  now: Int,
-  time: Int,
-) -> List<News> {
-  var losses = List<News>()
-  for id, fate in fates {
-    if states[id] != :possible or not share(fate, fates[winner], now) { continue }
-    why = "{fates[winner].name(seen_from: fate.first_touch())} won first: %"
-    reason = explain(defined, fate, ticks, fate.step(defined, now), now, why)
-    losses.push(News { time, attempt: id, what: "out", reason })
-    states[id] = :over
-  }
-
-  losses
-}
-
-pub type Outcome { fates: List<Fate>, pub story: List<News> }
-
-pub fn play(defined: [Gesture], points: [Tick]) -> Outcome {
-  var ticks = with_clock(defined, points)
-  var fates = List<Fate>()
-  for now, tick in ticks {
-    :down(touch) = tick.cause else continue
-    for gesture in 0..defined.size { fates.push(fate_of(defined, gesture, ticks, now, touch)) }
-  }
-
-  var states = List.filled(fates.size, State.possible), story = List<News>(), time = 0
-  for now, tick in copy ticks {
-    var carrier: Int? = none
-    for id, edit fate in fates {
-      if states[id] != :started { continue }
-      how = fate.skip(defined[fate.gesture], ticks, now, is_free: carrier is none) else continue
-      reason = explain(defined, fate, ticks, fate.step(defined, now), now, how)
-      story.push(News { time: tick.time, attempt: id, what: "carried on", reason })
-      carrier = id
-    }
-
-    if carrier is some(winner) {
-      time = tick.time
-      story.append(beat_rivals(defined, fates, edit states, winner, ticks, now, time))
-    }
-
-    // The clock stops at the last point or the last timer, whichever is later.
-    is_felt = any id, fate in fates {
-      states[id] != :over and (fate.steps_ended.has(now) or fate.why_out(tick, now) is not none)
-    }
-
-    if tick.cause == :trace_end or (is_felt and tick.cause != :clock_end) { time = tick.time }
-    if tick.cause == :clock_end { ticks[now].time = time }
-    ended = ended_by(tick, defined, fates, states, now)
-    for id, fate in fates {
-      if states[id] == :over { continue }
-      waiting = first_awaited(defined, fates, id, ended, now).map(rival => {
-        "the trace ended: still waiting for {fates[rival].name(seen_from: fate.first_touch())}"
-      })
-
-      why = (fate.why_out(tick, now) else waiting) else continue
-      reason = explain(defined, fate, ticks, fate.step(defined, now), now, why)
-      what = if states[id] == :started { "cancelled" } else { "out" }
-      story.push(News { time, attempt: id, what, reason })
-      states[id] = :over
-    }
-
-    for id, fate in fates {
-      step = defined[fate.gesture].start else defined[fate.gesture].steps.size
-      if states[id] == :possible and fate.steps_ended.get(step) == now {
-        reason = explain(defined, fate, ticks, step, now, "%")
-        story.push(News { time, attempt: id, what: "matched", reason })
-      }
-    }
-
-    while next_winner(defined, fates, states, now) is some(winner) {
-      story.push(News { time, attempt: winner, what: "won" })
-      states[winner] = if defined[fates[winner].gesture].start is none { :over } else { :started }
-      story.append(beat_rivals(defined, fates, edit states, winner, ticks, now, time))
-      if states[winner] != :started { continue }
-      story.push(News { time, attempt: winner, what: "started" })
-
-      // If its own lift let it win, the start counts as coming before this tick.
-      _ = fates[winner].skip(defined[fates[winner].gesture], ticks, now, is_free: false)
-    }
-
-    for id, fate in fates {
-      completed = fate.steps_ended.get(defined[fate.gesture].steps.size) else continue
-      if states[id] != :started or completed > now { continue }
-      story.push(News { time, attempt: id, what: "finished" })
-      states[id] = :over
-    }
-  }
-
-  Outcome { fates, story }
 }
 
 const ever = Int.max_value()
