@@ -94,3 +94,19 @@ test "the run in README.md finds a better limit for the example recordings" with
     expect run_command("--try tremor=20px..40px/5px {files}") == CommandResult { stdout: expected }
   })
 }
+
+const readme: [u8] = embed "../../README.md"
+
+test "each command in README.md prints what's shown under it" with scenarios {
+  all_traces = "shaky.trace skipping.trace steady.trace trembling.trace unsteady.trace"
+  blocks = readme.utf8_lossy().split_text("\n    $ tmp/main ").map(block => Text(block))[1..]
+  expect blocks.size == 5
+  with_tool(() => {
+    for block in blocks {
+      (arguments, some(shown)) = block.cut_text("\n\n").0.cut('\n') else panic("it has output")
+      expected = shown.lines().map(line => "{line.trim_prefix("    ")}\n").join("")
+      expect run_command(arguments.replace("examples/", "").replace("*.trace", all_traces))
+        == CommandResult { stdout: expected }
+    }
+  })
+}
