@@ -3,7 +3,7 @@ import ./gestures { Gesture }
 import ./language
 import ./traces { Trace }
 
-fn unfold_lines(text: Str) -> Text { text.replace(";", "\n") }
+pub fn unfold_lines(text: Str) -> Text { text.replace(";", "\n") }
 
 pub fn gestures_in(text: Str) -> List<Gesture> { language.parse(unfold_lines(text)).gestures }
 

@@ -1,6 +1,7 @@
 // What the gestures in examples/ make of the recordings there, and of some others.
 import server/scenarios { CommandResult, run_command, write_file }
 import ../main { with_tool }
+import ../shorthand { unfold_lines }
 
 fn winners(arguments: Str) -> List<Text> {
   result = run_command(arguments)
@@ -108,5 +109,40 @@ test "each command in README.md prints what's shown under it" with scenarios {
       expect run_command(arguments.replace("examples/", "").replace("*.trace", all_traces))
         == CommandResult { stdout: expected }
     }
+  })
+}
+
+// Says what the example gestures make of some points, in which a semicolon stands for a line break.
+fn reading_of(gestures: Str, points: Str) -> Text {
+  report = run_command("{gestures}.gestures -", input: unfold_lines("meant (nothing); {points}"))
+  report.stdout.trim_end().cut_text("read as ").1 else "(nothing)"
+}
+
+// If one of these is mended, README.md's Limits has to change too.
+test "the misreadings that README.md warns of are real" with scenarios {
+  with_tool(() => {
+    tap = "0 down a 0 0; 100 up a; 130 down a 0 2; 250 up a"
+    long_press = "0 down a 0 0; 800 up a; 830 down a 1 0; 1600 up a"
+    expect reading_of("forgiving", tap) == "double_tap"
+    expect reading_of("forgiving", long_press) == "double_tap"
+
+    zoom = "0 down a 0 0; 20 down b 100 0; 200 move b 160 0; 400 up b; 430 down b 162 0;"
+      + "600 move b 220 0; 800 up a; 800 up b"
+    expect reading_of("forgiving", zoom) == "zoom_in drag"
+
+    early_skip = "0 down a 0 0; 100 up a 0 10; 130 down a 0 12; 600 up a 0 200"
+    expect reading_of("forgiving", early_skip) == "tap drag"
+
+    overlap = "0 down a 0 0; 200 move a 0 120; 600 down b 0 124; 600 up a; 1000 up b 0 220"
+    expect reading_of("forgiving", overlap) == "drag drag"
+
+    thumb = "0 down t 20 700; 200 down a 200 300; 600 move a 260 240; 900 up a; 2000 up t"
+    expect reading_of("forgiving", thumb) == "zoom_in"
+
+    slide = "0 down a 0 0; 20 down b 100 0; 100 move b 132 0; 101 move a 32 0; 300 up a; 300 up b"
+    expect reading_of("standard", slide) == "zoom_in"
+
+    lost_lift = "0 down x 0 0; 1000 down a 200 300; 1050 up a; 2000 down b 200 300; 2050 up b"
+    expect reading_of("standard", lost_lift) == "long_press (cancelled)"
   })
 }
