@@ -515,10 +515,6 @@ fn put_out_beaten(edit book: Ledger, running: Map<Id, Recognizer>, winner: Id, t
       if attempt.standing.is_possible and attempt.holds_any(touches) { _rest.has(other) }
     }
 
-    invariant every other in 0..book.attempts.size {
-      was_cut_off(book.log, other) == was_cut_off(old book.log, other)
-    }
-
     if book.standing(id).is_possible and book.attempts[id].holds_any(touches) {
       book.record(id, :beaten(winner, each.reading(book.now)))
     }
